@@ -1,0 +1,83 @@
+// Corrects the counts of a run that is known to start and end empty.
+import ./counts { Count, People, aboard, adds_up, never_negative }
+
+// Spreads the discrepancy over the whole run. If the load still dips below zero, the bus is taken
+// to have been empty at the lowest point, and the parts on each side are corrected separately.
+pub fn correct(raw: [Count]) -> List<Count> {
+  claim result.size == raw.size
+  claim adds_up(result)
+  claim if adds_up(raw) { result == raw }
+  claim terminates
+  decreases raw.size
+
+  balanced = spread_discrepancy(raw)
+  split = lowest_dip(balanced) else return balanced
+  correct(raw[..split]) + correct(raw[split..])
+}
+
+// Brings boardings and exits to one total, with every count moving by about the same fraction.
+fn spread_discrepancy(raw: [Count]) -> List<Count> {
+  claim result.size == raw.size and aboard(result) == 0
+  claim if aboard(raw) == 0 { result == raw }
+
+  counted = counts.total(raw)
+  if counted.on == counted.off { return raw }
+
+  riders = harmonic_mean(counted.on, counted.off)
+  ons = share_out(riders, raw.map(count => count.on))
+  offs = share_out(riders, raw.map(count => count.off))
+  List.filled_by(raw.size, stop => Count { on: ons[stop], off: offs[stop] })
+}
+
+// The number that's the same fraction away from each of the two, to the nearest person.
+fn harmonic_mean(a: People, b: People) -> People {
+  require a > 0 or b > 0
+  claim if a == 0 or b == 0 { result == 0 }
+
+  both = i128(a) + b
+  Int((2 * i128(a) * b + both / 2) / both)
+}
+
+// Splits `people` in proportion to the weights. What each rounding leaves over is carried to the
+// next share, so that rounding errors can't pile up in the load.
+fn share_out(people: People, weights: [People]) -> List<People> {
+  proved require people == 0 or weights.sum() > 0
+  claim result.size == weights.size and result.sum() == people
+
+  if people == 0 { return List.filled(weights.size, 0) }
+
+  whole = weights.sum()
+  var shares = List<People>(), carry = i128(whole / 2)
+  for at, weight in weights {
+    invariant shares.size == at and 0 <= carry < whole
+    invariant shares.sum() * whole + carry == people * weights[..at].sum() + whole / 2
+
+    due = i128(people) * weight + carry
+    shares.push(Int(due / whole))
+    carry = due % whole
+  }
+
+  shares
+}
+
+// The number of stops after which the load is furthest below zero, if it ever is below.
+fn lowest_dip(stops: [Count]) -> Size? {
+  claim if result is none { never_negative(stops) }
+  claim if result is some(made) { 0 < made <= stops.size and aboard(stops[..made]) < 0 }
+
+  var load = 0, lowest = 0
+  var dip: Size? = none
+  for at, count in stops {
+    invariant load == aboard(stops[..at]) and lowest <= 0
+    invariant if dip is none {
+      lowest == 0 and every made in 0..=at { aboard(stops[..made]) >= 0 }
+    }
+
+    invariant if dip is some(made) { 0 < made <= at and aboard(stops[..made]) < 0 }
+
+    load += count.on - count.off
+    if load < lowest { (lowest, dip) = (load, at + 1) }
+  }
+
+  dip
+}

@@ -1,0 +1,47 @@
+fn corrected(raw: [(People, People)]) -> List<(People, People)> {
+  correct(raw.map(((on, off)) => Count { on, off })).map(count => (count.on, count.off))
+}
+
+test "counts that add up are left alone" {
+  expect corrected([(5, 0), (3, 2), (0, 6)]) == [(5, 0), (3, 2), (0, 6)]
+  expect corrected([(0, 0)]) == [(0, 0)]
+  expect corrected([]).is_empty()
+}
+
+test "the discrepancy is spread in proportion to the counts" {
+  // 120 got on and 80 got off, so every count moves by a fifth.
+  expect corrected([(80, 0), (40, 20), (0, 60)]) == [(64, 0), (32, 24), (0, 72)]
+}
+
+test "a dip below zero is corrected even if the totals agree" {
+  expect corrected([(10, 0), (0, 14), (14, 0), (0, 10)]) == [(12, 0), (0, 12), (12, 0), (0, 12)]
+}
+
+test "an exit before anyone has boarded is dropped" {
+  expect corrected([(0, 1), (10, 0), (0, 10)]) == [(0, 0), (10, 0), (0, 10)]
+}
+
+test "counts whose product is beyond 64 bits are corrected" {
+  expect corrected([(6_000_000_000, 0), (0, 4_000_000_000)])
+    == [(4_800_000_000, 0), (0, 4_800_000_000)]
+}
+
+test "any counts come to add up, with nobody placed where none was counted" (raw: List<(u8, u8)>) {
+  var load = 0
+  for stop, (on, off) in corrected(raw.map(((on, off)) => (People(on), People(off)))) {
+    load += on - off
+    expect load >= 0
+    if raw[stop].0 == 0 { expect on == 0 }
+    if raw[stop].1 == 0 { expect off == 0 }
+  }
+
+  expect load == 0
+}
+
+test "each share is within one person of its exact value" (people: u16, drawn: List<u8>) {
+  weights = drawn.map(weight => People(weight)) + [1]
+  whole = weights.sum()
+  for at, share in share_out(people, weights) {
+    expect (share * whole - weights[at] * people).abs() < whole
+  }
+}

@@ -1,0 +1,21 @@
+// Boardings and exits, and what it means for a run of them to add up.
+
+pub type People = Int where it >= 0
+
+pub data Count { on: People = 0, off: People = 0 }
+
+pub fn total(counts: [Count]) -> Count {
+  Count { on: counts.sum(count => count.on), off: counts.sum(count => count.off) }
+}
+
+// How many are left on a bus that starts empty and makes these stops.
+pub spec fn aboard(counts: [Count]) -> Int {
+  counts.sum(count => count.on) - counts.sum(count => count.off)
+}
+
+pub spec fn never_negative(counts: [Count]) -> Bool {
+  every stops in 0..=counts.size { aboard(counts[..stops]) >= 0 }
+}
+
+// These could be the true counts of a run that starts and ends empty.
+pub spec fn adds_up(counts: [Count]) -> Bool { never_negative(counts) and aboard(counts) == 0 }
