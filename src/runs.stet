@@ -1,0 +1,89 @@
+// A run is all that a bus does from one time that it's known to be empty until the next. It may be
+// several linked trips.
+import ./correction
+import ./counts { Count, People, adds_up }
+
+pub type Percent = Int where 0 <= it <= 100
+
+// One call at a stop, with what each door counted there, from the front of the bus to the back.
+pub data Stop { trip: Text, name: Text, doors: List<Count> }
+
+// `change` is the number of boardings and exits that the correction has to add or remove.
+pub type Status =
+  | under_way
+  | corrected(counts: List<Count>, change: People)
+  | rejected(change: People)
+
+// `stops` always has the raw counts.
+pub type Run { pub readonly stops: List<Stop>, pub readonly status: Status }
+  claim @stops.size > 0
+  claim if @status is :corrected(fixed, _) { fixed.size == @stops.size and adds_up(fixed) }
+
+pub fn Run.new(take first: Stop) -> Run { Run { stops: [first], status: :under_way } }
+
+pub fn Run.add(edit self, take stop: Stop) {
+  require @status is :under_way
+
+  @stops.push(stop)
+}
+
+// Call this once the bus is known to be empty.
+pub fn Run.finish(edit self, max_correction: Percent) {
+  claim @stops == old @stops
+  claim @status is not :under_way
+
+  @status = judge(@raw_counts(), max_correction)
+}
+
+pub fn Run.raw_counts(self) -> List<Count> { @stops.map(stop => counts.total(stop.doors)) }
+
+// Each rider is counted where they boarded, however many trips they then stayed for.
+pub fn Run.riders(self) -> People {
+  claim match @status {
+    :corrected(fixed, _) => result == fixed.sum(count => count.on) == fixed.sum(count => count.off)
+    :under_way | :rejected(_) => result == 0
+  }
+
+  if @status is :corrected(fixed, _) { counts.total(fixed).on } else { 0 }
+}
+
+fn judge(raw: [Count], max_correction: Percent) -> Status {
+  spec allowed = max_correction * (raw.sum(count => count.on) + raw.sum(count => count.off))
+  claim match result {
+    :corrected(fixed, change) => fixed.size == raw.size
+      and adds_up(fixed)
+      and change == distance(raw, fixed)
+      and change * 100 <= allowed
+    :rejected(change) => change * 100 > allowed
+    :under_way => false
+  }
+
+  claim if adds_up(raw) { result is :corrected(fixed, _) and fixed == raw }
+
+  fixed = correction.correct(raw)
+  change = change_between(raw, fixed)
+  counted = counts.total(raw)
+  if change * 100 > max_correction * (counted.on + counted.off) { return :rejected(change) }
+  :corrected(fixed, change)
+}
+
+spec fn distance(raw: [Count], fixed: [Count]) -> Int {
+  require raw.size == fixed.size
+
+  range_list(0, raw.size).sum(at => {
+    (raw[at].on - fixed[at].on).abs() + (raw[at].off - fixed[at].off).abs()
+  })
+}
+
+fn change_between(raw: [Count], fixed: [Count]) -> People {
+  require raw.size == fixed.size
+  claim result == distance(raw, fixed)
+  claim if raw == fixed { result == 0 }
+
+  var change: People = 0
+  for at, count in raw {
+    change += (count.on - fixed[at].on).abs() + (count.off - fixed[at].off).abs()
+  }
+
+  change
+}

@@ -1,0 +1,38 @@
+import ./samples { finished, trip, under_way }
+
+test "a run has no riders until it's corrected" {
+  stops = trip("out", [(21, 0), (0, 19)])
+  expect under_way(stops).riders() == 0
+  expect finished(stops).riders() == 20
+  expect finished(stops).status == :corrected([Count { on: 20 }, Count { off: 20 }], 2)
+}
+
+test "a run at the limit is corrected, and one past it is rejected with its raw counts" {
+  stops = trip("out", [(55, 0), (0, 45)])
+  expect finished(stops, 10).status is :corrected(_, 10)
+
+  rejected = finished(stops, 9)
+  expect rejected.status == :rejected(10) and rejected.riders() == 0 and rejected.stops == stops
+}
+
+test "a run whose totals agree is still rejected for a deep dip" {
+  expect finished(trip("out", [(5, 0), (0, 20), (20, 0), (0, 5)])).status == :rejected(30)
+}
+
+test "a run on which nobody was seen to leave is rejected" {
+  expect finished(trip("out", [(9, 0), (4, 0)])).status == :rejected(13)
+}
+
+test "a run with no passengers needs no correction" {
+  expect finished(trip("out", [(0, 0), (0, 0)]), 0).status is :corrected(_, 0)
+}
+
+test "riders who stay aboard for a linked trip are counted once" {
+  expect finished(trip("out", [(10, 0), (0, 6)]) + trip("back", [(3, 0), (0, 7)])).riders() == 13
+}
+
+test "a stop's count is that of all its doors" {
+  doors: List<Count> = [Count { on: 4, off: 1 }, Count { on: 2, off: 5 }]
+  expect Run.new(Stop { trip: "out", name: "Quay", doors }).raw_counts()
+    == [Count { on: 6, off: 6 }]
+}
