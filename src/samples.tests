@@ -1,5 +1,7 @@
-// Small stops and runs for the tests.
+// Small stops, runs and fleets for the tests.
 import ./counts { Count, People }
+import ./feed
+import ./fleet { Fleet }
 import ./runs { Percent, Run, Stop }
 
 // A trip of a bus with one door, from its boardings and exits at each stop.
@@ -21,4 +23,26 @@ pub fn finished(stops: [Stop], max_correction: Percent = 10) -> Run {
   var run = under_way(stops)
   run.finish(max_correction)
   run
+}
+
+// Bus 7 has a corrected run of two linked trips, and bus 12 has a rejected run and one under way.
+pub const two_buses = """
+  7,out,Depot,30 2,0 0,
+  12,up,Mill,20 0,0 0,
+  7,out,Market,25 0,0 3,
+  7,out,Quay,0 0,5 40,
+  12,up,Hill,0 0,1 4,yes
+  7,back,Quay,6 0,0 0,
+  7,back,Depot,0 0,2 17,yes
+  12,down,Hill,8 1,0 0,
+
+  """
+
+pub fn fleet_from(lines: Str) -> Fleet {
+  var buses = Fleet.new(10)
+  for line in lines.lines() {
+    if feed.parse_line(line) is some(report) { buses.record(report) }
+  }
+
+  buses
 }

@@ -1,0 +1,102 @@
+// Every vehicle that has reported, with its runs.
+import ./counts { People }
+import ./feed { Report }
+import ./runs { Percent, Run, Stop }
+
+// Its runs are in the order that they were made.
+pub type Vehicle {
+  pub readonly id: Text,
+  pub readonly runs: List<Run>,
+  pub readonly is_excluded: Bool = false,
+}
+  claim @runs.size > 0
+
+// The vehicles are in the order of their ids.
+pub type Fleet { pub readonly max_correction: Percent, pub readonly vehicles: List<Vehicle> = [] }
+
+pub data Totals { riders: People = 0, corrected_runs: Int = 0, rejected_runs: Int = 0 }
+
+pub fn Fleet.new(max_correction: Percent) -> Fleet { Fleet { max_correction } }
+
+pub fn Fleet.record(edit self, take report: Report) {
+  Report { vehicle: id, stop, ends_empty } = take report
+  at = @position_for(id)
+  if at < @vehicles.size and @vehicles[at].id == id {
+    @vehicles[at].add(stop)
+  } else {
+    @vehicles.insert(at, Vehicle { id, runs: [Run.new(stop)] })
+  }
+
+  if ends_empty {
+    edit made = @vehicles[at].runs
+    made[made.size - 1].finish(@max_correction)
+  }
+}
+
+pub fn Fleet.find(self, id: Str) -> Size? {
+  at = @position_for(id)
+  if at < @vehicles.size and @vehicles[at].id == id { at } else { none }
+}
+
+// Shorter ids come first, so that numbers are in their usual order.
+fn Fleet.position_for(self, id: Str) -> Size {
+  @vehicles.partition_point(vehicle => (vehicle.id.size, vehicle.id[..]) < (id.size, id))
+}
+
+pub fn Fleet.set_excluded(edit self, at: Size, is_excluded: Bool) {
+  require at < @vehicles.size
+  claim @vehicles.size == (old @vehicles).size
+  claim @vehicles[at] == Vehicle { ..(old @vehicles)[at], is_excluded }
+  claim every other in 0..@vehicles.size {
+    other == at or @vehicles[other] == (old @vehicles)[other]
+  }
+
+  @vehicles[at].is_excluded = is_excluded
+}
+
+pub fn Fleet.totals(self) -> Totals {
+  claim result.riders == @vehicles.sum(vehicle => {
+    if vehicle.is_excluded { 0 } else { vehicle.runs.sum(run => corrected_boardings(run)) }
+  })
+
+  var sum = Totals {}
+  for vehicle in @vehicles {
+    if vehicle.is_excluded { continue }
+    own = vehicle.totals()
+    sum.riders += own.riders
+    sum.corrected_runs += own.corrected_runs
+    sum.rejected_runs += own.rejected_runs
+  }
+
+  sum
+}
+
+pub fn Vehicle.totals(self) -> Totals {
+  claim result.riders == @runs.sum(run => corrected_boardings(run))
+
+  var sum = Totals {}
+  for run in @runs {
+    sum.riders += run.riders()
+    match run.status {
+      :corrected(_, _) => sum.corrected_runs += 1
+      :rejected(_) => sum.rejected_runs += 1
+      :under_way => {}
+    }
+  }
+
+  sum
+}
+
+spec fn corrected_boardings(run: Run) -> Int {
+  if run.status is :corrected(fixed, _) { fixed.sum(count => count.on) } else { 0 }
+}
+
+pub fn Vehicle.latest_run(self) -> read Run { @runs[@runs.size - 1] }
+
+fn Vehicle.add(edit self, take stop: Stop) {
+  if @latest_run().status is :under_way {
+    @runs[@runs.size - 1].add(stop)
+  } else {
+    @runs.push(Run.new(stop))
+  }
+}
