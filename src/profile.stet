@@ -1,0 +1,91 @@
+// A run's load profile: who was aboard on leaving each stop, trip by trip.
+import ./counts { Count, People, aboard, never_negative }
+import ./runs { Run, Stop }
+
+// `counts` and `loads` have an item for each stop.
+pub data Profile { counts: List<Count>, loads: List<People>, trips: List<Trip> }
+
+// The stops in `first..end`. Those who stayed aboard from the trip before aren't in `boarded`.
+pub data Trip { name: Text, first: Size, end: Size, stayed_aboard: People, boarded: People = 0 }
+
+// The bus was crowded on leaving each of the stops in `first..end`.
+pub data Stretch { first: Size, end: Size, peak: People }
+
+// The profile by the raw counts.
+pub fn provisional(run: Run) -> Profile { from_counts(run.stops, run.raw_counts()) }
+
+// The profile by the corrected counts, or by the raw ones if the run has no others.
+pub fn best_known(run: Run) -> Profile {
+  if run.status is :corrected(fixed, _) { from_counts(run.stops, fixed) } else { provisional(run) }
+}
+
+fn from_counts(stops: [Stop], take by_stop: List<Count>) -> Profile {
+  loads = loads_after(by_stop)
+  trips = split_trips(stops, by_stop, loads)
+  Profile { counts: by_stop, loads, trips }
+}
+
+// If more people leave than were counted aboard, some boardings were missed, so the provisional
+// load starts again from zero.
+fn loads_after(by_stop: [Count]) -> List<People> {
+  claim result.size == by_stop.size
+  claim if never_negative(by_stop) {
+    every at in 0..by_stop.size { result[at] == aboard(by_stop[..at + 1]) }
+  }
+
+  var loads = List<People>(), load: People = 0
+  for at, count in by_stop {
+    invariant loads.size == at
+    invariant if never_negative(by_stop) {
+      load == aboard(by_stop[..at])
+        and every done in 0..at { loads[done] == aboard(by_stop[..done + 1]) }
+    }
+
+    load = max(load + count.on - count.off, 0)
+    loads.push(load)
+  }
+
+  loads
+}
+
+fn split_trips(stops: [Stop], by_stop: [Count], loads: [People]) -> List<Trip> {
+  require stops.size == by_stop.size == loads.size
+  claim result.sum(trip => trip.boarded) == by_stop.sum(count => count.on)
+
+  var trips = List<Trip>()
+  for at, stop in stops {
+    if trips.last()?.name != stop.trip {
+      stayed_aboard = if at == 0 { 0 } else { loads[at - 1] }
+      trips.push(Trip { name: stop.trip, first: at, end: at, stayed_aboard })
+    }
+
+    edit trip = trips[trips.size - 1]
+    trip.end = at + 1
+    trip.boarded += by_stop[at].on
+  }
+
+  trips
+}
+
+// Whether more people got off at this stop than the counts say were aboard.
+pub fn Profile.is_overdrawn(self, stop: Size) -> Bool {
+  arriving = if stop == 0 { 0 } else { @loads[stop - 1] }
+  @counts[stop].off > arriving + @counts[stop].on
+}
+
+pub fn is_crowded(load: People, crowded_load: People) -> Bool { load >= crowded_load }
+
+pub fn Profile.crowded_stretches(self, crowded_load: People) -> List<Stretch> {
+  var stretches = List<Stretch>()
+  for at, load in @loads {
+    if not is_crowded(load, crowded_load) { continue }
+    if edit stretches.last() is some(stretch) and stretch.end == at {
+      stretch.end = at + 1
+      stretch.peak = max(stretch.peak, load)
+    } else {
+      stretches.push(Stretch { first: at, end: at + 1, peak: load })
+    }
+  }
+
+  stretches
+}
