@@ -1,0 +1,117 @@
+// Finds doors that keep missing people. A vehicle's runs show whether its boardings or its exits
+// keep falling short, but not at which door, so that comes from comparing it with other vehicles.
+import ./counts { Count, People }
+import ./fleet { Fleet, Vehicle }
+import ./runs { Run }
+
+const recent_runs = 10
+const min_short_runs = 3
+const min_shortfall_percent = 5
+
+pub type Side = boardings | exits
+
+// In `short_runs` of the vehicle's last `runs`, this side fell short of the other.
+pub data Shortfall { side: Side, short_runs: Size, runs: Size }
+
+// `door` is the likeliest cause, counted from 0 at the front.
+pub data Bias { door: Size, shortfall: Shortfall }
+
+// `doors` has each door's total over the vehicle's recent runs.
+data Evidence { doors: List<Count>, shortfall: Shortfall? }
+
+// The result is by vehicle id.
+pub fn find_all(buses: Fleet) -> Map<Text, Bias> {
+  evidence = buses.vehicles.map(vehicle => gather(vehicle))
+
+  // What the sound vehicles counted between them, by their number of doors.
+  var usual = Map<Size, List<Count>>()
+  for at, own in evidence {
+    if own.shortfall is none and not buses.vehicles[at].is_excluded {
+      add_by_door(edit usual.get_or_insert(own.doors.size, []), own.doors)
+    }
+  }
+
+  var found = Map<Text, Bias>()
+  for at, own in evidence {
+    shortfall = own.shortfall else continue
+    door = match usual.get(own.doors.size) {
+      some(peers) => furthest_below(own.doors, peers, shortfall.side)
+      none => silent_or_busiest(own.doors, shortfall.side)
+    }
+
+    found[buses.vehicles[at].id] = Bias { door, shortfall }
+  }
+
+  found
+}
+
+// Rejected runs count too, since the worst doors get every run rejected.
+fn gather(vehicle: Vehicle) -> Evidence {
+  var doors = List<Count>(), run_totals = List<Count>()
+  for run in reverse vehicle.runs {
+    if run_totals.size == recent_runs { break }
+    if run.status is :under_way { continue }
+
+    by_door = door_totals(run)
+    counted = counts.total(by_door)
+    if counted == Count {} { continue }
+    add_by_door(edit doors, by_door)
+    run_totals.push(counted)
+  }
+
+  Evidence { doors, shortfall: persistent_shortfall(run_totals) }
+}
+
+fn persistent_shortfall(run_totals: [Count]) -> Shortfall? {
+  for side in Side.all {
+    short_runs = run_totals.count(counted => falls_short(counted, side))
+    if short_runs >= min_short_runs and 3 * short_runs >= 2 * run_totals.size {
+      return Shortfall { side, short_runs, runs: run_totals.size }
+    }
+  }
+
+  none
+}
+
+fn falls_short(counted: Count, side: Side) -> Bool {
+  riders = max(counted.on, counted.off)
+  (riders - side.part_of(counted)) * 100 >= min_shortfall_percent * riders
+}
+
+fn furthest_below(doors: [Count], peers: [Count], side: Side) -> Size {
+  gaps = List.filled_by(doors.size, door => share(peers, door, side) - share(doors, door, side))
+  gaps.find_max_by(gap => gap) else panic("a vehicle that counted someone has a door")
+}
+
+// The fraction of all riders that this door saw get on, or off.
+fn share(doors: [Count], door: Size, side: Side) -> F64 {
+  counted = counts.total(doors)
+  F64(side.part_of(doors[door])) / F64(max(counted.on, counted.off))
+}
+
+fn silent_or_busiest(doors: [Count], side: Side) -> Size {
+  doors.find(Count {})
+    else doors.find_max_by(counted => side.part_of(counted))
+    else panic("a vehicle that counted someone has a door")
+}
+
+fn door_totals(run: Run) -> List<Count> {
+  var by_door = List<Count>()
+  for stop in run.stops { add_by_door(edit by_door, stop.doors) }
+  by_door
+}
+
+fn add_by_door(edit sums: List<Count>, doors: [Count]) {
+  sums.grow_to(doors.size, Count {})
+  for door, counted in doors {
+    sums[door].on += counted.on
+    sums[door].off += counted.off
+  }
+}
+
+fn Side.part_of(self, counted: Count) -> People {
+  match self {
+    :boardings => counted.on
+    :exits => counted.off
+  }
+}

@@ -1,0 +1,80 @@
+// These tests simulate riders one by one, so they know which door is really at fault.
+import random
+import ./feed { Report }
+import ./runs { Stop }
+import ./samples
+
+const route_stops = 12
+const riders_per_run = 150
+
+data Fault { door: Size, side: Side, percent_missed: Int }
+
+// Even a sound counter misses one person in fifty.
+fn is_seen(edit rng: random.Rng, fault: Fault?, door: Size, side: Side) -> Bool {
+  if fault is some(bad) and bad.door == door and bad.side == side {
+    return rng.below(100) >= bad.percent_missed
+  }
+
+  rng.below(50) != 0
+}
+
+// The bus has three doors. Riders tend to board at the front and leave further back.
+fn drive(edit buses: Fleet, edit rng: random.Rng, vehicle: Str, times: Int, fault: Fault? = none) {
+  for _ in 0..times {
+    var seen = List.filled(route_stops, List.filled(3, Count {}))
+    for _ in 0..riders_per_run {
+      from = rng.below(route_stops - 1)
+      to = from + 1 + rng.below(route_stops - 1 - from)
+      way_in: Size = [0, 0, 1, 2][rng.below(4)]
+      way_out: Size = [0, 1, 1, 2][rng.below(4)]
+      if is_seen(edit rng, fault, way_in, :boardings) { seen[from][way_in].on += 1 }
+      if is_seen(edit rng, fault, way_out, :exits) { seen[to][way_out].off += 1 }
+    }
+
+    for at, doors in seen {
+      stop = Stop { trip: "out", name: "Stop {at}", doors }
+      buses.record(Report { vehicle, stop, ends_empty: at == route_stops - 1 })
+    }
+  }
+}
+
+test "the faulty door is found, whichever it is, and sound vehicles aren't blamed" {
+  fault = Fault { door: each(0..3), side: each(Side.all), percent_missed: each(50, 100) }
+  var buses = Fleet.new(10), rng = random.new(each(1, 2, 3))
+  drive(edit buses, edit rng, "1", 8)
+  drive(edit buses, edit rng, "2", 8, fault)
+  drive(edit buses, edit rng, "3", 8)
+
+  found = find_all(buses)
+  expect found.keys() == ["2"]
+  expect found["2"].door == fault.door and found["2"].shortfall.side == fault.side
+}
+
+test "a door is blamed from its third bad run, and cleared once it's mended" {
+  fault = Fault { door: 1, side: :exits, percent_missed: 30 }
+  var buses = Fleet.new(10), rng = random.new(1)
+  drive(edit buses, edit rng, "1", 2, fault)
+  expect find_all(buses).is_empty()
+
+  drive(edit buses, edit rng, "1", 1, fault)
+  expect find_all(buses).get("1")
+    == Bias { door: 1, shortfall: Shortfall { side: :exits, short_runs: 3, runs: 3 } }
+
+  drive(edit buses, edit rng, "1", 20, fault)
+  drive(edit buses, edit rng, "1", 4)
+  expect find_all(buses).is_empty()
+}
+
+test "a dead door is found with no other vehicle to compare with" {
+  buses = samples.fleet_from("1,out,Depot,20 0,0 0,\n1,out,Quay,0 0,4 0,yes\n".repeat(3))
+  expect find_all(buses).get("1")?.door == 1
+}
+
+test "errors that go both ways aren't a bias" {
+  both_ways = "1,a,Depot,20,0,\n1,a,Quay,0,15,yes\n1,b,Quay,15,0,\n1,b,Depot,0,20,yes\n"
+  expect find_all(samples.fleet_from(both_ways.repeat(5))).is_empty()
+}
+
+test "runs with no passengers are no evidence" {
+  expect find_all(samples.fleet_from("1,a,Depot,0,0,yes\n".repeat(5))).is_empty()
+}
