@@ -1,0 +1,53 @@
+// Reads a file line by line while another program adds to it.
+import io
+
+// The file no longer holds what was read from it.
+pub data Rewritten {}
+
+pub Rewritten is Shown {
+  fn text(self) -> LogLine { "the feed was truncated or rewritten" }
+}
+
+// `position` is the end of `last_line` in the file, and `buffer[used..]` is what comes after it.
+pub type Follower {
+  path: Path,
+  pub readonly lines_read: Int = 0,
+  position: Size = 0,
+  last_line: List<u8> = [],
+  buffer: List<u8> = [],
+  used: Size = 0,
+}
+
+pub fn Follower.new(path: Path) -> Follower { Follower { path } }
+
+// Returns none if no whole line is ready. One with no line break may still be being written.
+pub fn Follower.next_line(edit self) -> List<u8>? {
+  if not @buffer[@used..].has('\n') { @refill() }
+
+  size = (try @buffer[@used..].find('\n')) + 1
+  @last_line = @buffer[@used..@used + size]
+  @used += size
+  @position += size
+  @lines_read += 1
+  @last_line
+}
+
+pub fn Follower.is_in_mid_line(self) -> Bool {
+  @used < @buffer.size and not @buffer[@used..].has('\n')
+}
+
+// The file is opened each time, so that a writer may replace it with a longer copy.
+fn Follower.refill(edit self) {
+  file = io.open(@path)
+  if file.read_exact(@position - @last_line.size, @last_line.size) != @last_line {
+    fail Rewritten {}
+  }
+
+  var ahead = List<u8>(), at = @position
+  while file.next_at(edit at) is some(chunk) {
+    ahead.extend(chunk)
+    if chunk.has('\n') { break }
+  }
+
+  (@buffer, @used) = (ahead, 0)
+}
