@@ -11,7 +11,6 @@ pub Rewritten is Shown {
 // `position` is the end of `last_line` in the file, and `buffer[used..]` is what comes after it.
 pub type Follower {
   path: Path,
-  pub readonly lines_read: Int = 0,
   position: Size = 0,
   last_line: List<u8> = [],
   buffer: List<u8> = [],
@@ -28,7 +27,6 @@ pub fn Follower.next_line(edit self) -> List<u8>? {
   @last_line = @buffer[@used..@used + size]
   @used += size
   @position += size
-  @lines_read += 1
   @last_line
 }
 
