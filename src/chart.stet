@@ -1,0 +1,138 @@
+// Draws a load profile as a bar for each stop, with its trips above and its counts below.
+import extra/tui { Frame, Style }
+import ./counts { Count, People }
+import ./profile { Profile }
+import ./styles
+
+const min_stop_width = 2
+const max_stop_width = 6
+const eighths = [" ", "▁", "▂", "▃", "▄", "▅", "▆", "▇", "█"]
+
+// Counts that differ from `raw` are marked. A bar of `top_load` fills the height.
+pub data Chart {
+  shown: read Profile,
+  raw: [Count],
+  cursor: Size,
+  crowded_load: People,
+  top_load: People,
+  bar_style: Style,
+}
+
+// The stops in `first..end` are in view. The bars stand on the row `axis`.
+data Layout {
+  margin: Size,
+  stop_width: Size,
+  first: Size,
+  end: Size,
+  axis: Int,
+  bar_rows: Int,
+  has_numbers: Bool,
+}
+
+pub fn Chart.draw(self, edit frame: Frame) {
+  layout = @layout(frame.columns, frame.rows)
+  @draw_scale(edit frame, layout)
+  @draw_trips(edit frame, layout)
+  for stop in layout.first..layout.end {
+    @draw_bar(edit frame, layout, stop)
+    if layout.has_numbers { @draw_counts(edit frame, layout, stop) }
+  }
+
+  layout.put_at_stop(edit frame, @cursor, layout.axis, "▲", styles.heading)
+}
+
+// The shape of the whole run matters most, so the numbers are dropped before it has to scroll.
+fn Chart.layout(self, columns: Size, rows: Size) -> Layout {
+  stops = @shown.loads.size
+  margin = max("{@crowded_load}".size, "off".size) + 1
+  room = columns - margin - 1
+  stop_width = (room / stops).clamp(min_stop_width, max_stop_width)
+  in_view = (room / stop_width).clamp(1, stops)
+  first = (@cursor - in_view / 2).clamp(0, stops - in_view)
+  end = first + in_view
+
+  has_numbers = @shown.loads[first..end].all(load => "{load}".size < stop_width)
+    and @shown.counts[first..end].all(count => "{max(count.on, count.off)}".size < stop_width)
+  axis = rows - if has_numbers { 3 } else { 1 }
+
+  // Above the tallest bar are its load and the trips' names.
+  Layout { margin, stop_width, first, end, axis, bar_rows: max(axis - 2, 1), has_numbers }
+}
+
+fn Layout.column(self, stop: Size) -> Int { @margin + (stop - @first) * @stop_width }
+
+// The text lines up with the right edge of the stop's bar.
+fn Layout.put_at_stop(self, edit frame: Frame, stop: Size, row: Int, text: Str, style: Style) {
+  frame.put(@column(stop + 1) - 1 - text.char_count(), row, text, style)
+}
+
+// This rounds up, so that one passenger can be told from none.
+fn Chart.height_in_eighths(self, layout: Layout, load: People) -> Int {
+  (load * layout.bar_rows * 8).ceil_div(@top_load)
+}
+
+fn Chart.draw_scale(self, edit frame: Frame, layout: Layout) {
+  width = max(frame.columns - layout.margin, 0)
+  crowded_row = layout.axis - @height_in_eighths(layout, @crowded_load).ceil_div(8)
+  frame.put(0, crowded_row, "{@crowded_load}".pad_start(layout.margin - 1), styles.muted)
+  frame.put(layout.margin, crowded_row, "┄".repeat(width), styles.muted)
+  frame.put(layout.margin - 2, layout.axis, "0 " + "─".repeat(width), styles.muted)
+  if layout.first > 0 {
+    frame.put(layout.margin - 1, layout.axis, "«", styles.heading)
+  }
+
+  if layout.end < @shown.loads.size {
+    frame.put(frame.columns - 1, layout.axis, "»", styles.heading)
+  }
+
+  if layout.has_numbers {
+    frame.put(layout.margin - 3, layout.axis + 1, "on", styles.muted)
+    frame.put(layout.margin - 4, layout.axis + 2, "off", styles.muted)
+  }
+}
+
+fn Chart.draw_trips(self, edit frame: Frame, layout: Layout) {
+  for trip in @shown.trips {
+    first = max(trip.first, layout.first)
+    end = min(trip.end, layout.end)
+    if first >= end { continue }
+
+    right = if end == layout.end { frame.columns } else { layout.column(end) }
+    label = tui.truncate("▏{trip.name}", max(right - layout.column(first), 0))
+    frame.put(layout.column(first), 0, label, styles.muted)
+  }
+}
+
+fn Chart.draw_bar(self, edit frame: Frame, layout: Layout, stop: Size) {
+  load = @shown.loads[stop]
+  is_crowded = profile.is_crowded(load, @crowded_load)
+  style = if is_crowded { styles.crowded } else { @bar_style }
+  height = @height_in_eighths(layout, load)
+  for row in 0..height.ceil_div(8) {
+    blocks = eighths[min(height - 8 * row, 8)].repeat(layout.stop_width - 1)
+    layout.put_at_stop(edit frame, stop, layout.axis - 1 - row, blocks, style)
+  }
+
+  // The double line shows a crowded stretch on a terminal with no color.
+  if is_crowded {
+    frame.put(layout.column(stop), layout.axis, "═".repeat(layout.stop_width), style)
+  }
+
+  var above = layout.axis - 1 - height.ceil_div(8)
+  if layout.has_numbers {
+    layout.put_at_stop(edit frame, stop, above, "{load}", style)
+    above -= 1
+  }
+
+  if @shown.is_overdrawn(stop) {
+    layout.put_at_stop(edit frame, stop, above, "!", styles.warning)
+  }
+}
+
+fn Chart.draw_counts(self, edit frame: Frame, layout: Layout, stop: Size) {
+  count = @shown.counts[stop]
+  for row, (people, counted) in [(count.on, @raw[stop].on), (count.off, @raw[stop].off)] {
+    style = if people == counted { styles.plain } else { styles.changed }
+    layout.put_at_stop(edit frame, stop, layout.axis + 1 + row, "{people}", style)
+  }
+}
