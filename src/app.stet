@@ -8,6 +8,9 @@ import ./runs { Percent }
 // How many of the feed's lines couldn't be read, and the latest of them.
 pub data Skipped { lines: Int, latest_line: Int, problem: feed.Problem }
 
+// A stop in one of the selected vehicle's runs.
+pub data Cursor { run: Size, stop: Size }
+
 // `totals` and `biases` are as of the last `review`, since they take a look at the whole fleet.
 pub type App {
   pub readonly fleet: Fleet,
@@ -17,7 +20,10 @@ pub type App {
   pub readonly lines_read: Int = 0,
   pub readonly skipped: Skipped? = none,
   pub feed_warning: Text? = none,
+  pub shows_raw: Bool = false,
   selected_id: Text? = none,
+  // While this is none, the cursor follows the vehicle's latest stop.
+  pinned: Cursor? = none,
 }
 
 pub fn App.new(max_correction: Percent, crowded_load: People) -> App {
@@ -55,10 +61,33 @@ pub fn App.vehicle(self) -> read Vehicle? { @fleet.vehicles[try @selected()] }
 pub fn App.select(edit self, at: Size) {
   if at == @selected() { return }
   @selected_id = @fleet.vehicles[at].id
+  @follow()
 }
 
 pub fn App.toggle_exclusion(edit self) {
   at = @selected() else return
   @fleet.set_excluded(at, not @fleet.vehicles[at].is_excluded)
   @review()
+}
+
+pub fn App.is_following(self) -> Bool { @pinned is none }
+
+pub fn App.follow(edit self) { @pinned = none }
+
+// `selected` has to be the selected vehicle.
+pub fn App.cursor_on(self, selected: Vehicle) -> Cursor {
+  @pinned else Cursor { run: selected.runs.size - 1, stop: selected.latest_run().stops.size - 1 }
+}
+
+pub fn App.move_by_stops(edit self, step: Int) {
+  selected = @vehicle() else return
+  cursor = @cursor_on(selected)
+  last_stop = selected.runs[cursor.run].stops.size - 1
+  @pinned = Cursor { ..cursor, stop: (cursor.stop + step).clamp(0, last_stop) }
+}
+
+pub fn App.move_by_runs(edit self, step: Int) {
+  selected = @vehicle() else return
+  run = @cursor_on(selected).run + step
+  if 0 <= run < selected.runs.size { @pinned = Cursor { run, stop: 0 } }
 }

@@ -67,6 +67,8 @@ fn split_trips(stops: [Stop], by_stop: [Count], loads: [People]) -> List<Trip> {
   trips
 }
 
+pub fn Profile.peak(self) -> People { @loads.max() else panic("a run has a stop") }
+
 // Whether more people got off at this stop than the counts say were aboard.
 pub fn Profile.is_overdrawn(self, stop: Size) -> Bool {
   arriving = if stop == 0 { 0 } else { @loads[stop - 1] }

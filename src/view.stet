@@ -3,9 +3,10 @@ import extra/term_ui as ui
 import ./app { App }
 import ./fleet { Vehicle }
 import ./profile
+import ./run_panel
 import ./styles
 
-const key_help = "↑↓ bus  x exclude  q quit"
+const key_help = "↑↓ bus  ←→ stop  [ ] run  f follow  r raw  x exclude  q quit"
 
 const vehicle_columns = [
   ui.TableColumn { title: "Bus", width: :at_most(12) },
@@ -17,7 +18,10 @@ pub fn show(edit app: App) {
   handle_keys(edit app)
   header(app)
   if app.selected() is some(selected) {
-    vehicle_list(edit app, selected)
+    ui.row(() => {
+      vehicle_list(edit app, selected)
+      if app.vehicle() is some(vehicle) { run_panel.show(app, vehicle) }
+    })
   } else {
     ui.panel("", height: :fill, () => ui.label("Waiting for the first door counts."))
   }
@@ -27,6 +31,12 @@ pub fn show(edit app: App) {
 }
 
 fn handle_keys(edit app: App) {
+  if ui.is_pressed(:left) { app.move_by_stops(-1) }
+  if ui.is_pressed(:right) { app.move_by_stops(1) }
+  if ui.is_pressed(:char('[')) { app.move_by_runs(-1) }
+  if ui.is_pressed(:char(']')) { app.move_by_runs(1) }
+  if ui.is_pressed(:char('f')) { app.follow() }
+  if ui.is_pressed(:char('r')) { app.shows_raw = not app.shows_raw }
   if ui.is_pressed(:char('x')) { app.toggle_exclusion() }
   if ui.is_pressed(:char('q')) { ui.quit() }
 }

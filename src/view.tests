@@ -3,6 +3,7 @@ import extra/tui { Frame }
 import ./samples { two_buses }
 
 const down = "\x1b[B"
+const left = "\x1b[D"
 
 type Screen { app: App, session: ui.Session }
 
@@ -49,10 +50,59 @@ test "the selection stays on its vehicle when another is listed above it" {
 test "a biased door is named beside its vehicle" {
   var screen = Screen.new("5,out,Depot,20 0,0 0,\n5,out,Quay,0 0,2 14,yes\n".repeat(3))
   expect ui.highlighted_text(screen.frame()).contains("door 2")
+  expect screen.press("").contains("Door 2 likely misses exits: short in 3 of 3 runs")
 }
 
 test "bad lines are reported, and the rest are still read" {
   var screen = Screen.new("nonsense\n7,out,Depot,-1,0,\n{two_buses}")
   text = screen.press("")
   expect text.contains("2 lines skipped. Line 2: expected a count") and text.contains("Riders: 65")
+}
+
+test "a provisional profile is corrected and redrawn when the bus empties" {
+  var screen = Screen.new("7,out,Depot,19,0,\n7,out,Market,0,21,")
+  before = screen.press("")
+  expect before.contains("Provisional")
+  expect before.contains("▲ Market: 0 on, 21 off, 0 aboard, too many off")
+
+  screen.receive("7,out,Quay,0,0,yes")
+  after = screen.press(left)
+  expect after.contains("Corrected: 20 riders") and after.contains("changed by 2 (5.0%)")
+  expect after.contains("▲ Market: 0 on, 21→20 off, 0 aboard ")
+  expect screen.press(left).contains("▲ Depot: 19→20 on, 0 off, 20 aboard")
+  expect screen.press("r").contains("▲ Depot: 19 on, 0 off, 19 aboard")
+}
+
+test "a linked trip says who stayed aboard, and a crowded stretch is named" {
+  var screen = Screen.new(two_buses)
+  text = screen.press("")
+  expect text.contains("Trip back: 6 boarded, 12 already aboard")
+  expect text.contains("Crowded: Market to Quay (56)")
+
+  screen.receive("7,out,Depot,50,0,")
+  expect screen.press("").contains("Crowded: Depot onward (50)")
+}
+
+test "a rejected run can be studied while counts arrive, until f is pressed" {
+  var screen = Screen.new(two_buses)
+  _ = screen.press("{down}[")
+  screen.receive("12,down,Bridge,1 0,0 0,")
+  text = screen.press("")
+  expect text.contains("Rejected: over the 10% limit") and text.contains("▲ Mill: 20 on, 0 off")
+  expect text.contains("Counted 20 on, 5 off; would change by 15 (60.0%)")
+  expect screen.press("f").contains("▲ Bridge: 1 on, 0 off, 10 aboard")
+}
+
+test "any keys work at any size, and no load is negative" (
+  choices: List<u8>,
+  columns: u8,
+  rows: u8,
+) {
+  var screen = Screen.new("{two_buses}12,down,Bridge,0,40,", (columns % 120, rows % 40))
+  _ = screen.frame()
+  for choice in choices.first_items(30) {
+    events = screen.session.active_events()
+    screen.session.send_event(events[choice % events.size])
+    expect not screen.frame().text().contains("-")
+  }
 }

@@ -1,0 +1,108 @@
+// The panel that shows one run of the selected vehicle.
+import extra/term_ui as ui
+import extra/tui { Style }
+import ./app { App }
+import ./bias { Bias }
+import ./chart { Chart }
+import ./counts { Count, People }
+import ./fleet { Vehicle }
+import ./profile { Profile }
+import ./runs { Run }
+import ./styles
+
+pub fn show(app: App, vehicle: Vehicle) {
+  cursor = app.cursor_on(vehicle)
+  run = vehicle.runs[cursor.run]
+  raw = profile.provisional(run)
+  best = profile.best_known(run)
+  shown = if app.shows_raw { raw } else { best }
+  chart = Chart {
+    shown,
+    raw: raw.counts,
+    cursor: cursor.stop,
+    crowded_load: app.crowded_load,
+    // One scale serves both profiles, so that they can be compared.
+    top_load: max(app.crowded_load, max(raw.peak(), best.peak())),
+    bar_style: bar_style(run, app.shows_raw),
+  }
+
+  excluded = if vehicle.is_excluded { " (excluded)" } else { "" }
+  following = if app.is_following() { ", following" } else { "" }
+  title = "Bus {vehicle.id}{excluded}, run {cursor.run + 1} of {vehicle.runs.size}{following}"
+  ui.panel(title, width: :fill, () => {
+    ui.label(verdict(app, run), style: Style { ..chart.bar_style, bold: true })
+    ui.label(discrepancy(run, counts.total(raw.counts)))
+    ui.canvas((edit frame) => chart.draw(edit frame))
+    ui.label(stop_details(run, shown, raw.counts[cursor.stop], cursor.stop))
+    ui.label(trip_details(shown, cursor.stop))
+    crowding(run, shown, app.crowded_load)
+    if app.biases.get(vehicle.id) is some(found) {
+      ui.label(describe(found), style: styles.warning)
+    }
+  })
+}
+
+fn bar_style(run: Run, shows_raw: Bool) -> Style {
+  match run.status {
+    :under_way => styles.provisional
+    :corrected(_, _) => if shows_raw { styles.provisional } else { styles.corrected }
+    :rejected(_) => styles.rejected
+  }
+}
+
+fn verdict(app: App, run: Run) -> Text {
+  match run.status {
+    :under_way => "Provisional until the bus is empty"
+    :corrected(_, _) if app.shows_raw => "Before correction (r shows the corrected run)"
+    :corrected(_, _) => "Corrected: {run.riders().with_noun("rider", "riders")}"
+    :rejected(_) => "Rejected: over the {app.fleet.max_correction}% limit. Raw counts are kept"
+  }
+}
+
+fn discrepancy(run: Run, counted: Count) -> Text {
+  text = "Counted {counted.on} on, {counted.off} off"
+  match run.status {
+    :under_way | :corrected(_, 0) => text
+    :corrected(_, change) => "{text}; changed by {share_of(change, counted)}"
+    :rejected(change) => "{text}; would change by {share_of(change, counted)}"
+  }
+}
+
+// This rounds up, so that a rejected run never seems to be within the limit.
+fn share_of(change: People, counted: Count) -> Text {
+  tenths = (change * 1000).ceil_div(counted.on + counted.off)
+  "{change} ({tenths / 10}.{tenths % 10}%)"
+}
+
+fn stop_details(run: Run, shown: Profile, counted: Count, stop: Size) -> Text {
+  on = with_original(shown.counts[stop].on, counted.on)
+  off = with_original(shown.counts[stop].off, counted.off)
+  note = if shown.is_overdrawn(stop) { ", too many off" } else { "" }
+  "▲ {run.stops[stop].name}: {on} on, {off} off, {shown.loads[stop]} aboard{note}"
+}
+
+fn with_original(people: People, counted: People) -> Text {
+  if people == counted { "{people}" } else { "{counted}→{people}" }
+}
+
+fn trip_details(shown: Profile, stop: Size) -> Text {
+  trip = shown.trips.first_where(each => stop < each.end) else panic("every stop is in a trip")
+  stayed = if trip.first > 0 { ", {trip.stayed_aboard} already aboard" } else { "" }
+  "Trip {trip.name}: {trip.boarded} boarded{stayed}"
+}
+
+// A stretch lasts until the stop after the last one that the bus left crowded.
+fn crowding(run: Run, shown: Profile, crowded_load: People) {
+  stretches = shown.crowded_stretches(crowded_load).map(stretch => {
+    until = if run.stops.get(stretch.end) is some(stop) { "to {stop.name}" } else { "onward" }
+    "{run.stops[stretch.first].name} {until} ({stretch.peak})"
+  })
+
+  if stretches.is_empty() { return ui.label("Not crowded", style: styles.muted) }
+  ui.label("Crowded: {stretches.join(", ")}", style: styles.crowded)
+}
+
+fn describe(found: Bias) -> Text {
+  evidence = "short in {found.shortfall.short_runs} of {found.shortfall.runs} runs"
+  "Door {found.door + 1} likely misses {found.shortfall.side.name}: {evidence}"
+}
