@@ -55,9 +55,7 @@ pub fn Fleet.set_excluded(edit self, at: Size, is_excluded: Bool) {
 }
 
 pub fn Fleet.totals(self) -> Totals {
-  claim result.riders == @vehicles.sum(vehicle => {
-    if vehicle.is_excluded { 0 } else { vehicle.runs.sum(run => corrected_boardings(run)) }
-  })
+  claim result.riders == @included_riders()
 
   var sum = Totals {}
   for vehicle in @vehicles {
@@ -85,6 +83,12 @@ pub fn Vehicle.totals(self) -> Totals {
   }
 
   sum
+}
+
+pub spec fn Fleet.included_riders(self) -> Int {
+  @vehicles.sum(vehicle => {
+    if vehicle.is_excluded { 0 } else { vehicle.runs.sum(run => corrected_boardings(run)) }
+  })
 }
 
 spec fn corrected_boardings(run: Run) -> Int {

@@ -1,5 +1,10 @@
 // Reads a file line by line while another program adds to it.
+import codec
 import io
+import sha256 { Sha256 }
+
+// Identifies the part of a file that has been read.
+pub data Bookmark { bytes: Size, sha256: Text }
 
 // The file no longer holds what was read from it.
 pub data Rewritten {}
@@ -11,7 +16,8 @@ pub Rewritten is Shown {
 // `position` is the end of `last_line` in the file, and `buffer[used..]` is what comes after it.
 pub type Follower {
   path: Path,
-  position: Size = 0,
+  pub readonly position: Size = 0,
+  hash: Sha256 = Sha256.new(),
   last_line: List<u8> = [],
   buffer: List<u8> = [],
   used: Size = 0,
@@ -27,7 +33,12 @@ pub fn Follower.next_line(edit self) -> List<u8>? {
   @last_line = @buffer[@used..@used + size]
   @used += size
   @position += size
+  @hash.add(@last_line)
   @last_line
+}
+
+pub fn Follower.bookmark(self) -> Bookmark {
+  Bookmark { bytes: @position, sha256: codec.hex(@hash.digest()) }
 }
 
 pub fn Follower.is_in_mid_line(self) -> Bool {

@@ -19,6 +19,7 @@ test "each line is read once, wherever the writer pauses" {
   io.save("feed", text)
   expect early + reader.ready_lines() == ["one\n", "\n", "two\r\n", "three\n"]
   expect not reader.is_in_mid_line()
+  expect reader.bookmark() == Bookmark { bytes: text.size, sha256: codec.hex(sha256.sha256(text)) }
 }
 
 test "a line can be longer than one read" {
