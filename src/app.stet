@@ -20,6 +20,7 @@ pub type App {
   pub readonly lines_read: Int = 0,
   pub readonly skipped: Skipped? = none,
   pub feed_warning: Text? = none,
+  pub save_warning: Text? = none,
   pub shows_raw: Bool = false,
   selected_id: Text? = none,
   // While this is none, the cursor follows the vehicle's latest stop.
@@ -66,7 +67,11 @@ pub fn App.select(edit self, at: Size) {
 
 pub fn App.toggle_exclusion(edit self) {
   at = @selected() else return
-  @fleet.set_excluded(at, not @fleet.vehicles[at].is_excluded)
+  @set_excluded(at, not @fleet.vehicles[at].is_excluded)
+}
+
+pub fn App.set_excluded(edit self, at: Size, is_excluded: Bool) {
+  @fleet.set_excluded(at, is_excluded)
   @review()
 }
 

@@ -2,6 +2,7 @@
 //
 // Follows a feed of door counts on the terminal until the analyst quits.
 import cli
+import error
 import io
 import screen_io { ScreenIo }
 import terminal
@@ -13,16 +14,20 @@ import ./view
 
 type CrowdedLoad = Int where it >= 1
 
-// Shows the passenger loads of the buses whose door counts are in FEED.
+// Shows bus loads from the door counts in FEED, and saves FOLDER/totals.json.
 data Options {
   feed: cli.File,
+  folder: cli.File,
   crowded: CrowdedLoad = 50,     // highlight loads of this many people or more
   max_correction: Percent = 10,  // reject a run if more than this share of its counts has to change
 }
 
-Options is cli.Cli { feed as "FEED", max_correction as "--max-correction PERCENT" }
+Options is cli.Cli {
+  feed as "FEED", folder as "FOLDER", max_correction as "--max-correction PERCENT"
+}
 
 const read_interval = 100ms
+const save_interval = 1s
 
 // How long the program has to finish after a signal such as SIGTERM.
 const time_to_stop = 5s
@@ -32,6 +37,7 @@ fn run_on_screen(edit state: Monitor) -> ui.Ending {
     // `ui.run` would copy the whole fleet's counts at every key.
     ui.run_without_undo((edit provider) => with ui.View = edit provider {
       if ui.every("read", read_interval) { state.read_feed(monitor.batch_lines) }
+      if ui.every("save", save_interval) { state.autosave() }
       view.show(edit state.app)
     })
   })
@@ -41,15 +47,26 @@ fn run_on_screen(edit state: Monitor) -> ui.Ending {
   ending
 }
 
-fn main() -> u8 {
-  options = cli.read<Options>("busload") catch e { return cli.report(e) }
-  _ = io.open(options.feed.path()) catch e { return io.report(1, "busload: {e}") }
+fn run(options: Options) -> ui.Ending {
+  // A mistyped name is refused here, before anything is created.
+  _ = io.open(options.feed.path())
 
-  var state = Monitor.new(App.new(options.max_correction, options.crowded), options.feed.path())
-  ending = run_on_screen(edit state) catch e {
-    return io.report(1, "busload: can't use the terminal: {e}")
+  folder = options.folder.path()
+  io.make_folders(folder)
+  _lock = io.lock("{folder}/", 0s) catch io.Error { reason: :busy, .. } {
+    fail error.other("another monitor is saving to that folder")
   }
 
+  fresh = App.new(options.max_correction, options.crowded)
+  var state = Monitor.open(fresh, options.feed.path(), folder)
+  ending = run_on_screen(edit state) catch e { fail error.other("can't use the terminal: {e}") }
+  state.save() catch e { fail error.other("can't save the totals: {e}") }
+  ending
+}
+
+fn main() -> u8 {
+  options = cli.read<Options>("busload") catch e { return cli.report(e) }
+  ending = run(options) catch e { return io.report(1, "busload: {e}") }
   match ending {
     :quit => 0
     :interrupted => 130  // as a shell reports Ctrl-C

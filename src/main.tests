@@ -10,7 +10,7 @@ fn disk_with_feed() -> FakeDisk {
   disk
 }
 
-with Env = FakeEnv { vars: Map(), arguments: ["feed.csv"] },
+with Env = FakeEnv { vars: Map(), arguments: ["feed.csv", "out"] },
   Fs, Disk, FileInfo, FileControl = disk_with_feed(),
   Log = FakeLog.new(),
   Signals = FakeSignals.new(),
@@ -47,4 +47,17 @@ test "it says so if there's no terminal" {
 test "it says so if the feed is missing" {
   io.remove("feed.csv")
   expect main() == 1 and Log.lines.any(line => line.contains("no such file"))
+}
+
+test "an exclusion is saved however the program ends" {
+  run_as_written()
+  Stdin.after(300ms, "x")
+  match each("quit", "interrupt", "signal") {
+    "quit" => Stdin.after(400ms, "q")
+    "interrupt" => Stdin.after(400ms, "\x03")
+    else => Signals.after(400ms, :term)
+  }
+
+  _ = main()
+  expect io.read_text("out/totals.json").contains("\"excluded\": [\n    \"7\"\n")
 }

@@ -1,14 +1,48 @@
 // Connects the app to its files.
+import error
+import io
+import json
 import ./app { App }
-import ./follower { Follower }
+import ./follower { Bookmark, Follower }
+import ./snapshot { Snapshot }
 
 // A long feed is read in batches, so that keys are answered meanwhile.
 pub const batch_lines = 20_000
 
-pub type Monitor { pub app: App, feed: Follower }
+// `saved` is what the file at `totals_path` is known to hold.
+pub type Monitor { pub app: App, feed: Follower, totals_path: Path, saved: Snapshot? = none }
 
-pub fn Monitor.new(take app: App, feed_path: Path) -> Monitor {
-  Monitor { app, feed: Follower.new(feed_path) }
+// Carries on from the totals in `folder`, if it has any.
+pub fn Monitor.open(take app: App, feed_path: Path, folder: Path) -> Monitor {
+  var opened = Monitor { app, feed: Follower.new(feed_path), totals_path: "{folder}/totals.json" }
+  bytes = io.read(opened.totals_path) catch io.Error { reason: :missing, .. } { return opened }
+  earlier = json.decode_saved<Snapshot>(bytes) catch e {
+    fail error.other("totals.json is damaged: {e}")
+  }
+
+  opened.catch_up(earlier.feed)
+  for id in earlier.excluded {
+    at = opened.app.fleet.find(id)
+      else fail error.other("totals.json excludes {id}, which isn't in the feed")
+    opened.app.set_excluded(at, true)
+  }
+
+  opened
+}
+
+// Totals that came from other counts can't be worked out again, so they mustn't be overwritten.
+fn Monitor.catch_up(edit self, bookmark: Bookmark) {
+  var lines = List<List<u8>>()
+  while @feed.position < bookmark.bytes {
+    lines.push(@feed.next_line() else break)
+    if lines.size == batch_lines { @app.add_lines(replace(edit lines, [])) }
+  }
+
+  if @feed.bookmark() != bookmark {
+    fail error.other("totals.json was made from a different feed, so choose another folder")
+  }
+
+  @app.add_lines(lines)
 }
 
 // A failure is shown on the screen, and the next call tries again.
@@ -29,4 +63,20 @@ pub fn Monitor.read_feed(edit self, max_lines: Size) {
   }
 
   @app.add_lines(lines)
+}
+
+pub fn Monitor.save(edit self) {
+  current = Snapshot.new(@app.fleet, @feed.bookmark(), @app.skipped?.lines else 0)
+  if current == @saved { return }
+
+  // A save that fails may still have replaced the file.
+  @saved = none
+  io.save(@totals_path, json.pretty(json.encode(current)) + "\n")
+  @saved = current
+}
+
+// A failure is shown on the screen, and the next call tries again.
+pub fn Monitor.autosave(edit self) {
+  @app.save_warning = none
+  @save() catch e { @app.save_warning = "Not saved: {e}" }
 }

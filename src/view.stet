@@ -92,5 +92,6 @@ fn warnings(app: App) {
     ui.label("{skipped.lines.with_noun("line", "lines")} skipped. {latest}", style: styles.warning)
   }
 
+  if app.save_warning is some(warning) { ui.label(warning, style: styles.warning) }
   if app.feed_warning is some(warning) { ui.label(warning, style: styles.warning) }
 }

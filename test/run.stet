@@ -27,7 +27,7 @@ fn main() {
   }
 
   io.save("feed.csv", "7,out,Depot,21,0,\n")
-  :started(child) = exec.start("{program} feed.csv", options) else panic("it didn't start")
+  :started(child) = exec.start("{program} feed.csv out", options) else panic("it didn't start")
   terminal = Exec.stream(child, :input) else panic("it has no terminal")
   var screen = tui.Pane.new(80, 24, 0)
   wait_for(terminal, edit screen, "line 1")
@@ -38,4 +38,5 @@ fn main() {
   // Read to the end, since it can't end while the terminal's buffer is full.
   while tasks.limit_waits(10s, () => terminal.next()) is not none {}
   if not exec.wait_for_end(child) is :exited(0) { panic("it didn't end cleanly") }
+  if not io.read_text("out/totals.json").contains(`"riders": 20`) { panic("it didn't save") }
 }
