@@ -21,6 +21,7 @@ pub type App {
   pub readonly skipped: Skipped? = none,
   pub feed_warning: Text? = none,
   pub save_warning: Text? = none,
+  pub is_paused: Bool = false,
   pub shows_raw: Bool = false,
   selected_id: Text? = none,
   // While this is none, the cursor follows the vehicle's latest stop.

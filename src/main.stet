@@ -18,6 +18,7 @@ type CrowdedLoad = Int where it >= 1
 data Options {
   feed: cli.File,
   folder: cli.File,
+  replay: Bool,                  // read the feed slowly, to watch a recorded day
   crowded: CrowdedLoad = 50,     // highlight loads of this many people or more
   max_correction: Percent = 10,  // reject a run if more than this share of its counts has to change
 }
@@ -27,16 +28,19 @@ Options is cli.Cli {
 }
 
 const read_interval = 100ms
+const replay_interval = 250ms
 const save_interval = 1s
 
 // How long the program has to finish after a signal such as SIGTERM.
 const time_to_stop = 5s
 
-fn run_on_screen(edit state: Monitor) -> ui.Ending {
+fn run_on_screen(edit state: Monitor, is_replay: Bool) -> ui.Ending {
+  interval = if is_replay { replay_interval } else { read_interval }
+  lines = if is_replay { 1 } else { monitor.batch_lines }
   (ending, received) = terminal.full_screen(time_to_stop, screen => with ScreenIo = screen.io() {
     // `ui.run` would copy the whole fleet's counts at every key.
     ui.run_without_undo((edit provider) => with ui.View = edit provider {
-      if ui.every("read", read_interval) { state.read_feed(monitor.batch_lines) }
+      if not state.app.is_paused and ui.every("read", interval) { state.read_feed(lines) }
       if ui.every("save", save_interval) { state.autosave() }
       view.show(edit state.app)
     })
@@ -59,7 +63,10 @@ fn run(options: Options) -> ui.Ending {
 
   fresh = App.new(options.max_correction, options.crowded)
   var state = Monitor.open(fresh, options.feed.path(), folder)
-  ending = run_on_screen(edit state) catch e { fail error.other("can't use the terminal: {e}") }
+  ending = run_on_screen(edit state, options.replay) catch e {
+    fail error.other("can't use the terminal: {e}")
+  }
+
   state.save() catch e { fail error.other("can't save the totals: {e}") }
   ending
 }

@@ -109,3 +109,16 @@ test "a feed that's cut short is reported, and followed again once it's back" wi
     expect shows(process, "Riders: 74 ") and quit(process) == 0
   })
 }
+
+test "a replay goes line by line, and Space holds it" with scenarios {
+  with_feed(() => {
+    process = start_command("--replay feed.csv out", has_terminal: true)
+    scenarios.wait(600ms)
+    process.type_text(" ")
+    scenarios.wait(5s)
+    expect shows(process, "Paused") and shows(process, "line 2") and saved().totals.riders == 0
+
+    process.type_text(" ")
+    expect shows(process, "Riders: 65 ") and quit(process) == 0
+  })
+}

@@ -6,7 +6,7 @@ import ./profile
 import ./run_panel
 import ./styles
 
-const key_help = "↑↓ bus  ←→ stop  [ ] run  f follow  r raw  x exclude  q quit"
+const key_help = "↑↓ bus  ←→ stop  [ ] run  f follow  r raw  x exclude  Space pause  q quit"
 
 const vehicle_columns = [
   ui.TableColumn { title: "Bus", width: :at_most(12) },
@@ -38,6 +38,7 @@ fn handle_keys(edit app: App) {
   if ui.is_pressed(:char('f')) { app.follow() }
   if ui.is_pressed(:char('r')) { app.shows_raw = not app.shows_raw }
   if ui.is_pressed(:char('x')) { app.toggle_exclusion() }
+  if ui.is_pressed(:char(' ')) { app.is_paused = not app.is_paused }
   if ui.is_pressed(:char('q')) { ui.quit() }
 }
 
@@ -48,6 +49,7 @@ fn header(app: App) {
     ui.label("Riders: {app.totals.riders.with_commas()}", style: styles.heading)
     ui.label("Runs: {runs}")
     if excluded > 0 { ui.label("Excluded: {excluded}") }
+    if app.is_paused { ui.label("Paused", style: styles.warning) }
     ui.label("line {app.lines_read}", style: styles.muted, align: :right, width: :fill)
   })
 }
