@@ -36,3 +36,17 @@ test "a stop's count is that of all its doors" {
   expect Run.new(Stop { trip: "out", name: "Quay", doors }).raw_counts()
     == [Count { on: 6, off: 6 }]
 }
+
+type Few = Int where 0 <= it <= 12
+
+// Any correction has to fill the deepest dip below zero, and then bring the last load to zero.
+test "no run is charged with more correction than it needs" (raw: List<(Few, Few)>) {
+  var load = 0, lowest = 0
+  for (on, off) in raw {
+    load += on - off
+    lowest = min(lowest, load)
+  }
+
+  status = judge(raw.map(((on, off)) => Count { on, off }), 100)
+  expect status is :corrected(_, change) and change == load - 2 * lowest
+}
