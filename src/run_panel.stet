@@ -10,6 +10,8 @@ import ./profile { Profile }
 import ./runs { Run }
 import ./styles
 
+const max_run_marks = 7
+
 pub fn show(app: App, vehicle: Vehicle) {
   cursor = app.cursor_on(vehicle)
   run = vehicle.runs[cursor.run]
@@ -30,7 +32,11 @@ pub fn show(app: App, vehicle: Vehicle) {
   following = if app.is_following() { ", following" } else { "" }
   title = "Bus {vehicle.id}{excluded}, run {cursor.run + 1} of {vehicle.runs.size}{following}"
   ui.panel(title, width: :fill, () => {
-    ui.label(verdict(app, run), style: Style { ..chart.bar_style, bold: true })
+    ui.row(gap: 1, () => {
+      ui.label(verdict(app, run), style: Style { ..chart.bar_style, bold: true }, width: :fill)
+      run_marks(vehicle, cursor.run)
+    })
+
     ui.label(discrepancy(run, counts.total(raw.counts)))
     ui.canvas((edit frame) => chart.draw(edit frame))
     ui.label(stop_details(run, shown, raw.counts[cursor.stop], cursor.stop))
@@ -40,6 +46,22 @@ pub fn show(app: App, vehicle: Vehicle) {
       ui.label(describe(found), style: styles.warning)
     }
   })
+}
+
+// How the runs on each side of this one ended, so that a rejected one is easy to find.
+fn run_marks(vehicle: Vehicle, current: Size) {
+  count = min(vehicle.runs.size, max_run_marks)
+  first = (current - count / 2).clamp(0, vehicle.runs.size - count)
+  for at in first..first + count {
+    run = vehicle.runs[at]
+    mark = match run.status {
+      :under_way => "○"
+      :corrected(_, _) => "✓"
+      :rejected(_) => "✗"
+    }
+
+    ui.label(mark, style: Style { ..bar_style(run, false), underline: at == current })
+  }
 }
 
 fn bar_style(run: Run, shows_raw: Bool) -> Style {
@@ -53,9 +75,9 @@ fn bar_style(run: Run, shows_raw: Bool) -> Style {
 fn verdict(app: App, run: Run) -> Text {
   match run.status {
     :under_way => "Provisional until the bus is empty"
-    :corrected(_, _) if app.shows_raw => "Before correction (r shows the corrected run)"
+    :corrected(_, _) if app.shows_raw => "Raw counts (r shows the correction)"
     :corrected(_, _) => "Corrected: {run.riders().with_noun("rider", "riders")}"
-    :rejected(_) => "Rejected: over the {app.fleet.max_correction}% limit. Raw counts are kept"
+    :rejected(_) => "Rejected: over {app.fleet.max_correction}%, raw counts kept"
   }
 }
 

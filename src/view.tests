@@ -88,8 +88,9 @@ test "a rejected run can be studied while counts arrive, until f is pressed" {
   _ = screen.press("{down}[")
   screen.receive("12,down,Bridge,1 0,0 0,")
   text = screen.press("")
-  expect text.contains("Rejected: over the 10% limit") and text.contains("▲ Mill: 20 on, 0 off")
-  expect text.contains("Counted 20 on, 5 off; would change by 15 (60.0%)")
+  expect text.contains("Rejected: over 10%, raw counts kept")
+    and text.contains("▲ Mill: 20 on, 0 off")
+  expect text.contains("Counted 20 on, 5 off; would change by 15 (60.0%)") and text.contains("✗ ○")
   expect screen.press("f").contains("▲ Bridge: 1 on, 0 off, 10 aboard")
 }
 
