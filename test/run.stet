@@ -16,6 +16,24 @@ fn wait_for(terminal: net.Conn, edit screen: tui.Pane, text: Str) {
   }
 }
 
+// 1,000 buses make 20 runs of 30 stops. Each run counts 31 on and 29 off, so it has 30 riders.
+fn city_day() -> Text {
+  var feed = ""
+  for run in 0..20 {
+    for stop in 0..30 {
+      counts = match stop {
+        0 => "3,0,"
+        29 => "0,1,yes"
+        else => "1,1,"
+      }
+
+      for bus in 1000..2000 { feed.add("{bus},Trip {run},Stop {stop},{counts}\n") }
+    }
+  }
+
+  feed
+}
+
 fn main() {
   program = settings.program("PROGRAM") else panic("PROGRAM isn't set")
   options = exec.Start {
@@ -33,10 +51,13 @@ fn main() {
   wait_for(terminal, edit screen, "line 1")
   io.append_lines("feed.csv", "7,out,Quay,0,19,yes\n")
   wait_for(terminal, edit screen, "Riders: 20")
+  terminal.add("x".bytes)
+  io.append_lines("feed.csv", city_day())
+  wait_for(terminal, edit screen, "Riders: 600,000")
   terminal.add("q".bytes)
 
   // Read to the end, since it can't end while the terminal's buffer is full.
   while tasks.limit_waits(10s, () => terminal.next()) is not none {}
   if not exec.wait_for_end(child) is :exited(0) { panic("it didn't end cleanly") }
-  if not io.read_text("out/totals.json").contains(`"riders": 20`) { panic("it didn't save") }
+  if not io.read_text("out/totals.json").contains(`"riders": 600000,`) { panic("it didn't save") }
 }
