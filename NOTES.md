@@ -14,3 +14,19 @@
 5. A run that needs too much correction adds no riders to the totals, and its raw counts are kept.
 6. An excluded vehicle adds nothing to the saved totals, and including it again loses nothing.
 7. Stopping and starting again never counts a stop twice, or forgets a saved exclusion.
+
+## Other rules
+- A bus is taken to be empty before its first line. A run that's still under way adds nothing to the totals.
+- A load is the number aboard on leaving a stop, so someone may get on and off at the same stop.
+- A provisional load that would be negative starts again from zero.
+- A correction never puts a boarding, or an exit, at a stop where none was counted.
+- A vehicle is biased if its boardings, or its exits, fell short of the other by 5% or more in at least three, and at least two thirds, of its last ten finished runs that counted anyone. Rejected runs count.
+- The door that's blamed is the one whose share of that side is furthest below that on sound, included vehicles with as many doors. If there are none, it's a door that counted nobody, or else that side's busiest. This is an estimate, it names one door for a vehicle, and it doesn't affect the correction.
+- An exclusion covers all of a vehicle's runs, past and future.
+- The feed has no times. Each vehicle's lines are taken in order, and a repeated line is another stop.
+- A line is read once it ends in a line break. One that can't be read, as with a count over 65,535, is skipped and reported. If it would have ended a run, that run goes on to the next `yes`.
+- The feed may only grow. If the last line read is no longer in its place, reading stops with a warning until it is.
+- The program won't start if totals.json is damaged or was made from other counts (an edited feed too), or if another monitor is using the folder.
+- Changes are saved every second and on the way out. A failed save is shown and tried again, and if the last one fails, the exit code is 1.
+- Options aren't remembered, so a start with another `--max-correction` judges every run again.
+- If a run is too long for its numbers to fit, the chart shows only bars, and then scrolls.
