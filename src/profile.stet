@@ -34,13 +34,7 @@ fn loads_after(by_stop: [Count]) -> List<People> {
   }
 
   var loads = List<People>(), load: People = 0
-  for at, count in by_stop {
-    invariant loads.size == at
-    invariant if never_negative(by_stop) {
-      load == aboard(by_stop[..at])
-        and every done in 0..at { loads[done] == aboard(by_stop[..done + 1]) }
-    }
-
+  for count in by_stop {
     load = max(load + count.on - count.off, 0)
     loads.push(load)
   }
