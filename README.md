@@ -44,7 +44,7 @@ Proved:
 - Counts that already add up are accepted unchanged.
 - A run is rejected exactly when its correction is over the limit, and finishing a run never alters its raw counts.
 - The riders in the totals are just the corrected boardings of the vehicles that aren't excluded. Splitting a run into linked trips neither adds nor loses a boarding.
-- Excluding a vehicle changes nothing else in the fleet.
+- Excluding a vehicle changes none of its runs, and no other vehicle.
 
 Counts and loads, provisional ones included, have a type that holds only whole numbers from zero up. That range, and overflow, are checked at run time.
 

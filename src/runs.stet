@@ -31,6 +31,7 @@ pub fn Run.add(edit self, take stop: Stop) {
 pub fn Run.finish(edit self, max_correction: Percent) {
   claim @stops == old @stops
   claim @status is not :under_way
+  claim @status == judge(@raw_counts(), max_correction)
 
   @status = judge(@raw_counts(), max_correction)
 }
@@ -54,7 +55,7 @@ fn judge(raw: [Count], max_correction: Percent) -> Status {
       and adds_up(fixed)
       and change == distance(raw, fixed)
       and change * 100 <= allowed
-    :rejected(change) => change * 100 > allowed
+    :rejected(change) => change == distance(raw, correction.correct(raw)) and change * 100 > allowed
     :under_way => false
   }
 
