@@ -25,6 +25,16 @@ pub type Follower {
 
 pub fn Follower.new(path: Path) -> Follower { Follower { path } }
 
+// A pipe is refused, since waiting on it would freeze the screen, and it can't be read twice.
+pub fn open_plain_file(path: Path) -> io.File {
+  file = io.open(path)
+  match file.stat().kind {
+    :file => file
+    :folder => fail file.error(:is_folder)
+    else => fail file.error(:not_file)
+  }
+}
+
 // Returns none if no whole line is ready. One with no line break may still be being written.
 pub fn Follower.next_line(edit self) -> List<u8>? {
   if not @buffer[@used..].has('\n') { @refill() }
@@ -47,7 +57,7 @@ pub fn Follower.is_in_mid_line(self) -> Bool {
 
 // The file is opened each time, so that a writer may replace it with a longer copy.
 fn Follower.refill(edit self) {
-  file = io.open(@path)
+  file = open_plain_file(@path)
   if file.read_exact(@position - @last_line.size, @last_line.size) != @last_line {
     fail Rewritten {}
   }

@@ -8,6 +8,7 @@ import screen_io { ScreenIo }
 import terminal
 import extra/term_ui as ui
 import ./app { App }
+import ./follower
 import ./monitor { Monitor }
 import ./runs { Percent }
 import ./view
@@ -53,7 +54,7 @@ fn run_on_screen(edit state: Monitor, is_replay: Bool) -> ui.Ending {
 
 fn run(options: Options) -> ui.Ending {
   // A mistyped name is refused here, before anything is created.
-  _ = io.open(options.feed.path())
+  _ = follower.open_plain_file(options.feed.path())
 
   folder = options.folder.path()
   io.make_folders(folder)

@@ -61,3 +61,10 @@ test "an exclusion is saved however the program ends" {
   _ = main()
   expect io.read_text("out/totals.json").contains("\"excluded\": [\n    \"7\"\n")
 }
+
+test "a feed that isn't a plain file is refused, and nothing is created" {
+  io.remove("feed.csv")
+  io.make_folders("feed.csv")
+  expect main() == 1 and not io.exists("out")
+  expect Log.lines.any(line => line.contains("folder"))
+}
