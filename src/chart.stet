@@ -68,7 +68,7 @@ fn Layout.put_at_stop(self, edit frame: Frame, stop: Size, row: Int, text: Str, 
 
 // This rounds up, so that one passenger can be told from none.
 fn Chart.height_in_eighths(self, layout: Layout, load: People) -> Int {
-  (load * layout.bar_rows * 8).ceil_div(@top_load)
+  load.mul_div(layout.bar_rows * 8, @top_load, :ceiling) else panic("no load is above the top one")
 }
 
 fn Chart.draw_scale(self, edit frame: Frame, layout: Layout) {

@@ -10,7 +10,9 @@ fn with_feed(scene: fn()) {
   scenarios.run(program.main, autostart: false, files: [("feed.csv", two_buses)], scene)
 }
 
-fn start() -> HostProcess { start_command("feed.csv out", has_terminal: true) }
+fn start(options: Str = "") -> HostProcess {
+  start_command("{options} feed.csv out", has_terminal: true)
+}
 
 fn shows(process: HostProcess, text: Str) -> Bool {
   becomes_true(3s, () => {
@@ -112,7 +114,7 @@ test "a feed that's cut short is reported, and followed again once it's back" wi
 
 test "a replay goes line by line, and Space holds it" with scenarios {
   with_feed(() => {
-    process = start_command("--replay feed.csv out", has_terminal: true)
+    process = start("--replay")
     scenarios.wait(600ms)
     process.type_text(" ")
     scenarios.wait(5s)
@@ -120,5 +122,19 @@ test "a replay goes line by line, and Space holds it" with scenarios {
 
     process.type_text(" ")
     expect shows(process, "Riders: 65 ") and quit(process) == 0
+  })
+}
+
+// Bus 7 leaves its first two stops with 33 and 56 aboard.
+test "--crowded sets the load that's highlighted, however large it is" with scenarios {
+  (load, verdict) = each(
+    (33, "Crowded: Depot to Quay (56)"),
+    (56, "Crowded: Market to Quay (56)"),
+    (57, "Not crowded"),
+    (Int.max_value(), "Not crowded"),
+  )
+  with_feed(() => {
+    process = start("--crowded {load}")
+    expect shows(process, verdict) and quit(process) == 0
   })
 }
