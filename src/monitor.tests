@@ -1,6 +1,7 @@
 // These tests run the whole program, often more than once, on a simulated machine.
 import extra/tui
 import server/scenarios { HostProcess, becomes_true, read_file, start_command, write_file }
+import ./fleet { Totals }
 import ./main as program
 import ./samples { two_buses }
 
@@ -136,5 +137,60 @@ test "--crowded sets the load that's highlighted, however large it is" with scen
   with_feed(() => {
     process = start("--crowded {load}")
     expect shows(process, verdict) and quit(process) == 0
+  })
+}
+
+// Bus 7's run needs a correction of 3.1%, and bus 12's needs one of 60%.
+test "each start judges every run again, by its own --max-correction" with scenarios {
+  starts = [
+    ("--max-correction 60", 60, Totals { riders: 73, corrected_runs: 2 }),
+    ("--max-correction 59", 59, Totals { riders: 65, corrected_runs: 1, rejected_runs: 1 }),
+    ("--max-correction 3", 3, Totals { rejected_runs: 2 }),
+    ("", 10, Totals { riders: 65, corrected_runs: 1, rejected_runs: 1 }),
+  ]
+  with_feed(
+    () => for (options, limit, totals) in starts {
+      process = start(options)
+      expect shows(process, "Riders: {totals.riders}  Runs: {totals.corrected_runs} corrected")
+      expect quit(process) == 0
+      expect saved().totals == totals and saved().max_correction_percent == limit
+      expect saved().rejected.size == totals.rejected_runs
+    }
+  )
+}
+
+test "without --crowded, 50 aboard is crowded and 49 isn't" with scenarios {
+  with_feed(() => {
+    write_file("feed.csv", "7,out,Depot,49,0,\n7,out,Market,1,0,\n")
+    process = start()
+    expect shows(process, "Crowded: Market onward (50)") and quit(process) == 0
+  })
+}
+
+test "an option that's out of range is refused, and nothing is saved" with scenarios {
+  options = each("--crowded 0", "--max-correction 101", "--max-correction=-1")
+  with_feed(() => {
+    expect start(options).wait_for_exit(3s) == 2 and read_file("out/totals.json") is none
+  })
+}
+
+test "skipped lines are saved, and aren't counted again at the next start" with scenarios {
+  two_bad = "vehicle,trip,stop,on,off,empty\nnonsense\n\n{two_buses}7,out,Depot,65536,0,\n"
+  with_feed(
+    () => for (feed, skipped) in [(two_bad, 2), (two_bad + "more nonsense\n", 3)] {
+      write_file("feed.csv", feed)
+      process = start()
+      expect shows(process, "{skipped} lines skipped") and quit(process) == 0
+      expect saved().skipped_lines == skipped and saved().totals.riders == 65
+    }
+  )
+}
+
+test "a run whose last line is skipped goes on to the next yes" with scenarios {
+  with_feed(() => {
+    write_file("feed.csv", "7,out,Depot,20,0,\n7,out,Quay,x,0,yes\n7,back,Depot,0,20,yes\n")
+    process = start()
+    expect shows(process, "1 line skipped. Line 2") and quit(process) == 0
+    expect saved().totals == Totals { riders: 20, corrected_runs: 1 }
   })
 }
