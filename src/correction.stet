@@ -1,5 +1,5 @@
 // Corrects the counts of a run that is known to start and end empty.
-import ./counts { Count, People, aboard, adds_up, never_negative }
+import ./counts { Count, People, aboard, adds_up, invents_nobody, never_negative }
 
 // Spreads the discrepancy over the whole run. If the load still dips below zero, the bus is taken
 // to have been empty at the lowest point, and the parts on each side are corrected separately.
@@ -7,6 +7,7 @@ pub fn correct(raw: [Count]) -> List<Count> {
   claim result.size == raw.size
   claim adds_up(result)
   claim if adds_up(raw) { result == raw }
+  claim invents_nobody(raw, result)
   claim terminates
   decreases raw.size
 
@@ -19,6 +20,7 @@ pub fn correct(raw: [Count]) -> List<Count> {
 fn spread_discrepancy(raw: [Count]) -> List<Count> {
   claim result.size == raw.size and aboard(result) == 0
   claim if aboard(raw) == 0 { result == raw }
+  claim invents_nobody(raw, result)
 
   counted = counts.total(raw)
   if counted.on == counted.off { return raw }
@@ -43,6 +45,9 @@ fn harmonic_mean(a: People, b: People) -> People {
 fn share_out(people: People, weights: [People]) -> List<People> {
   proved require people == 0 or weights.sum() > 0
   claim result.size == weights.size and result.sum() == people
+  claim every at in 0..weights.size {
+    is_fair_share(result[at], people, weights[at], weights.sum())
+  }
 
   if people == 0 { return List.filled(weights.size, 0) }
 
@@ -51,6 +56,7 @@ fn share_out(people: People, weights: [People]) -> List<People> {
   for at, weight in weights {
     invariant shares.size == at and 0 <= carry < whole
     invariant shares.sum() * whole + carry == people * weights[..at].sum() + whole / 2
+    invariant every done in 0..at { is_fair_share(shares[done], people, weights[done], whole) }
 
     due = i128(people) * weight + carry
     shares.push(Int(due / whole))
@@ -58,6 +64,11 @@ fn share_out(people: People, weights: [People]) -> List<People> {
   }
 
   shares
+}
+
+// A share is less than one person away from `people * weight / whole`.
+spec fn is_fair_share(share: Int, people: Int, weight: Int, whole: Int) -> Bool {
+  if weight == 0 { share == 0 } else { (share * whole - people * weight).abs() < whole }
 }
 
 // The number of stops after which the load is furthest below zero, if it ever is below.

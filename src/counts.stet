@@ -19,3 +19,10 @@ pub spec fn never_negative(counts: [Count]) -> Bool {
 
 // These could be the true counts of a run that starts and ends empty.
 pub spec fn adds_up(counts: [Count]) -> Bool { never_negative(counts) and aboard(counts) == 0 }
+
+// No stop has a boarding, or an exit, unless one was counted there.
+pub spec fn invents_nobody(raw: [Count], fixed: [Count]) -> Bool {
+  raw.size == fixed.size and every at in 0..raw.size {
+    (raw[at].on > 0 or fixed[at].on == 0) and (raw[at].off > 0 or fixed[at].off == 0)
+  }
+}
