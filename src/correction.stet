@@ -1,5 +1,10 @@
 // Corrects the counts of a run that is known to start and end empty.
-import ./counts { Count, People, aboard, adds_up, invents_nobody, never_negative }
+part proofs/correction
+
+import ./counts {
+  Count, People, aboard, adds_up, distance, invents_nobody, least_change, lowest_load,
+  never_negative,
+}
 
 // Spreads the discrepancy over the whole run. If the load still dips below zero, the bus is taken
 // to have been empty at the lowest point, and the parts on each side are corrected separately.
@@ -8,12 +13,26 @@ pub fn correct(raw: [Count]) -> List<Count> {
   claim adds_up(result)
   claim if adds_up(raw) { result == raw }
   claim invents_nobody(raw, result)
+  claim distance(raw, result) == least_change(raw)
+  claim every other: List<Count> {
+    if other.size == raw.size and adds_up(other) { distance(raw, result) <= distance(raw, other) }
+  } by {
+    none_is_closer(raw, other)
+  }
+
   claim terminates
   decreases raw.size
 
   balanced = spread_discrepancy(raw)
-  split = lowest_dip(balanced) else return balanced
-  correct(raw[..split]) + correct(raw[split..])
+  split = lowest_dip(balanced) else {
+    proof one_way_is_least(raw, balanced)
+    return balanced
+  }
+
+  fixed = correct(raw[..split]) + correct(raw[split..])
+  proof splitting_costs_nothing(raw, balanced, split)
+  proof distance_of_parts(raw, fixed, split)
+  fixed
 }
 
 // Brings boardings and exits to one total, with every count moving by about the same fraction.
@@ -21,6 +40,7 @@ fn spread_discrepancy(raw: [Count]) -> List<Count> {
   claim result.size == raw.size and aboard(result) == 0
   claim if aboard(raw) == 0 { result == raw }
   claim invents_nobody(raw, result)
+  claim only_lightens(raw, result) or only_lightens(result, raw)
 
   counted = counts.total(raw)
   if counted.on == counted.off { return raw }
@@ -35,6 +55,7 @@ fn spread_discrepancy(raw: [Count]) -> List<Count> {
 fn harmonic_mean(a: People, b: People) -> People {
   require a > 0 or b > 0
   claim if a == 0 or b == 0 { result == 0 }
+  claim min(a, b) <= result <= max(a, b)
 
   both = i128(a) + b
   Int((2 * i128(a) * b + both / 2) / both)
@@ -47,6 +68,14 @@ fn share_out(people: People, weights: [People]) -> List<People> {
   claim result.size == weights.size and result.sum() == people
   claim every at in 0..weights.size {
     is_fair_share(result[at], people, weights[at], weights.sum())
+  }
+
+  claim if people <= weights.sum() {
+    every at in 0..weights.size { result[at] <= weights[at] }
+  }
+
+  claim if people >= weights.sum() {
+    every at in 0..weights.size { result[at] >= weights[at] }
   }
 
   if people == 0 { return List.filled(weights.size, 0) }
@@ -75,20 +104,28 @@ spec fn is_fair_share(share: Int, people: Int, weight: Int, whole: Int) -> Bool 
 fn lowest_dip(stops: [Count]) -> Size? {
   claim if result is none { never_negative(stops) }
   claim if result is some(made) { 0 < made <= stops.size and aboard(stops[..made]) < 0 }
+  claim if result is some(made) { aboard(stops[..made]) == lowest_load(stops) }
 
   var load = 0, lowest = 0
   var dip: Size? = none
   for at, count in stops {
     invariant load == aboard(stops[..at]) and lowest <= 0
+    invariant lowest == lowest_load(stops[..at])
     invariant if dip is none {
       lowest == 0 and every made in 0..=at { aboard(stops[..made]) >= 0 }
     }
 
-    invariant if dip is some(made) { 0 < made <= at and aboard(stops[..made]) < 0 }
+    invariant if dip is some(made) { 0 < made <= at and aboard(stops[..made]) == lowest < 0 }
 
     load += count.on - count.off
     if load < lowest { (lowest, dip) = (load, at + 1) }
   }
 
   dip
+}
+
+// No boarding is added and no exit is removed, so no change cancels another.
+spec fn only_lightens(from: [Count], to: [Count]) -> Bool {
+  from.size == to.size
+    and every at in 0..from.size { to[at].on <= from[at].on and to[at].off >= from[at].off }
 }

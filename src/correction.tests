@@ -45,3 +45,20 @@ test "each share is within one person of its exact value" (people: u16, drawn: L
     expect (share * whole - weights[at] * people).abs() < whole
   }
 }
+
+// Everyone boards before anyone leaves, so the run is never split.
+test "a run with no dip is scaled as a whole" (ons: List<u16>, offs: List<u16>) {
+  raw = ons.map(on => Count { on }) + offs.map(off => Count { off })
+  fixed = correct(raw)
+  counted = counts.total(raw)
+  riders = counts.total(fixed).on
+  for at, count in raw {
+    expect (fixed[at].on * counted.on - count.on * riders).abs() < max(counted.on, 1)
+    expect (fixed[at].off * counted.off - count.off * riders).abs() < max(counted.off, 1)
+  }
+}
+
+test "the riders are rounded to the nearest person" {
+  expect corrected([(2, 0), (0, 3)]) == [(2, 0), (0, 2)]  // 2.4
+  expect corrected([(2, 0), (0, 4)]) == [(3, 0), (0, 3)]  // 2.67
+}

@@ -26,3 +26,24 @@ pub spec fn invents_nobody(raw: [Count], fixed: [Count]) -> Bool {
     (raw[at].on > 0 or fixed[at].on == 0) and (raw[at].off > 0 or fixed[at].off == 0)
   }
 }
+
+// The number of boardings and exits that were added or removed.
+pub spec fn distance(raw: [Count], fixed: [Count]) -> Int {
+  require raw.size == fixed.size
+
+  range_list(0, raw.size).sum(at => {
+    (raw[at].on - fixed[at].on).abs() + (raw[at].off - fixed[at].off).abs()
+  })
+}
+
+// The lowest that the load ever is, counting the empty bus at the start.
+pub spec fn lowest_load(counts: [Count]) -> Int {
+  claim every stops in 0..=counts.size { result <= aboard(counts[..stops]) }
+  claim any stops in 0..=counts.size { result == aboard(counts[..stops]) }
+
+  if counts.is_empty() { return 0 }
+  min(lowest_load(counts[..counts.size - 1]), aboard(counts))
+}
+
+// Any correction has to fill the deepest dip below zero, and then bring the last load to zero.
+pub spec fn least_change(raw: [Count]) -> Int { aboard(raw) - 2 * lowest_load(raw) }

@@ -1,7 +1,7 @@
 // A run is all that a bus does from one time that it's known to be empty until the next. It may be
 // several linked trips.
 import ./correction
-import ./counts { Count, People, adds_up }
+import ./counts { Count, People, adds_up, distance }
 
 pub type Percent = Int where 0 <= it <= 100
 
@@ -66,14 +66,6 @@ fn judge(raw: [Count], max_correction: Percent) -> Status {
   counted = counts.total(raw)
   if change * 100 > max_correction * (counted.on + counted.off) { return :rejected(change) }
   :corrected(fixed, change)
-}
-
-spec fn distance(raw: [Count], fixed: [Count]) -> Int {
-  require raw.size == fixed.size
-
-  range_list(0, raw.size).sum(at => {
-    (raw[at].on - fixed[at].on).abs() + (raw[at].off - fixed[at].off).abs()
-  })
 }
 
 fn change_between(raw: [Count], fixed: [Count]) -> People {

@@ -39,14 +39,21 @@ test "a stop's count is that of all its doors" {
 
 type Few = Int where 0 <= it <= 12
 
+test "no run is charged with more correction than it needs" (
+  few: List<(Few, Few)>,
+  many: List<(u16, u16)>,
+) {
+  expect_least_change(few.map(((on, off)) => Count { on, off }))
+  expect_least_change(many.map(((on, off)) => Count { on, off }))
+}
+
 // Any correction has to fill the deepest dip below zero, and then bring the last load to zero.
-test "no run is charged with more correction than it needs" (raw: List<(Few, Few)>) {
+fn expect_least_change(raw: [Count]) {
   var load = 0, lowest = 0
-  for (on, off) in raw {
-    load += on - off
+  for count in raw {
+    load += count.on - count.off
     lowest = min(lowest, load)
   }
 
-  status = judge(raw.map(((on, off)) => Count { on, off }), 100)
-  expect status is :corrected(_, change) and change == load - 2 * lowest
+  expect judge(raw, 100) is :corrected(_, change) and change == load - 2 * lowest
 }
