@@ -1,7 +1,7 @@
 // A run is all that a bus does from one time that it's known to be empty until the next. It may be
 // several linked trips.
 import ./correction
-import ./counts { Count, People, adds_up, distance }
+import ./counts { Count, People, adds_up, distance, invents_nobody, least_change }
 
 pub type Percent = Int where 0 <= it <= 100
 
@@ -23,6 +23,7 @@ pub fn Run.new(take first: Stop) -> Run { Run { stops: [first], status: :under_w
 
 pub fn Run.add(edit self, take stop: Stop) {
   require @status is :under_way
+  claim @stops == old @stops + [old stop] and @status is :under_way
 
   @stops.push(stop)
 }
@@ -32,11 +33,24 @@ pub fn Run.finish(edit self, max_correction: Percent) {
   claim @stops == old @stops
   claim @status is not :under_way
   claim @status == judge(@raw_counts(), max_correction)
+  claim @is_judged_by(max_correction)
 
   @status = judge(@raw_counts(), max_correction)
 }
 
-pub fn Run.raw_counts(self) -> List<Count> { @stops.map(stop => counts.total(stop.doors)) }
+pub spec fn Run.is_judged_by(self, max_correction: Int) -> Bool {
+  is_right_verdict(@status, @raw_counts(), max_correction)
+}
+
+pub fn Run.raw_counts(self) -> List<Count> {
+  claim result.size == @stops.size
+  claim every at, stop in @stops {
+    result[at].on == stop.doors.sum(door => door.on)
+      and result[at].off == stop.doors.sum(door => door.off)
+  }
+
+  @stops.map(stop => counts.total(stop.doors))
+}
 
 // Each rider is counted where they boarded, however many trips they then stayed for.
 pub fn Run.riders(self) -> People {
@@ -49,23 +63,27 @@ pub fn Run.riders(self) -> People {
 }
 
 fn judge(raw: [Count], max_correction: Percent) -> Status {
-  spec allowed = max_correction * (raw.sum(count => count.on) + raw.sum(count => count.off))
-  claim match result {
-    :corrected(fixed, change) => fixed.size == raw.size
-      and adds_up(fixed)
-      and change == distance(raw, fixed)
-      and change * 100 <= allowed
-    :rejected(change) => change == distance(raw, correction.correct(raw)) and change * 100 > allowed
-    :under_way => false
-  }
-
   claim if adds_up(raw) { result is :corrected(fixed, _) and fixed == raw }
+  claim is_right_verdict(result, raw, max_correction)
 
   fixed = correction.correct(raw)
   change = change_between(raw, fixed)
   counted = counts.total(raw)
   if change * 100 > max_correction * (counted.on + counted.off) { return :rejected(change) }
   :corrected(fixed, change)
+}
+
+// A run is rejected just if no correction at all is within the limit.
+spec fn is_right_verdict(status: Status, raw: [Count], max_correction: Int) -> Bool {
+  allowed = max_correction * (raw.sum(count => count.on) + raw.sum(count => count.off))
+  match status {
+    :corrected(fixed, change) => adds_up(fixed)
+      and invents_nobody(raw, fixed)
+      and change == distance(raw, fixed) == least_change(raw)
+      and change * 100 <= allowed
+    :rejected(change) => change == least_change(raw) and change * 100 > allowed
+    :under_way => false
+  }
 }
 
 fn change_between(raw: [Count], fixed: [Count]) -> People {
