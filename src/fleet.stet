@@ -10,9 +10,13 @@ pub type Vehicle {
   pub readonly is_excluded: Bool = false,
 }
   claim @runs.size > 0
+  claim every at in 0..@runs.size - 1 { @runs[at].status is not :under_way }
 
-// The vehicles are in the order of their ids.
 pub type Fleet { pub readonly max_correction: Percent, pub readonly vehicles: List<Vehicle> = [] }
+  // The vehicles are in the order of their ids, so none is listed twice.
+  claim every later in 0..@vehicles.size {
+    every at in 0..later { comes_before(@vehicles[at].id, @vehicles[later].id) }
+  }
 
 pub data Totals { riders: People = 0, corrected_runs: Int = 0, rejected_runs: Int = 0 }
 
@@ -34,14 +38,24 @@ pub fn Fleet.record(edit self, take report: Report) {
 }
 
 pub fn Fleet.find(self, id: Str) -> Size? {
+  claim match result {
+    some(at) => at < @vehicles.size and @vehicles[at].id == id
+    none => every vehicle in @vehicles { vehicle.id != id }
+  }
+
   at = @position_for(id)
   if at < @vehicles.size and @vehicles[at].id == id { at } else { none }
 }
 
-// Shorter ids come first, so that numbers are in their usual order.
 fn Fleet.position_for(self, id: Str) -> Size {
-  @vehicles.partition_point(vehicle => (vehicle.id.size, vehicle.id[..]) < (id.size, id))
+  claim result <= @vehicles.size
+  claim every at, vehicle in @vehicles { comes_before(vehicle.id, id) == (at < result) }
+
+  @vehicles.partition_point(vehicle => comes_before(vehicle.id, id))
 }
+
+// Shorter ids come first, so that numbers are in their usual order.
+fn comes_before(id: Str, other: Str) -> Bool { (id.size, id) < (other.size, other) }
 
 pub fn Fleet.set_excluded(edit self, at: Size, is_excluded: Bool) {
   require at < @vehicles.size
