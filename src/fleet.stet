@@ -17,12 +17,27 @@ pub type Fleet { pub readonly max_correction: Percent, pub readonly vehicles: Li
   claim every later in 0..@vehicles.size {
     every at in 0..later { comes_before(@vehicles[at].id, @vehicles[later].id) }
   }
+  // Every finished run was corrected or rejected by its own raw counts, and by the one limit.
+  claim every vehicle in @vehicles {
+    every run in vehicle.runs {
+      run.status is :under_way or run.is_judged_by(@max_correction)
+    }
+  }
 
 pub data Totals { riders: People = 0, corrected_runs: Int = 0, rejected_runs: Int = 0 }
 
 pub fn Fleet.new(max_correction: Percent) -> Fleet { Fleet { max_correction } }
 
 pub fn Fleet.record(edit self, take report: Report) {
+  spec line = old report
+  claim is_recorded(line, (old self).runs_of(line.vehicle), @runs_of(line.vehicle))
+  claim every other: Text {
+    other == line.vehicle or @runs_of(other) == (old self).runs_of(other)
+  }
+
+  claim every each: Text { @excludes(each) == (old self).excludes(each) }
+  claim @max_correction == old @max_correction
+
   Report { vehicle: id, stop, ends_empty } = take report
   at = @position_for(id)
   if at < @vehicles.size and @vehicles[at].id == id {
@@ -35,6 +50,28 @@ pub fn Fleet.record(edit self, take report: Report) {
     edit made = @vehicles[at].runs
     made[made.size - 1].finish(@max_correction)
   }
+}
+
+// The finished runs are as they were. The stop is added to the run under way, or else starts a new
+// one, and that run ends just if the bus is empty.
+spec fn is_recorded(report: Report, before: [Run], after: [Run]) -> Bool {
+  latest = after.last() else return false
+  earlier = after[..after.size - 1]
+  if (latest.status is :under_way) == report.ends_empty { return false }
+
+  if before.last() is some(current) and current.status is :under_way {
+    earlier == before[..before.size - 1] and latest.stops == current.stops + [report.stop]
+  } else {
+    earlier == before and latest.stops == [report.stop]
+  }
+}
+
+spec fn Fleet.runs_of(self, id: Str) -> [Run] {
+  if @vehicles.first_where(vehicle => vehicle.id == id) is some(found) { found.runs } else { [] }
+}
+
+pub spec fn Fleet.excludes(self, id: Str) -> Bool {
+  any vehicle in @vehicles { vehicle.id == id and vehicle.is_excluded }
 }
 
 pub fn Fleet.find(self, id: Str) -> Size? {
@@ -59,7 +96,7 @@ fn comes_before(id: Str, other: Str) -> Bool { (id.size, id) < (other.size, othe
 
 pub fn Fleet.set_excluded(edit self, at: Size, is_excluded: Bool) {
   require at < @vehicles.size
-  claim @vehicles.size == (old @vehicles).size
+  claim @vehicles.size == (old @vehicles).size and @max_correction == old @max_correction
   claim @vehicles[at] == Vehicle { ..(old @vehicles)[at], is_excluded }
   claim every other in 0..@vehicles.size {
     other == at or @vehicles[other] == (old @vehicles)[other]
