@@ -106,7 +106,7 @@ pub fn Fleet.set_excluded(edit self, at: Size, is_excluded: Bool) {
 }
 
 pub fn Fleet.totals(self) -> Totals {
-  claim result.riders == @included_riders()
+  claim @has_totals(result)
 
   var sum = Totals {}
   for vehicle in @vehicles {
@@ -121,7 +121,7 @@ pub fn Fleet.totals(self) -> Totals {
 }
 
 pub fn Vehicle.totals(self) -> Totals {
-  claim result.riders == @runs.sum(run => corrected_boardings(run))
+  claim @has_totals(result)
 
   var sum = Totals {}
   for run in @runs {
@@ -136,11 +136,27 @@ pub fn Vehicle.totals(self) -> Totals {
   sum
 }
 
-pub spec fn Fleet.included_riders(self) -> Int {
-  @vehicles.sum(vehicle => {
-    if vehicle.is_excluded { 0 } else { vehicle.runs.sum(run => corrected_boardings(run)) }
-  })
+pub spec fn Fleet.included(self) -> [Vehicle] {
+  @vehicles.filter(vehicle => not vehicle.is_excluded)
 }
+
+pub spec fn Fleet.has_totals(self, totals: Totals) -> Bool {
+  totals.riders == @included().sum(vehicle => vehicle.riders())
+    and totals.corrected_runs == @included().sum(vehicle => vehicle.corrected_runs())
+    and totals.rejected_runs == @included().sum(vehicle => vehicle.rejected_runs())
+}
+
+pub spec fn Vehicle.has_totals(self, totals: Totals) -> Bool {
+  totals.riders == @riders()
+    and totals.corrected_runs == @corrected_runs()
+    and totals.rejected_runs == @rejected_runs()
+}
+
+spec fn Vehicle.riders(self) -> Int { @runs.sum(run => corrected_boardings(run)) }
+
+spec fn Vehicle.corrected_runs(self) -> Int { @runs.count(run => run.status is :corrected(_, _)) }
+
+pub spec fn Vehicle.rejected_runs(self) -> Int { @runs.count(run => run.status is :rejected(_)) }
 
 spec fn corrected_boardings(run: Run) -> Int {
   if run.status is :corrected(fixed, _) { fixed.sum(count => count.on) } else { 0 }

@@ -1,6 +1,6 @@
 // What's saved in totals.json.
 import json { Json }
-import ./fleet { Fleet, Totals }
+import ./fleet { Fleet, Totals, Vehicle }
 import ./follower { Bookmark }
 import ./runs { Percent, Stop }
 
@@ -24,7 +24,10 @@ pub data RejectedRun { vehicle: Text, run: Int, stops: List<Stop> }
 pub Snapshot is Json { is_saved = true }
 
 pub fn Snapshot.new(buses: Fleet, take feed: Bookmark, skipped_lines: Int) -> Snapshot {
-  claim result.totals.riders == buses.included_riders()
+  claim result.has_totals_of(buses)
+  claim are_rejected_runs_of(result.rejected, buses)
+  claim result.max_correction_percent == buses.max_correction
+  claim result.feed == old feed and result.skipped_lines == skipped_lines
   claim result.included.sum(each => each.totals.riders) == result.totals.riders
 
   var included = List<VehicleTotals>(), excluded = List<Text>()
@@ -49,6 +52,8 @@ pub fn Snapshot.new(buses: Fleet, take feed: Bookmark, skipped_lines: Int) -> Sn
 
 // An excluded vehicle's are kept too, since they're the evidence against it.
 fn rejected_runs(buses: Fleet) -> List<RejectedRun> {
+  claim are_rejected_runs_of(result, buses)
+
   var rejected = List<RejectedRun>()
   for vehicle in buses.vehicles {
     for at, run in vehicle.runs {
@@ -59,4 +64,33 @@ fn rejected_runs(buses: Fleet) -> List<RejectedRun> {
   }
 
   rejected
+}
+
+// Each vehicle is listed once, either with its own totals or as excluded.
+spec fn Snapshot.has_totals_of(self, buses: Fleet) -> Bool {
+  buses.has_totals(@totals)
+    and @excluded
+      == buses.vehicles.filter(vehicle => vehicle.is_excluded).map(vehicle => vehicle.id)
+    and @included.size == buses.included().size
+    and every at, vehicle in buses.included() {
+      @included[at].vehicle == vehicle.id and vehicle.has_totals(@included[at].totals)
+    }
+}
+
+// Every rejected run is listed with its raw counts, and there's no room for anything else.
+spec fn are_rejected_runs_of(listed: [RejectedRun], buses: Fleet) -> Bool {
+  listed.size == buses.vehicles.sum(vehicle => vehicle.rejected_runs())
+    and every vehicle in buses.vehicles {
+      every at, run in vehicle.runs {
+        if run.status is :rejected(_) { has_run(listed, vehicle, at) }
+      }
+    }
+}
+
+spec fn has_run(listed: [RejectedRun], vehicle: Vehicle, at: Int) -> Bool {
+  require 0 <= at < vehicle.runs.size
+
+  any kept in listed {
+    kept.vehicle == vehicle.id and kept.run == at + 1 and kept.stops == vehicle.runs[at].stops
+  }
 }
