@@ -12,10 +12,23 @@ pub data Trip { name: Text, first: Size, end: Size, stayed_aboard: People, board
 pub data Stretch { first: Size, end: Size, peak: People }
 
 // The profile by the raw counts.
-pub fn provisional(run: Run) -> Profile { from_counts(run.stops, run.raw_counts()) }
+pub fn provisional(run: Run) -> Profile {
+  claim result.counts == run.raw_counts() and result.follows_its_counts(run.stops)
+
+  from_counts(run.stops, run.raw_counts())
+}
 
 // The profile by the corrected counts, or by the raw ones if the run has no others.
 pub fn best_known(run: Run) -> Profile {
+  claim result.follows_its_counts(run.stops)
+  claim match run.status {
+    :corrected(fixed, _) => result.counts == fixed
+      and result.loads.last() == 0
+      and result.trips.sum(trip => trip.boarded) == fixed.sum(count => count.on)
+      and every at in 0..fixed.size { result.loads[at] == aboard(fixed[..at + 1]) }
+    :under_way | :rejected(_) => result.counts == run.raw_counts()
+  }
+
   if run.status is :corrected(fixed, _) { from_counts(run.stops, fixed) } else { provisional(run) }
 }
 
@@ -28,7 +41,7 @@ fn from_counts(stops: [Stop], take by_stop: List<Count>) -> Profile {
 // If more people leave than were counted aboard, some boardings were missed, so the provisional
 // load starts again from zero.
 fn loads_after(by_stop: [Count]) -> List<People> {
-  claim result.size == by_stop.size
+  claim are_loads_of(result, by_stop)
   claim if never_negative(by_stop) {
     every at in 0..by_stop.size { result[at] == aboard(by_stop[..at + 1]) }
   }
@@ -45,6 +58,7 @@ fn loads_after(by_stop: [Count]) -> List<People> {
 fn split_trips(stops: [Stop], by_stop: [Count], loads: [People]) -> List<Trip> {
   require stops.size == by_stop.size == loads.size
   claim result.sum(trip => trip.boarded) == by_stop.sum(count => count.on)
+  claim are_trips_of(result, stops, by_stop, loads)
 
   var trips = List<Trip>()
   for at, stop in stops {
@@ -84,4 +98,31 @@ pub fn Profile.crowded_stretches(self, crowded_load: People) -> List<Stretch> {
   }
 
   stretches
+}
+
+spec fn Profile.follows_its_counts(self, stops: [Stop]) -> Bool {
+  are_loads_of(@loads, @counts) and are_trips_of(@trips, stops, @counts, @loads)
+}
+
+spec fn are_loads_of(loads: [People], by_stop: [Count]) -> Bool {
+  loads.size == by_stop.size and every at, count in by_stop {
+    loads[at] == max(load_arriving(loads, at) + count.on - count.off, 0)
+  }
+}
+
+spec fn load_arriving(loads: [People], stop: Int) -> Int { loads.get(stop - 1) else 0 }
+
+// Each stop is in one trip, which starts with the load that the trip before it left, and counts
+// only the boardings at its own stops.
+spec fn are_trips_of(trips: [Trip], stops: [Stop], by_stop: [Count], loads: [People]) -> Bool {
+  stops.size == by_stop.size
+    and (trips.last()?.end else 0) == stops.size
+    and every at, trip in trips {
+      trip.first == (trips.get(at - 1)?.end else 0)
+        and trip.first < trip.end <= stops.size
+        and trips.get(at - 1)?.name != trip.name
+        and trip.stayed_aboard == load_arriving(loads, trip.first)
+        and trip.boarded == by_stop[trip.first..trip.end].sum(count => count.on)
+        and every stop in trip.first..trip.end { stops[stop].trip == trip.name }
+    }
 }
