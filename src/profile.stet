@@ -86,6 +86,16 @@ pub fn Profile.is_overdrawn(self, stop: Size) -> Bool {
 pub fn is_crowded(load: People, crowded_load: People) -> Bool { load >= crowded_load }
 
 pub fn Profile.crowded_stretches(self, crowded_load: People) -> List<Stretch> {
+  claim every at, load in @loads {
+    (load >= crowded_load) == any stretch in result { stretch.first <= at < stretch.end }
+  }
+
+  claim every at in 1..result.size { result[at - 1].end < result[at].first }
+  claim every stretch in result {
+    stretch.first < stretch.end <= @loads.size
+      and @loads[stretch.first..stretch.end].max() == stretch.peak
+  }
+
   var stretches = List<Stretch>()
   for at, load in @loads {
     if not is_crowded(load, crowded_load) { continue }
