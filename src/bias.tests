@@ -78,3 +78,95 @@ test "errors that go both ways aren't a bias" {
 test "runs with no passengers are no evidence" {
   expect find_all(samples.fleet_from("1,a,Depot,0,0,yes\n".repeat(5))).is_empty()
 }
+
+// One run of two stops, with a count for each door.
+fn run_lines(vehicle: Str, ons: Str, offs: Str) -> Text {
+  nobody = ons.words().map(_ => "0").join(" ")
+  "{vehicle},out,Depot,{ons},{nobody},\n{vehicle},out,Quay,{nobody},{offs},yes\n"
+}
+
+fn bias_of_bus_1(lines: Str) -> Bias? { find_all(samples.fleet_from(lines)).get("1") }
+
+test "a shortfall of 5% is a bias, and one just under it isn't" {
+  seen = each(950, 951)
+  side = each(Side.all)
+  run = match side {
+    :boardings => run_lines("1", "{seen}", "1000")
+    :exits => run_lines("1", "1000", "{seen}")
+  }
+
+  found = bias_of_bus_1(run.repeat(3))?.shortfall
+  if seen == 950 {
+    expect found == Shortfall { side, short_runs: 3, runs: 3 }
+  } else {
+    expect found is none
+  }
+}
+
+// Each letter is a run, oldest first: short of exits, rejected, good, empty or under way.
+fn short_runs_among(history: Str) -> (Size, Size)? {
+  lines = history.bytes.map(letter => match letter {
+    's' => run_lines("1", "20", "19")
+    'r' => run_lines("1", "20", "1")
+    'g' => run_lines("1", "20", "20")
+    'e' => run_lines("1", "0", "0")
+    'u' => "1,out,Depot,20,0,\n"
+    else => panic("that isn't a kind of run")
+  })
+
+  found = try bias_of_bus_1(lines.join(""))
+  (found.shortfall.short_runs, found.shortfall.runs)
+}
+
+test short_runs_among {
+  "ss"            => none
+  "ssu"           => none
+  "ssr"           => (3, 3)
+  "sssg"          => (3, 4)
+  "sssgg"         => none
+  "ssssgg"        => (4, 6)
+  "sssssggg"      => none
+  "ssseeeeeeeeee" => (3, 3)
+  "gsssssssggg"   => (7, 10)
+  "sssssssgggg"   => none
+}
+
+// Bus 1's exits are short. Beside the first of these peers its rear door looks bad, and beside the
+// second its front door does.
+const short_of_exits = run_lines("1", "100 0", "50 30").repeat(3)
+const even_peer = run_lines("2", "100 0", "50 50")
+const front_peer = run_lines("3", "1000 0", "700 300")
+
+test "the door that's blamed is the one furthest below its peers" {
+  expect bias_of_bus_1(short_of_exits + even_peer)?.door == 1
+  expect bias_of_bus_1(short_of_exits + front_peer)?.door == 0
+}
+
+test "an excluded vehicle is no peer, but its own bias is still found" {
+  var buses = samples.fleet_from(short_of_exits + even_peer + front_peer)
+  expect find_all(buses).get("1")?.door == 0
+
+  buses.set_excluded(2, true)
+  expect find_all(buses).get("1")?.door == 1
+
+  buses.set_excluded(0, true)
+  expect find_all(buses).get("1")?.door == 1
+}
+
+test "a vehicle that's biased, or has other doors, is no peer" {
+  unlike =
+    each(run_lines("3", "1000 0", "700 100").repeat(3), run_lines("3", "1000 0 0", "700 300 0"))
+  expect bias_of_bus_1(short_of_exits + even_peer + unlike)?.door == 1
+}
+
+test "with no peer and no dead door, the short side's busiest door is blamed" {
+  expect bias_of_bus_1(run_lines("1", "100 0 0", "10 50 20").repeat(3))?.door == 1
+  expect bias_of_bus_1(run_lines("1", "10 20 50", "0 100 0").repeat(3))?.door == 2
+}
+
+test "only the last ten runs decide which door is blamed" {
+  long_ago = run_lines("1", "9000 0", "0 4500")
+  recent = run_lines("1", "100 0", "50 30")
+  expect bias_of_bus_1(long_ago + recent.repeat(9) + even_peer)?.door == 0
+  expect bias_of_bus_1(long_ago + recent.repeat(10) + even_peer)?.door == 1
+}
