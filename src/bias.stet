@@ -21,6 +21,9 @@ data Evidence { doors: List<Count>, shortfall: Shortfall? }
 
 // The result is by vehicle id.
 pub fn find_all(buses: Fleet) -> Map<Text, Bias> {
+  // Which of its doors is blamed is only tested.
+  claim every vehicle in buses.vehicles { result.has(vehicle.id) == is_biased(vehicle) }
+
   evidence = buses.vehicles.map(vehicle => gather(vehicle))
 
   // What the sound vehicles counted between them, by their number of doors.
@@ -33,6 +36,10 @@ pub fn find_all(buses: Fleet) -> Map<Text, Bias> {
 
   var found = Map<Text, Bias>()
   for at, own in evidence {
+    invariant every each, vehicle in buses.vehicles {
+      found.has(vehicle.id) == (each < at and is_biased(vehicle))
+    }
+
     shortfall = own.shortfall else continue
     door = match usual.get(own.doors.size) {
       some(peers) => furthest_below(own.doors, peers, shortfall.side)
@@ -47,9 +54,17 @@ pub fn find_all(buses: Fleet) -> Map<Text, Bias> {
 
 // Rejected runs count too, since the worst doors get every run rejected.
 fn gather(vehicle: Vehicle) -> Evidence {
+  claim (result.shortfall is not none) == is_biased(vehicle)
+
   var doors = List<Count>(), run_totals = List<Count>()
-  for run in reverse vehicle.runs {
-    if run_totals.size == recent_runs { break }
+  for at, run in reverse vehicle.runs {
+    invariant as_seen(run_totals) == latest_with_people(vehicle.runs[at..], 10)
+
+    if run_totals.size == recent_runs {
+      proof older_runs_are_ignored(vehicle.runs, at, 10)
+      break
+    }
+
     if run.status is :under_way { continue }
 
     by_door = door_totals(run)
@@ -63,6 +78,9 @@ fn gather(vehicle: Vehicle) -> Evidence {
 }
 
 fn persistent_shortfall(run_totals: [Count]) -> Shortfall? {
+  proved require every counted in run_totals { counted.on + counted.off > 0 }
+  claim (result is not none) == keeps_falling_short(as_seen(run_totals))
+
   for side in Side.all {
     short_runs = run_totals.count(counted => falls_short(counted, side))
     if short_runs >= min_short_runs and 3 * short_runs >= 2 * run_totals.size {
@@ -96,12 +114,18 @@ fn silent_or_busiest(doors: [Count], side: Side) -> Size {
 }
 
 fn door_totals(run: Run) -> List<Count> {
+  claim result.sum(door => door.on) == seen_on(run).on
+  claim result.sum(door => door.off) == seen_on(run).off
+
   var by_door = List<Count>()
   for stop in run.stops { add_by_door(edit by_door, stop.doors) }
   by_door
 }
 
 fn add_by_door(edit sums: List<Count>, doors: [Count]) {
+  claim sums.sum(door => door.on) == (old sums).sum(door => door.on) + doors.sum(door => door.on)
+  claim sums.sum(door => door.off) == (old sums).sum(door => door.off) + doors.sum(door => door.off)
+
   sums.grow_to(doors.size, Count {})
   for door, counted in doors {
     sums[door].on += counted.on
@@ -114,4 +138,46 @@ fn Side.part_of(self, counted: Count) -> People {
     :boardings => counted.on
     :exits => counted.off
   }
+}
+
+// This is the rule in NOTES.md. It has its own numbers, so that it checks the constants too.
+spec fn is_biased(vehicle: Vehicle) -> Bool {
+  opaque
+
+  keeps_falling_short(latest_with_people(vehicle.runs, 10))
+}
+
+spec fn keeps_falling_short(recent: [Seen]) -> Bool {
+  few_on = recent.count(seen => 100 * seen.on <= 95 * seen.off)
+  few_off = recent.count(seen => 100 * seen.off <= 95 * seen.on)
+  short_runs = max(few_on, few_off)
+  short_runs >= 3 and 3 * short_runs >= 2 * recent.size
+}
+
+// A run's raw boardings and exits.
+spec data Seen { on: Int, off: Int }
+
+spec fn as_seen(totals: [Count]) -> [Seen] { totals.map(sum => Seen { on: sum.on, off: sum.off }) }
+
+// What was seen on each of the latest finished runs that counted anyone, newest first.
+spec fn latest_with_people(made: [Run], limit: Int) -> [Seen] {
+  oldest = made.first() else return []
+  later = latest_with_people(made[1..], limit)
+  seen = seen_on(oldest)
+  if later.size == limit or oldest.status is :under_way or seen.on + seen.off == 0 { return later }
+  later + [seen]
+}
+
+spec fn seen_on(run: Run) -> Seen {
+  Seen {
+    on: run.stops.sum(stop => stop.doors.sum(door => door.on)),
+    off: run.stops.sum(stop => stop.doors.sum(door => door.off)),
+  }
+}
+
+proof fn older_runs_are_ignored(made: [Run], at: Int, limit: Int) {
+  require 0 <= at < made.size and latest_with_people(made[at + 1..], limit).size == limit
+  claim latest_with_people(made, limit) == latest_with_people(made[at + 1..], limit)
+
+  if at > 0 { older_runs_are_ignored(made[1..], at - 1, limit) }
 }
