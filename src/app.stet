@@ -27,8 +27,18 @@ pub type App {
   // While this is none, the cursor follows the vehicle's latest stop.
   pinned: Cursor? = none,
 }
+  // No other module ever sees totals or biases that are out of date.
+  claim every method except [add_line] {
+    if are_current(old @totals, old @biases, old @fleet) { are_current(@totals, @biases, @fleet) }
+  }
+  // Nothing in the feed, and no other key, changes which vehicles are excluded.
+  claim every method except [toggle_exclusion, set_excluded] {
+    every id: Text { @fleet.excludes(id) == (old @fleet).excludes(id) }
+  }
 
 pub fn App.new(max_correction: Percent, crowded_load: People) -> App {
+  claim are_current(result.totals, result.biases, result.fleet)
+
   App { fleet: Fleet.new(max_correction), crowded_load }
 }
 
@@ -53,6 +63,10 @@ fn App.add_line(edit self, line: [u8]) {
 fn App.review(edit self) {
   @totals = @fleet.totals()
   @biases = bias.find_all(@fleet)
+}
+
+spec fn are_current(totals: Totals, biases: Map<Text, Bias>, buses: Fleet) -> Bool {
+  buses.has_totals(totals) and bias.are_found_in(biases, buses)
 }
 
 // The selected vehicle's place in the fleet, which changes as others start to report.

@@ -21,8 +21,7 @@ data Evidence { doors: List<Count>, shortfall: Shortfall? }
 
 // The result is by vehicle id.
 pub fn find_all(buses: Fleet) -> Map<Text, Bias> {
-  // Which of its doors is blamed is only tested.
-  claim every vehicle in buses.vehicles { result.has(vehicle.id) == is_biased(vehicle) }
+  claim are_found_in(result, buses)
 
   evidence = buses.vehicles.map(vehicle => gather(vehicle))
 
@@ -138,6 +137,11 @@ fn Side.part_of(self, counted: Count) -> People {
     :boardings => counted.on
     :exits => counted.off
   }
+}
+
+// Which of a vehicle's doors is blamed is only tested.
+pub spec fn are_found_in(biases: Map<Text, Bias>, buses: Fleet) -> Bool {
+  every vehicle in buses.vehicles { biases.has(vehicle.id) == is_biased(vehicle) }
 }
 
 // This is the rule in NOTES.md. It has its own numbers, so that it checks the constants too.
