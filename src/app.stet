@@ -86,6 +86,12 @@ pub fn App.toggle_exclusion(edit self) {
 }
 
 pub fn App.set_excluded(edit self, at: Size, is_excluded: Bool) {
+  require at < @fleet.vehicles.size
+  claim every id: Text {
+    @fleet.excludes(id)
+      == if id == (old @fleet).vehicles[at].id { is_excluded } else { (old @fleet).excludes(id) }
+  }
+
   @fleet.set_excluded(at, is_excluded)
   @review()
 }

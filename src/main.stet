@@ -13,6 +13,10 @@ import ./monitor { Monitor }
 import ./runs { Percent }
 import ./view
 
+// Nothing else writes a file, so the claims on `Monitor.save` cover all that's saved.
+claim never uses files except [files.read, io.make_folders, io.lock, monitor.write_totals]
+claim never uses monitor.write_totals except [Monitor.save]
+
 type CrowdedLoad = Int where it >= 1
 
 // Shows bus loads from the door counts in FEED, and saves FOLDER/totals.json.

@@ -14,6 +14,13 @@ pub type Monitor { pub app: App, feed: Follower, totals_path: Path, saved: Snaps
 
 // Carries on from the totals in `folder`, if it has any.
 pub fn Monitor.open(take app: App, feed_path: Path, folder: Path) -> Monitor {
+  // It only starts if every exclusion that it read is back in force.
+  claim if succeeds {
+    every json.decode_saved<Snapshot>(_) returned kept {
+      every id in kept.excluded { result.app.fleet.excludes(id) }
+    }
+  }
+
   var opened = Monitor { app, feed: Follower.new(feed_path), totals_path: "{folder}/totals.json" }
   bytes = io.read(opened.totals_path) catch io.Error { reason: :missing, .. } { return opened }
   earlier = json.decode_saved<Snapshot>(bytes) catch e {
@@ -21,7 +28,9 @@ pub fn Monitor.open(take app: App, feed_path: Path, folder: Path) -> Monitor {
   }
 
   opened.catch_up(earlier.feed)
-  for id in earlier.excluded {
+  for done, id in earlier.excluded {
+    invariant every each in earlier.excluded[..done] { opened.app.fleet.excludes(each) }
+
     at = opened.app.fleet.find(id)
       else fail error.other("totals.json excludes {id}, which isn't in the feed")
     opened.app.set_excluded(at, true)
@@ -66,13 +75,27 @@ pub fn Monitor.read_feed(edit self, max_lines: Size) {
 }
 
 pub fn Monitor.save(edit self) {
+  claim before write_totals(_, written) { written.describes((old self).app.fleet) }
+  claim if succeeds { @saved is some(kept) and kept.describes(@app.fleet) }
+
+  // Totals are only taken to be saved once they've been written.
+  claim if @saved is some(kept) {
+    if write_totals called { write_totals(totals: kept) returned _ } else { old @saved == kept }
+  }
+
   current = Snapshot.new(@app.fleet, @feed.bookmark(), @app.skipped?.lines else 0)
   if current == @saved { return }
 
   // A save that fails may still have replaced the file.
   @saved = none
-  io.save(@totals_path, json.pretty(json.encode(current)) + "\n")
+  write_totals(@totals_path, current)
   @saved = current
+}
+
+fn write_totals(path: Path, totals: Snapshot) {
+  claim if succeeds { io.save returned _ }
+
+  io.save(path, json.pretty(json.encode(totals)) + "\n")
 }
 
 // A failure is shown on the screen, and the next call tries again.

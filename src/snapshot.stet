@@ -24,9 +24,7 @@ pub data RejectedRun { vehicle: Text, run: Int, stops: List<Stop> }
 pub Snapshot is Json { is_saved = true }
 
 pub fn Snapshot.new(buses: Fleet, take feed: Bookmark, skipped_lines: Int) -> Snapshot {
-  claim result.has_totals_of(buses)
-  claim are_rejected_runs_of(result.rejected, buses)
-  claim result.max_correction_percent == buses.max_correction
+  claim result.describes(buses)
   claim result.feed == old feed and result.skipped_lines == skipped_lines
   claim result.included.sum(each => each.totals.riders) == result.totals.riders
 
@@ -64,6 +62,12 @@ fn rejected_runs(buses: Fleet) -> List<RejectedRun> {
   }
 
   rejected
+}
+
+pub spec fn Snapshot.describes(self, buses: Fleet) -> Bool {
+  @has_totals_of(buses)
+    and are_rejected_runs_of(@rejected, buses)
+    and @max_correction_percent == buses.max_correction
 }
 
 // Each vehicle is listed once, either with its own totals or as excluded.
