@@ -1,10 +1,17 @@
 // These tests run the whole program, often more than once, on a simulated machine.
+import codec
+import sha256
 import extra/tui
 import server/scenarios { HostProcess, becomes_true, read_file, start_command, write_file }
+import ./counts { Count }
+import ./feed { Report }
 import ./fleet { Totals }
 import ./main as program
+import ./runs { Stop }
 import ./samples { two_buses }
 
+const up = "\x1b[A"
+const down = "\x1b[B"
 const last_stop = "12,down,Mill,0 0,2 7,yes\n"
 
 fn with_feed(scene: fn()) {
@@ -192,5 +199,93 @@ test "a run whose last line is skipped goes on to the next yes" with scenarios {
     process = start()
     expect shows(process, "1 line skipped. Line 2") and quit(process) == 0
     expect saved().totals == Totals { riders: 20, corrected_runs: 1 }
+  })
+}
+
+test "totals that exclude an unknown vehicle are left alone" with scenarios {
+  with_feed(() => {
+    first = start()
+    expect shows(first, "Riders: 65 ") and quit(first) == 0
+    write_file("out/totals.json", json.encode(Snapshot { ..saved(), excluded: ["8"] }))
+    expect is_refused("excludes 8") and saved().excluded == ["8"]
+  })
+}
+
+test "whatever fails during a start or a save, the next start loses nothing" with scenarios {
+  with_feed(() => {
+    first = start()
+    expect shows(first, "Riders: 65 ")
+    first.type_text("x")
+    expect quit(first) == 0
+    write_file("feed.csv", two_buses + last_stop)
+
+    simulate(() => {
+      second = start()
+      scenarios.wait(1200ms)
+      second.signal(:kill)
+      _ = second.wait_for_exit(3s)
+    })
+
+    third = start()
+    expect shows(third, "Riders: 9 ") and quit(third) == 0
+    expect saved().totals == Totals { riders: 9, corrected_runs: 1, rejected_runs: 1 }
+    expect saved().excluded == ["7"] and saved().rejected.size == 1
+  })
+}
+
+type Bus = Int where 0 <= it <= 1
+type Ending = quit | signal | kill | power_loss
+type Step = call(Bus, on: u8, off: u8, ends_empty: Bool) | bad_line | toggle(Bus) | restart(Ending)
+type Steps = List<Step> where it.size <= 10
+
+fn end(process: HostProcess, ending: Ending) {
+  match ending {
+    :quit => process.type_text("q")
+    :signal => process.signal(:term)
+    :kill => process.signal(:kill)
+    :power_loss => scenarios.power_loss()
+  }
+
+  expect process.wait_for_exit(3s) is not none
+}
+
+test "however often it restarts, it saves what one reading of the feed gives" (steps: Steps)
+    with scenarios {
+  set_time_limit(120s)
+  with_feed(() => {
+    var process = start()
+    var feed: Text = two_buses
+    var model = samples.fleet_from(two_buses)
+    var skipped = 0
+    expect shows(process, "Riders: 65 ")
+    for step in steps {
+      match step {
+        :call(bus, on, off, ends_empty) => {
+          vehicle = copy model.vehicles[bus].id
+          feed.add("{vehicle},out,Quay,{on},{off},{if ends_empty { "yes" } else { "no" }}\n")
+          stop = Stop { trip: "out", name: "Quay", doors: [Count { on, off }] }
+          model.record(Report { vehicle, stop, ends_empty })
+        }
+        :bad_line => {
+          feed.add("nonsense\n")
+          skipped += 1
+        }
+        :toggle(bus) => {
+          process.type_text(if bus == 0 { "{up}x" } else { "{down}x" })
+          model.set_excluded(bus, not model.vehicles[bus].is_excluded)
+        }
+        :restart(ending) => {
+          end(process, ending)
+          process = start()
+        }
+      }
+
+      write_file("feed.csv", feed)
+      scenarios.wait(1200ms)
+      whole_feed = Bookmark { bytes: feed.size, sha256: codec.hex(sha256.sha256(feed)) }
+      expect saved() == Snapshot.new(model, whole_feed, skipped)
+    }
+
+    expect quit(process) == 0
   })
 }
