@@ -34,7 +34,8 @@ fn city_day() -> Text {
   feed
 }
 
-fn main() {
+// Starts the program, lets `use` drive it, and then quits it.
+fn with_program<E>(use: fn(net.Conn, edit tui.Pane) fails E) {
   program = settings.program("PROGRAM") else panic("PROGRAM isn't set")
   options = exec.Start {
     input: :terminal,
@@ -44,20 +45,32 @@ fn main() {
     input_permit: exec.any_input(),
   }
 
-  io.save("feed.csv", "7,out,Depot,21,0,\n")
   :started(child) = exec.start("{program} feed.csv out", options) else panic("it didn't start")
   terminal = Exec.stream(child, :input) else panic("it has no terminal")
   var screen = tui.Pane.new(80, 24, 0)
-  wait_for(terminal, edit screen, "line 1")
-  io.append_lines("feed.csv", "7,out,Quay,0,19,yes\n")
-  wait_for(terminal, edit screen, "Riders: 20")
-  terminal.add("x".bytes)
-  io.append_lines("feed.csv", city_day())
-  wait_for(terminal, edit screen, "Riders: 600,000")
+  use(terminal, edit screen)
   terminal.add("q".bytes)
 
   // Read to the end, since it can't end while the terminal's buffer is full.
   while tasks.limit_waits(10s, () => terminal.next()) is not none {}
   if not exec.wait_for_end(child) is :exited(0) { panic("it didn't end cleanly") }
-  if not io.read_text("out/totals.json").contains(`"riders": 600000,`) { panic("it didn't save") }
+}
+
+fn main() {
+  io.save("feed.csv", "7,out,Depot,21,0,\n")
+  with_program((terminal, edit screen) => {
+    wait_for(terminal, edit screen, "line 1")
+    io.append_lines("feed.csv", "7,out,Quay,0,19,yes\n")
+    wait_for(terminal, edit screen, "Riders: 20")
+    terminal.add("x".bytes)
+    io.append_lines("feed.csv", city_day())
+    wait_for(terminal, edit screen, "Riders: 600,000")
+  })
+
+  saved = io.read_text("out/totals.json")
+  if not saved.contains(`"riders": 600000,`) { panic("it didn't save") }
+
+  // A feed this long is read again in many batches.
+  with_program((terminal, edit screen) => wait_for(terminal, edit screen, "line 600002"))
+  if io.read_text("out/totals.json") != saved { panic("a restart changed the totals") }
 }
