@@ -41,3 +41,9 @@ test "a long run scrolls to keep the cursor in view" {
   expect text.contains("▲")
   expect text.contains("«") == (cursor > 0) and text.contains("»") == (cursor < 99)
 }
+
+test "numbers that would run together are left out" {
+  run = under_way(trip("out", [(9, 0), (9, 0), (0, 9), (0, 9)]))
+  expect drawn(run, 0, (17, 9)).text().contains("18")
+  expect not drawn(run, 0, (16, 9)).text().contains("18")
+}

@@ -22,12 +22,14 @@ fn start(options: Str = "") -> HostProcess {
   start_command("{options} feed.csv out", has_terminal: true)
 }
 
+fn screen_of(process: HostProcess) -> Text {
+  var pane = tui.Pane.new(80, 24, 0)
+  _ = pane.push(process.terminal_output().bytes)
+  pane.frame(0).text()
+}
+
 fn shows(process: HostProcess, text: Str) -> Bool {
-  becomes_true(3s, () => {
-    var pane = tui.Pane.new(80, 24, 0)
-    _ = pane.push(process.terminal_output().bytes)
-    pane.frame(0).text().contains(text)
-  })
+  becomes_true(3s, () => screen_of(process).contains(text))
 }
 
 fn quit(process: HostProcess) -> Int? {
@@ -100,6 +102,7 @@ test "a full disk is reported, and the save is tried again" with scenarios {
     if is_mended {
       scenarios.set_disk_fault(:ok)
       scenarios.wait(2s)
+      expect not screen_of(process).contains("Not saved")
       expect saved().excluded == ["7"] and quit(process) == 0
     } else {
       expect quit(process) == 1 and process.stderr().contains("can't save the totals")
@@ -116,7 +119,8 @@ test "a feed that's cut short is reported, and followed again once it's back" wi
     write_file("feed.csv", two_buses + last_stop.trim())
     expect shows(process, "Waiting for the feed's last line")
     write_file("feed.csv", two_buses + last_stop)
-    expect shows(process, "Riders: 74 ") and quit(process) == 0
+    expect shows(process, "Riders: 74 ") and not screen_of(process).contains("the feed")
+    expect quit(process) == 0
   })
 }
 

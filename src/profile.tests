@@ -29,3 +29,8 @@ test "crowded stops that follow each other make one stretch" {
     == [Stretch { first: 0, end: 3, peak: 55 }, Stretch { first: 4, end: 5, peak: 50 }]
   expect shown.crowded_stretches(56).is_empty()
 }
+
+test "someone may get on and off at the same stop" {
+  shown = best_known(under_way(trip("out", [(2, 2), (2, 3)])))
+  expect not shown.is_overdrawn(0) and shown.is_overdrawn(1)
+}

@@ -1,8 +1,9 @@
 // A Session runs the view with no terminal.
-import extra/tui { Frame }
+import extra/tui { Frame, Style }
 import ./samples { two_buses }
 
 const down = "\x1b[B"
+const right = "\x1b[C"
 const left = "\x1b[D"
 
 type Screen { app: App, session: ui.Session }
@@ -25,6 +26,18 @@ fn Screen.press(edit self, keys: Str) -> Text {
   @session.send_keys(keys)
   @frame().text()
 }
+
+// The numbers that are drawn in this style, row by row.
+fn Screen.numbers_in(edit self, style: Style) -> List<Int> {
+  @frame().runs().flat_map(row => row.filter_map(run => if run.style == style {
+    run.text.trim().to_int()
+  } else {
+    none
+  }))
+}
+
+// What the list of vehicles says of the selected one.
+fn Screen.selected_row(edit self) -> Text { ui.highlighted_text(@frame()).words().list().join(" ") }
 
 test "keys are harmless before any vehicle has reported" {
   var screen = Screen.new("")
@@ -106,4 +119,83 @@ test "any keys work at any size, and no load is negative" (
     screen.session.send_event(events[choice % events.size])
     expect not screen.frame().text().contains("-")
   }
+}
+
+test "the chart draws the corrected loads, or the raw ones after r" {
+  var screen = Screen.new("7,out,Depot,19,0,\n7,out,Market,0,9,")
+  expect screen.numbers_in(styles.provisional) == [19, 10]
+
+  screen.receive("7,out,Quay,0,12,yes")
+  expect screen.numbers_in(styles.corrected) == [20, 11, 0]
+  expect screen.numbers_in(styles.changed) == [20, 11] and not screen.press("").contains("!")
+
+  expect screen.press("r").contains("!")
+  expect screen.numbers_in(styles.provisional) == [19, 10, 0]
+  expect screen.numbers_in(styles.changed).is_empty()
+}
+
+test "a rejected run is drawn from its raw counts, and never seems within the limit" {
+  var screen = Screen { app: App.new(3, 5000), session: ui.Session.new((80, 24)) }
+  screen.receive("7,out,Depot,1029,0,\n7,out,Quay,0,969,yes")
+  expect screen.numbers_in(styles.rejected) == [1029, 60]
+
+  text = screen.press("")
+  expect text.contains("Rejected: over 3%") and text.contains("would change by 60 (3.1%)")
+}
+
+test "the chart and the list turn red at the crowded load" {
+  var screen = Screen { app: App.new(10, 30), session: ui.Session.new((80, 24)) }
+  screen.receive("7,out,Depot,29,0,\n7,out,Market,1,0,\n8,out,Depot,29,0,")
+  expect screen.numbers_in(styles.crowded) == [30]
+  expect screen.numbers_in(styles.provisional) == [29]
+
+  screen.receive("8,out,Market,1,0,")
+  expect screen.numbers_in(styles.crowded) == [30, 30]
+}
+
+test "the list has a vehicle's latest load, which is zero once it's known to be empty" {
+  var screen = Screen.new("7,out,Depot,20,0,\n7,out,Market,0,6,")
+  expect screen.selected_row() == "7 14"
+
+  screen.receive("7,out,Quay,0,{each(1, 13)},yes")
+  expect screen.selected_row() == "7 0"
+}
+
+test "the cursor moves both ways through stops, trips and runs, and stops at the ends" {
+  var screen = Screen.new("{two_buses}7,late,Mill,4,0,")
+  expect screen.press("[[{left}").contains("▲ Depot: 32→33 on")
+  expect screen.press("{right}{right}").contains("Trip out: 59 boarded ")
+  expect screen.press(right).contains("Trip back: 6 boarded")
+  expect screen.press("{right}{right}").contains("▲ Depot: 0 on, 19→18 off, 0 aboard")
+  expect screen.press("]]").contains("▲ Mill: 4 on")
+}
+
+test "a whole screen, with a corrected load that's above the raw one" {
+  var screen = Screen.new("7,out,Depot,82,0,\n7,out,Market,0,60,\n7,out,Quay,0,40,yes", (76, 24))
+  expect screen.press(left).lines() == [
+    "Riders: 90  Runs: 1 corrected, 0 rejected                             line 3",
+    "╭ Fleet ──────────────╮╭ Bus 7, run 1 of 1 ────────────────────────────────╮",
+    "│Bus Load             ││Corrected: 90 riders                              ✓│",
+    "│7      0             ││Counted 82 on, 100 off; changed by 18 (9.9%)       │",
+    "│                     ││    ▏out                                           │",
+    "│                     ││       90                                          │",
+    "│                     ││    █████                                          │",
+    "│                     ││    █████                                          │",
+    "│                     ││    █████                                          │",
+    "│                     ││    █████                                          │",
+    "│                     ││ 50 █████┄┄┄┄┄┄┄┄┄┄┄┄┄┄┄┄┄┄┄┄┄┄┄┄┄┄┄┄┄┄┄┄┄┄┄┄┄┄┄┄┄┄│",
+    "│                     ││    █████    36                                    │",
+    "│                     ││    █████ █████                                    │",
+    "│                     ││    █████ █████                                    │",
+    "│                     ││    █████ █████                                    │",
+    "│                     ││    █████ █████     0                              │",
+    "│                     ││  0 ══════────▲────────────────────────────────────│",
+    "│                     ││ on    90     0     0                              │",
+    "│                     ││off     0    54    36                              │",
+    "│                     ││▲ Market: 0 on, 60→54 off, 36 aboard               │",
+    "│                     ││Trip out: 90 boarded                               │",
+    "│                     ││Crowded: Depot to Market (90)                      │",
+    "╰─────────────────────╯╰───────────────────────────────────────────────────╯",
+    "↑↓ bus  ←→ stop  [ ] run  f follow  r raw  x exclude  Space pause  q quit",
+  ]
 }
