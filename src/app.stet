@@ -39,7 +39,9 @@ pub type App {
 pub fn App.new(max_correction: Percent, crowded_load: People) -> App {
   claim are_current(result.totals, result.biases, result.fleet)
 
-  App { fleet: Fleet.new(max_correction), crowded_load }
+  var fresh = App { fleet: Fleet.new(max_correction), crowded_load }
+  fresh.review()
+  fresh
 }
 
 pub fn App.add_lines(edit self, lines: [List<u8>]) {
@@ -66,7 +68,7 @@ fn App.review(edit self) {
 }
 
 spec fn are_current(totals: Totals, biases: Map<Text, Bias>, buses: Fleet) -> Bool {
-  buses.has_totals(totals) and bias.are_found_in(biases, buses)
+  buses.has_totals(totals) and bias.are_found_in(biases, buses) and biases == bias.find_all(buses)
 }
 
 // The selected vehicle's place in the fleet, which changes as others start to report.
