@@ -30,6 +30,9 @@ pub fn correct(raw: [Count]) -> List<Count> {
   }
 
   fixed = correct(raw[..split]) + correct(raw[split..])
+
+  // Without this step, the proof that they add up needs a long search.
+  proof parts_add_up(fixed, split)
   proof splitting_costs_nothing(raw, balanced, split)
   proof distance_of_parts(raw, fixed, split)
   fixed

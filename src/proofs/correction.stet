@@ -81,3 +81,10 @@ proof fn lowest_load_of_parts(raw: [Count], split: Int) {
 
   if split < raw.size { lowest_load_of_parts(raw[..raw.size - 1], split) }
 }
+
+proof fn parts_add_up(fixed: [Count], split: Int) {
+  require 0 <= split <= fixed.size and adds_up(fixed[..split]) and adds_up(fixed[split..])
+  claim adds_up(fixed)
+
+  lowest_load_of_parts(fixed, split)
+}
