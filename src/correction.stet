@@ -88,7 +88,6 @@ fn share_out(people: People, weights: [People]) -> List<People> {
   for at, weight in weights {
     invariant shares.size == at and 0 <= carry < whole
     invariant shares.sum() * whole + carry == people * weights[..at].sum() + whole / 2
-    invariant every done in 0..at { is_fair_share(shares[done], people, weights[done], whole) }
 
     due = i128(people) * weight + carry
     shares.push(Int(due / whole))

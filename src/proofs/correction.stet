@@ -62,12 +62,14 @@ proof fn splitting_costs_nothing(raw: [Count], balanced: [Count], split: Int) {
       gap_only_grows(raw, balanced, split, split + stops)
     }
 
+    // Too many were counted on, so it's the later part that has no dip.
     prove lowest_load(raw[split..]) == 0
   } else {
     prove every stops in 0..=split { aboard(raw[..split][..stops]) >= aboard(raw[..split]) } by {
       gap_only_grows(balanced, raw, stops, split)
     }
 
+    // Too many were counted off, so the earlier part is lowest at its end.
     prove lowest_load(raw[..split]) == aboard(raw[..split])
   }
 
@@ -85,6 +87,4 @@ proof fn lowest_load_of_parts(raw: [Count], split: Int) {
 proof fn parts_add_up(fixed: [Count], split: Int) {
   require 0 <= split <= fixed.size and adds_up(fixed[..split]) and adds_up(fixed[split..])
   claim adds_up(fixed)
-
-  lowest_load_of_parts(fixed, split)
 }
