@@ -39,13 +39,18 @@ Boardings and exits are scaled to one total, each count in proportion to its siz
 totals.json has the riders and runs of the fleet and of each included vehicle, the excluded vehicles, and the raw door counts of every rejected run.
 
 ## What's proved, and what's tested
-Proved:
-- Over a corrected run, boardings equal exits, and the load on leaving a stop is never below zero.
-- Counts that already add up are accepted unchanged.
-- A run is rejected exactly when its correction is over the limit, and finishing a run never alters its raw counts.
-- The riders in the totals are just the corrected boardings of the vehicles that aren't excluded. Splitting a run into linked trips neither adds nor loses a boarding.
-- Excluding a vehicle changes none of its runs, and no other vehicle.
+The proofs start from a line that has been parsed. They stop at the profile that's handed to the screen, and the totals that are handed to the JSON writer.
 
-Counts and loads, provisional ones included, have a type that holds only whole numbers from zero up. That range, and overflow, are checked at run time.
+| | Proved | Only tested |
+|-|-|-|
+| Runs | Each line is added once, to its own vehicle's current run, which ends just if the line says that the bus is empty. Finished runs, other vehicles and exclusions stay as they were. A stop's count is the sum of its doors'. | Following the feed, parsing it, passing on each line once, and counting those that are skipped |
+| Correction | Boardings equal exits, and the load on leaving a stop is never below zero. No other counts that add up are closer to the raw ones, so those that already add up are unchanged. No boarding or exit is put at a stop where none was counted. | That the change over a whole run is in proportion to the counts |
+| Rejection | A finished run is rejected exactly when even the smallest correction is over the limit. Finishing a run never alters its raw counts. | That the limit is the one given by `--max-correction` |
+| Profile | A corrected run's loads come from its corrected counts and end at zero, and any other run's come from its raw counts. A linked trip starts with the load that the one before left, and counts only its own boardings. | Drawing it, its colors and marks, and the keys |
+| Crowding | The crowded stretches cover just the stops that the bus left with the crowded load or more, and each has the right peak. | That this load is the one given by `--crowded` |
+| Bias | A vehicle is found to be biased exactly when it meets the rule in NOTES.md. | Which door and side are blamed, and the numbers of runs shown. The tests use made-up counts, not real ones |
+| Totals | The riders are the corrected boardings of the vehicles that aren't excluded, and the numbers of corrected and rejected runs are theirs too. The totals and biases that the screen is given are never out of date. | Showing them |
+| Exclusion | Excluding or including a vehicle changes none of its runs, and no other vehicle. A start only succeeds if every exclusion that it read from totals.json is back in force. | That `x` acts on the selected vehicle |
+| Saving | A save lists each vehicle once, with its own totals or as excluded, and just the rejected runs, each with its raw counts. Totals are only taken to be saved once a write of them has succeeded. | The JSON and its file, when it's saved, and that a restart counts nothing twice and loses nothing, even after a kill, a power cut or a failing disk |
 
-Only tested: that the correction is proportional and no larger than it has to be; reading the feed, adding up a stop's doors and putting each line in the right run; finding crowded stretches and biased doors; the screen; and writing totals.json and carrying on from it.
+Counts and loads, provisional ones included, have a type that holds only whole numbers from zero up. That range, and overflow, are checked at run time. The proofs are about calls that return, and don't show that the program never stops at such a check.
