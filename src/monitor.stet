@@ -77,6 +77,7 @@ pub fn Monitor.read_feed(edit self, max_lines: Size) {
 pub fn Monitor.save(edit self) {
   claim before write_totals(_, written) { written.describes((old self).app.fleet) }
   claim if succeeds { @saved is some(kept) and kept.describes(@app.fleet) }
+  claim if fails { io.save failed _ }
 
   // Totals are only taken to be saved once they've been written.
   claim if @saved is some(kept) {
