@@ -1,3 +1,5 @@
+import tasks
+
 fn corrected(raw: [(People, People)]) -> List<(People, People)> {
   correct(raw.map(((on, off)) => Count { on, off })).map(count => (count.on, count.off))
 }
@@ -61,4 +63,14 @@ test "a run with no dip is scaled as a whole" (ons: List<u16>, offs: List<u16>) 
 test "the riders are rounded to the nearest person" {
   expect corrected([(2, 0), (0, 3)]) == [(2, 0), (0, 2)]  // 2.4
   expect corrected([(2, 0), (0, 4)]) == [(3, 0), (0, 3)]  // 2.67
+}
+
+test "a long run of a bus whose exits keep falling short is corrected at once" {
+  expect_quick_correction(List.filled(4000, Count { on: 3, off: 1 }) + [Count { on: 2 }])
+}
+
+// The screen is frozen meanwhile, so the work has to be in step with the number of stops.
+fn expect_quick_correction(raw: [Count]) {
+  limits = tasks.Limits { cpu: :total(10us * raw.size) }
+  expect tasks.isolated(limits: limits, () => correct(raw).size) == raw.size
 }
