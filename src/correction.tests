@@ -69,8 +69,21 @@ test "a long run of a bus whose exits keep falling short is corrected at once" {
   expect_quick_correction(List.filled(4000, Count { on: 3, off: 1 }) + [Count { on: 2 }])
 }
 
+type Few = Int where 0 <= it <= 4
+type Pattern = List<(Few, Few)> where it.size <= 3
+
+// Counts that repeat give the most ties between low points, and the most places to split.
+test "no pattern of counts makes a long run slow to correct" (
+  start: Pattern,
+  repeated: Pattern,
+  end: Pattern,
+) {
+  stops = start + List.filled(1000, repeated).flat_map(part => part) + end
+  expect_quick_correction(stops.map(((on, off)) => Count { on, off }))
+}
+
 // The screen is frozen meanwhile, so the work has to be in step with the number of stops.
 fn expect_quick_correction(raw: [Count]) {
-  limits = tasks.Limits { cpu: :total(10us * raw.size) }
+  limits = tasks.Limits { cpu: :total(10us * (raw.size + 1)) }
   expect tasks.isolated(limits: limits, () => correct(raw).size) == raw.size
 }
