@@ -34,7 +34,7 @@ It's a CSV file, with a line for each call at a stop. The header is optional.
 `on` and `off` have a count for each door, front first. `empty` is `yes` if the bus is known to be empty after that stop, which ends its *run*. Trips with no `yes` between them are linked into one run. This one counted 26 on and 24 off, and is corrected to 25 riders.
 
 ## The correction
-Boardings and exits are scaled to one total, each count in proportion to its size. If the load still dips below zero, the run is split at its lowest point, and each part is corrected in the same way.
+Boardings and exits are scaled to one total, each count in proportion to its size. If the scaled load still dips below zero, the run is split at its lowest point, and each part is corrected in the same way. Only then are the counts rounded to whole people.
 
 totals.json has the riders and runs of the fleet and of each included vehicle, the excluded vehicles, and the raw door counts of every rejected run.
 

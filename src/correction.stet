@@ -2,12 +2,13 @@
 part proofs/correction
 
 import ./counts {
-  Count, People, aboard, adds_up, distance, invents_nobody, least_change, lowest_load,
-  never_negative,
+  Count, People, aboard, adds_up, boardings, distance, exits, invents_nobody, least_change,
+  lowest_load, never_negative,
 }
 
-// Spreads the discrepancy over the whole run. If the load still dips below zero, the bus is taken
-// to have been empty at the lowest point, and the parts on each side are corrected separately.
+// Spreads the discrepancy over the whole run. If the load would still dip below zero, the bus is
+// taken to have been empty at the lowest point, and the parts on each side are corrected
+// separately.
 pub fn correct(raw: [Count]) -> List<Count> {
   claim result.size == raw.size
   claim adds_up(result)
@@ -23,8 +24,9 @@ pub fn correct(raw: [Count]) -> List<Count> {
   claim terminates
   decreases raw.size
 
-  balanced = spread_discrepancy(raw)
-  split = lowest_dip(balanced) else {
+  split = lowest_dip(raw) else {
+    balanced = spread_discrepancy(raw)
+    proof rounding_makes_no_dip(raw, balanced)
     proof one_way_is_least(raw, balanced)
     return balanced
   }
@@ -33,7 +35,7 @@ pub fn correct(raw: [Count]) -> List<Count> {
 
   // Without this step, the proof that they add up needs a long search.
   proof parts_add_up(fixed, split)
-  proof splitting_costs_nothing(raw, balanced, split)
+  proof splitting_costs_nothing(raw, split)
   proof distance_of_parts(raw, fixed, split)
   fixed
 }
@@ -44,6 +46,7 @@ fn spread_discrepancy(raw: [Count]) -> List<Count> {
   claim if aboard(raw) == 0 { result == raw }
   claim invents_nobody(raw, result)
   claim only_lightens(raw, result) or only_lightens(result, raw)
+  claim is_scaled_from(result, raw)
 
   counted = counts.total(raw)
   if counted.on == counted.off { return raw }
@@ -51,7 +54,9 @@ fn spread_discrepancy(raw: [Count]) -> List<Count> {
   riders = harmonic_mean(counted.on, counted.off)
   ons = share_out(riders, raw.map(count => count.on))
   offs = share_out(riders, raw.map(count => count.off))
-  List.filled_by(raw.size, stop => Count { on: ons[stop], off: offs[stop] })
+  fixed = List.filled_by(raw.size, stop => Count { on: ons[stop], off: offs[stop] })
+  proof shares_are_scaled(raw, fixed, ons, offs, riders)
+  fixed
 }
 
 // The number that's the same fraction away from each of the two, to the nearest person.
@@ -73,6 +78,7 @@ fn share_out(people: People, weights: [People]) -> List<People> {
     is_fair_share(result[at], people, weights[at], weights.sum())
   }
 
+  claim are_running_shares(result, people, weights)
   claim if people <= weights.sum() {
     every at in 0..weights.size { result[at] <= weights[at] }
   }
@@ -88,6 +94,9 @@ fn share_out(people: People, weights: [People]) -> List<People> {
   for at, weight in weights {
     invariant shares.size == at and 0 <= carry < whole
     invariant shares.sum() * whole + carry == people * weights[..at].sum() + whole / 2
+    invariant every made in 0..=at {
+      is_nearest(shares[..made].sum(), people, weights[..made].sum(), whole)
+    }
 
     due = i128(people) * weight + carry
     shares.push(Int(due / whole))
@@ -102,28 +111,57 @@ spec fn is_fair_share(share: Int, people: Int, weight: Int, whole: Int) -> Bool 
   if weight == 0 { share == 0 } else { (share * whole - people * weight).abs() < whole }
 }
 
-// The number of stops after which the load is furthest below zero, if it ever is below.
-fn lowest_dip(stops: [Count]) -> Size? {
-  claim if result is none { never_negative(stops) }
-  claim if result is some(made) { 0 < made <= stops.size and aboard(stops[..made]) < 0 }
-  claim if result is some(made) { aboard(stops[..made]) == lowest_load(stops) }
+// A share is `people * weight / whole` to the nearest person, and a half is rounded up.
+spec fn is_nearest(share: Int, people: Int, weight: Int, whole: Int) -> Bool {
+  if people == 0 { share == 0 } else { -whole < 2 * (share * whole - people * weight) <= whole }
+}
 
-  var load = 0, lowest = 0
+spec fn are_running_shares(shares: [People], people: Int, weights: [People]) -> Bool {
+  shares.size == weights.size and every made in 0..=weights.size {
+    is_nearest(shares[..made].sum(), people, weights[..made].sum(), weights.sum())
+  }
+}
+
+// Up to any stop, `fixed` has had the same share of its boardings, and of its exits, as `raw` has.
+spec fn is_scaled_from(fixed: [Count], raw: [Count]) -> Bool {
+  fixed.size == raw.size and every made in 0..=raw.size {
+    is_nearest(boardings(fixed[..made]), boardings(fixed), boardings(raw[..made]), boardings(raw))
+      and is_nearest(exits(fixed[..made]), boardings(fixed), exits(raw[..made]), exits(raw))
+  }
+}
+
+// The number of stops after which the scaled load is furthest below zero, if it ever is below.
+// It isn't rounded, since rounding makes many stops tie for lowest, and splitting a long run at
+// each in turn takes quadratic time.
+fn lowest_dip(raw: [Count]) -> Size? {
+  claim if result is some(split) { 0 < split < raw.size and scaled_load(raw, split) < 0 }
+  claim every made in 0..=raw.size { scaled_load(raw, made) >= scaled_load(raw, result else 0) }
+
+  counted = counts.total(raw)
+  var load: i128 = 0, lowest: i128 = 0
   var dip: Size? = none
-  for at, count in stops {
-    invariant load == aboard(stops[..at]) and lowest <= 0
-    invariant lowest == lowest_load(stops[..at])
-    invariant if dip is none {
-      lowest == 0 and every made in 0..=at { aboard(stops[..made]) >= 0 }
+  for at, count in raw {
+    invariant load == scaled_load(raw, at)
+    invariant if dip is some(split) {
+      0 < split <= at and scaled_load(raw, split) == lowest < 0
+    } else {
+      lowest == 0
     }
 
-    invariant if dip is some(made) { 0 < made <= at and aboard(stops[..made]) == lowest < 0 }
+    invariant every made in 0..=at { scaled_load(raw, made) >= lowest }
 
-    load += count.on - count.off
+    load += i128(count.on) * counted.off - i128(count.off) * counted.on
     if load < lowest { (lowest, dip) = (load, at + 1) }
   }
 
   dip
+}
+
+// The load after `made` stops, if boardings and exits are each scaled to the product of the two.
+spec fn scaled_load(raw: [Count], made: Int) -> Int {
+  require 0 <= made <= raw.size
+
+  boardings(raw[..made]) * exits(raw) - exits(raw[..made]) * boardings(raw)
 }
 
 // No boarding is added and no exit is removed, so no change cancels another.

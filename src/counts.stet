@@ -8,10 +8,12 @@ pub fn total(counts: [Count]) -> Count {
   Count { on: counts.sum(count => count.on), off: counts.sum(count => count.off) }
 }
 
+pub spec fn boardings(counts: [Count]) -> Int { counts.sum(count => count.on) }
+
+pub spec fn exits(counts: [Count]) -> Int { counts.sum(count => count.off) }
+
 // How many are left on a bus that starts empty and makes these stops.
-pub spec fn aboard(counts: [Count]) -> Int {
-  counts.sum(count => count.on) - counts.sum(count => count.off)
-}
+pub spec fn aboard(counts: [Count]) -> Int { boardings(counts) - exits(counts) }
 
 pub spec fn never_negative(counts: [Count]) -> Bool {
   every stops in 0..=counts.size { aboard(counts[..stops]) >= 0 }

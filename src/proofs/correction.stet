@@ -31,11 +31,6 @@ proof fn lightening_adds_up(from: [Count], to: [Count]) {
   claim distance(from, to) == distance(to, from) == aboard(from) - aboard(to)
 }
 
-proof fn gap_only_grows(from: [Count], to: [Count], early: Int, late: Int) {
-  require only_lightens(from, to) and 0 <= early <= late <= from.size
-  claim aboard(from[..early]) - aboard(to[..early]) <= aboard(from[..late]) - aboard(to[..late])
-}
-
 proof fn one_way_is_least(raw: [Count], fixed: [Count]) {
   require only_lightens(raw, fixed) or only_lightens(fixed, raw)
   require adds_up(fixed)
@@ -50,23 +45,87 @@ proof fn one_way_is_least(raw: [Count], fixed: [Count]) {
   none_is_closer(raw, fixed)
 }
 
-// Where the balanced load is lowest, the raw load is never lower on one side or the other. So the
+proof fn shares_are_scaled(
+  raw: [Count],
+  fixed: [Count],
+  ons: [People],
+  offs: [People],
+  riders: Int,
+) {
+  require raw.size == fixed.size == ons.size == offs.size and ons.sum() == riders
+  require every at, count in fixed { count.on == ons[at] and count.off == offs[at] }
+  require are_running_shares(ons, riders, raw.map(count => count.on))
+  require are_running_shares(offs, riders, raw.map(count => count.off))
+  claim is_scaled_from(fixed, raw)
+
+  prove boardings(fixed) == riders
+  prove every made in 0..=raw.size { boardings(fixed[..made]) == ons[..made].sum() }
+  prove every made in 0..=raw.size { exits(fixed[..made]) == offs[..made].sum() }
+  prove every made in 0..=raw.size {
+    boardings(raw[..made]) == raw.map(count => count.on)[..made].sum()
+  }
+
+  prove every made in 0..=raw.size {
+    exits(raw[..made]) == raw.map(count => count.off)[..made].sum()
+  }
+}
+
+// Boardings and exits are rounded in the same way, so whichever is ahead stays ahead.
+proof fn rounding_makes_no_dip(raw: [Count], fixed: [Count]) {
+  require is_scaled_from(fixed, raw)
+  require every made in 0..=raw.size { scaled_load(raw, made) >= 0 }
+  claim never_negative(fixed)
+
+  prove every made in 0..=raw.size { aboard(fixed[..made]) >= 0 } by {
+    rounding_keeps_order(
+      boardings(fixed),
+      boardings(fixed[..made]),
+      boardings(raw[..made]),
+      boardings(raw),
+      exits(fixed[..made]),
+      exits(raw[..made]),
+      exits(raw),
+    )
+  }
+}
+
+proof fn rounding_keeps_order(
+  riders: Int,
+  on: Int,
+  raw_on: Int,
+  all_on: Int,
+  off: Int,
+  raw_off: Int,
+  all_off: Int,
+) {
+  require riders >= 0 and raw_on * all_off >= raw_off * all_on
+  require is_nearest(on, riders, raw_on, all_on) and is_nearest(off, riders, raw_off, all_off)
+  claim on >= off
+
+  if riders > 0 {
+    prove (2 * on + 1) * all_on * all_off > 2 * riders * raw_on * all_off
+    prove riders * raw_on * all_off >= riders * raw_off * all_on
+    prove 2 * riders * raw_off * all_on >= (2 * off - 1) * all_on * all_off
+  }
+}
+
+// Where the scaled load is lowest, the raw load is never lower on one side or the other. So the
 // part on that side has no dip of its own to fill.
-proof fn splitting_costs_nothing(raw: [Count], balanced: [Count], split: Int) {
-  require only_lightens(raw, balanced) or only_lightens(balanced, raw)
-  require 0 <= split <= raw.size and aboard(balanced[..split]) == lowest_load(balanced)
+proof fn splitting_costs_nothing(raw: [Count], split: Int) {
+  require 0 <= split <= raw.size and scaled_load(raw, split) < 0
+  require every made in 0..=raw.size { scaled_load(raw, made) >= scaled_load(raw, split) }
   claim least_change(raw[..split]) + least_change(raw[split..]) == least_change(raw)
 
-  if only_lightens(raw, balanced) {
+  if aboard(raw) >= 0 {
     prove every stops in 0..=raw.size - split { aboard(raw[split..][..stops]) >= 0 } by {
-      gap_only_grows(raw, balanced, split, split + stops)
+      raw_load_follows(raw, split, split + stops)
     }
 
     // Too many were counted on, so it's the later part that has no dip.
     prove lowest_load(raw[split..]) == 0
   } else {
     prove every stops in 0..=split { aboard(raw[..split][..stops]) >= aboard(raw[..split]) } by {
-      gap_only_grows(balanced, raw, stops, split)
+      raw_load_follows(raw, stops, split)
     }
 
     // Too many were counted off, so the earlier part is lowest at its end.
@@ -74,6 +133,21 @@ proof fn splitting_costs_nothing(raw: [Count], balanced: [Count], split: Int) {
   }
 
   lowest_load_of_parts(raw, split)
+}
+
+// Scaling favors the side that fell short, so if that side still loses ground, it did before.
+proof fn raw_load_follows(raw: [Count], early: Int, late: Int) {
+  require 0 <= early <= late <= raw.size and boardings(raw) > 0
+  claim if aboard(raw) >= 0 and scaled_load(raw, late) >= scaled_load(raw, early) {
+    aboard(raw[..late]) >= aboard(raw[..early])
+  }
+
+  claim if aboard(raw) < 0 and scaled_load(raw, late) <= scaled_load(raw, early) {
+    aboard(raw[..late]) <= aboard(raw[..early])
+  }
+
+  prove boardings(raw[..late]) >= boardings(raw[..early])
+  prove exits(raw[..late]) >= exits(raw[..early])
 }
 
 proof fn lowest_load_of_parts(raw: [Count], split: Int) {
