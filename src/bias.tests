@@ -170,3 +170,12 @@ test "only the last ten runs decide which door is blamed" {
   expect bias_of_bus_1(long_ago + recent.repeat(9) + even_peer)?.door == 0
   expect bias_of_bus_1(long_ago + recent.repeat(10) + even_peer)?.door == 1
 }
+
+test "one wild run doesn't move the blame to a sound door" {
+  wild = each(
+    run_lines("1", "100 0", "50 255"),
+    run_lines("1", "100 0 0", "50 30 0"),
+    run_lines("2", "100 0", "350 50"),
+  )
+  expect bias_of_bus_1(short_of_exits.repeat(3) + even_peer.repeat(9) + wild)?.door == 1
+}
