@@ -179,3 +179,34 @@ test "one wild run doesn't move the blame to a sound door" {
   )
   expect bias_of_bus_1(short_of_exits.repeat(3) + even_peer.repeat(9) + wild)?.door == 1
 }
+
+type Door = Int where 0 <= it <= 2
+type WildDoors = List<(u16, u16)> where 1 <= it.size <= 4
+type WildRuns = List<WildDoors> where it.size <= 3
+
+fn wild_lines(vehicle: Str, wild: WildRuns) -> Text {
+  lines = wild.map(doors => {
+    ons = doors.map(door => "{door.0}").join(" ")
+    offs = doors.map(door => "{door.1}").join(" ")
+    run_lines(vehicle, ons, offs)
+  })
+
+  lines.join("")
+}
+
+test "a door that's dead on most runs is blamed, whatever the other runs count" (
+  dead: Door,
+  side: Side,
+  own: WildRuns,
+  of_peer: WildRuns?,
+) {
+  few = List.filled_by(3, door => if door == dead { "0" } else { "40" }).join(" ")
+  all = List.filled_by(3, door => if door == dead { "0" } else { "60" }).join(" ")
+  short = if side is :boardings { run_lines("1", few, all) } else { run_lines("1", all, few) }
+  var lines = short.repeat(7) + wild_lines("1", own)
+  if of_peer is some(wild) {
+    lines += run_lines("2", "40 40 40", "40 40 40").repeat(8) + wild_lines("3", wild)
+  }
+
+  expect bias_of_bus_1(lines)?.door == dead
+}
