@@ -21,7 +21,7 @@
 - A provisional load that would be negative starts again from zero.
 - A correction never puts a boarding, or an exit, at a stop where none was counted.
 - A vehicle is biased if its boardings, or its exits, fell short of the other by 5% or more in at least three, and at least two thirds, of its last ten finished runs that counted anyone. Rejected runs count.
-- The door that's blamed is the one whose share of that side is furthest below that on sound, included vehicles with as many doors. If there are none, it's a door that counted nobody, or else that side's busiest. This is an estimate, it names one door for a vehicle, and it doesn't affect the correction.
+- The door that's blamed is the one whose median share of that side, over those runs, is furthest below that on sound, included vehicles with as many doors. If there are none, it's a door that usually counts nobody, or else that side's busiest. This is an estimate, it names one door for a vehicle, and it doesn't affect the correction.
 - An exclusion covers all of a vehicle's runs, past and future.
 - The feed has no times. Each vehicle's lines are taken in order, and a repeated line is another stop.
 - A line is read once it ends in a line break. One that can't be read, as with a count over 65,535, is skipped and reported. If it would have ended a run, that run goes on to the next `yes`.

@@ -8,6 +8,9 @@ const recent_runs = 10
 const min_short_runs = 3
 const min_shortfall_percent = 5
 
+// Runs are scaled to this many riders, so that busy and quiet ones can be compared.
+const standard_riders = 1_000_000
+
 pub type Side = boardings | exits
 
 // In `short_runs` of the vehicle's last `runs`, this side fell short of the other.
@@ -16,22 +19,18 @@ pub data Shortfall { side: Side, short_runs: Size, runs: Size }
 // `door` is the likeliest cause, counted from 0 at the front.
 pub data Bias { door: Size, shortfall: Shortfall }
 
-// `doors` has each door's total over the vehicle's recent runs.
-data Evidence { doors: List<Count>, shortfall: Shortfall? }
+// A count for each door, over a whole run.
+type Doors = List<Count>
+
+// `recent` has an item for each of the vehicle's recent runs.
+data Evidence { recent: List<Doors>, shortfall: Shortfall? }
 
 // The result is by vehicle id.
 pub fn find_all(buses: Fleet) -> Map<Text, Bias> {
   claim are_found_in(result, buses)
 
   evidence = buses.vehicles.map(vehicle => gather(vehicle))
-
-  // What the sound vehicles counted between them, by their number of doors.
-  var usual = Map<Size, List<Count>>()
-  for at, own in evidence {
-    if own.shortfall is none and not buses.vehicles[at].is_excluded {
-      add_by_door(edit usual.get_or_insert(own.doors.size, []), own.doors)
-    }
-  }
+  usual = typical_of_sound(buses.vehicles, evidence)
 
   var found = Map<Text, Bias>()
   for at, own in evidence {
@@ -40,22 +39,29 @@ pub fn find_all(buses: Fleet) -> Map<Text, Bias> {
     }
 
     shortfall = own.shortfall else continue
-    door = match usual.get(own.doors.size) {
-      some(peers) => furthest_below(own.doors, peers, shortfall.side)
-      none => silent_or_busiest(own.doors, shortfall.side)
-    }
-
+    door = likeliest_door(own.recent, usual, shortfall.side)
     found[buses.vehicles[at].id] = Bias { door, shortfall }
   }
 
   found
 }
 
+// The typical run of the sound, included vehicles, for each number of doors.
+fn typical_of_sound(vehicles: [Vehicle], evidence: [Evidence]) -> Map<Size, Doors> {
+  var alike = Map<Size, List<Doors>>()
+  for at, own in evidence {
+    if own.shortfall is not none or vehicles[at].is_excluded { continue }
+    for doors in own.recent { alike.get_or_insert(doors.size, []).push(doors) }
+  }
+
+  Map.of_pairs(alike.map((door_count, made) => (door_count, typical_run(made))))
+}
+
 // Rejected runs count too, since the worst doors get every run rejected.
 fn gather(vehicle: Vehicle) -> Evidence {
   claim (result.shortfall is not none) == is_biased(vehicle)
 
-  var doors = List<Count>(), run_totals = List<Count>()
+  var recent = List<Doors>(), run_totals = List<Count>()
   for at, run in reverse vehicle.runs {
     invariant as_seen(run_totals) == latest_with_people(vehicle.runs[at..], 10)
 
@@ -69,11 +75,11 @@ fn gather(vehicle: Vehicle) -> Evidence {
     by_door = door_totals(run)
     counted = counts.total(by_door)
     if counted == Count {} { continue }
-    add_by_door(edit doors, by_door)
+    recent.push(by_door)
     run_totals.push(counted)
   }
 
-  Evidence { doors, shortfall: persistent_shortfall(run_totals) }
+  Evidence { recent, shortfall: persistent_shortfall(run_totals) }
 }
 
 fn persistent_shortfall(run_totals: [Count]) -> Shortfall? {
@@ -95,15 +101,39 @@ fn falls_short(counted: Count, side: Side) -> Bool {
   (riders - side.part_of(counted)) * 100 >= min_shortfall_percent * riders
 }
 
-fn furthest_below(doors: [Count], peers: [Count], side: Side) -> Size {
-  gaps = List.filled_by(doors.size, door => share(peers, door, side) - share(doors, door, side))
-  gaps.find_max_by(gap => gap) else panic("a vehicle that counted someone has a door")
+fn likeliest_door(recent: [Doors], usual: Map<Size, Doors>, side: Side) -> Size {
+  own = typical_run(recent)
+  match usual.get(own.size) {
+    some(peers) => furthest_below(own, peers, side)
+    none => silent_or_busiest(own, side)
+  }
 }
 
-// The fraction of all riders that this door saw get on, or off.
-fn share(doors: [Count], door: Size, side: Side) -> F64 {
+// What each door usually sees of the standard riders. It takes medians, since a faulty counter may
+// count anything on a few runs.
+fn typical_run(made: [Doors]) -> Doors {
+  door_count = median(made.map(doors => doors.size))
+  scaled = made.filter(doors => doors.size == door_count).map(doors => to_standard(doors))
+  List.filled_by(door_count, door => Count {
+    on: median(scaled.map(doors => doors[door].on)),
+    off: median(scaled.map(doors => doors[door].off)),
+  })
+}
+
+fn to_standard(doors: Doors) -> Doors {
   counted = counts.total(doors)
-  F64(side.part_of(doors[door])) / F64(max(counted.on, counted.off))
+  riders = max(counted.on, counted.off)
+  doors.map(door => Count {
+    on: door.on * standard_riders / riders,
+    off: door.off * standard_riders / riders,
+  })
+}
+
+fn median<T: Ordered + Copy>(values: [T]) -> T { values.sorted()[values.size / 2] }
+
+fn furthest_below(doors: [Count], peers: [Count], side: Side) -> Size {
+  gaps = List.filled_by(doors.size, door => side.part_of(peers[door]) - side.part_of(doors[door]))
+  gaps.find_max_by(gap => gap) else panic("a vehicle that counted someone has a door")
 }
 
 fn silent_or_busiest(doors: [Count], side: Side) -> Size {
@@ -112,7 +142,7 @@ fn silent_or_busiest(doors: [Count], side: Side) -> Size {
     else panic("a vehicle that counted someone has a door")
 }
 
-fn door_totals(run: Run) -> List<Count> {
+fn door_totals(run: Run) -> Doors {
   claim result.sum(door => door.on) == seen_on(run).on
   claim result.sum(door => door.off) == seen_on(run).off
 

@@ -135,7 +135,7 @@ test short_runs_among {
 // second its front door does.
 const short_of_exits = run_lines("1", "100 0", "50 30").repeat(3)
 const even_peer = run_lines("2", "100 0", "50 50")
-const front_peer = run_lines("3", "1000 0", "700 300")
+const front_peer = run_lines("3", "1000 0", "700 300").repeat(2)
 
 test "the door that's blamed is the one furthest below its peers" {
   expect bias_of_bus_1(short_of_exits + even_peer)?.door == 1
@@ -154,9 +154,8 @@ test "an excluded vehicle is no peer, but its own bias is still found" {
 }
 
 test "a vehicle that's biased, or has other doors, is no peer" {
-  unlike =
-    each(run_lines("3", "1000 0", "700 100").repeat(3), run_lines("3", "1000 0 0", "700 300 0"))
-  expect bias_of_bus_1(short_of_exits + even_peer + unlike)?.door == 1
+  unlike = each(run_lines("3", "1000 0", "700 100"), run_lines("3", "1000 0 0", "700 300 0"))
+  expect bias_of_bus_1(short_of_exits + even_peer + unlike.repeat(3))?.door == 1
 }
 
 test "with no peer and no dead door, the short side's busiest door is blamed" {
@@ -165,10 +164,13 @@ test "with no peer and no dead door, the short side's busiest door is blamed" {
 }
 
 test "only the last ten runs decide which door is blamed" {
-  long_ago = run_lines("1", "9000 0", "0 4500")
-  recent = run_lines("1", "100 0", "50 30")
-  expect bias_of_bus_1(long_ago + recent.repeat(9) + even_peer)?.door == 0
-  expect bias_of_bus_1(long_ago + recent.repeat(10) + even_peer)?.door == 1
+  bad_front = run_lines("1", "100 0", "10 50")
+  bad_rear = run_lines("1", "100 0", "40 20")
+
+  // With five of each, the front door is further below. One run more or less would change that.
+  five_of_each = bad_rear + bad_front.repeat(5) + bad_rear.repeat(5)
+  expect bias_of_bus_1(five_of_each + even_peer)?.door == 0
+  expect bias_of_bus_1(five_of_each + bad_rear + even_peer)?.door == 1
 }
 
 test "one wild run doesn't move the blame to a sound door" {
