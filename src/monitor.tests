@@ -293,3 +293,14 @@ test "however often it restarts, it saves what one reading of the feed gives" (s
     expect quit(process) == 0
   })
 }
+
+test "totals that are moved away while it runs are saved again" with scenarios {
+  with_feed(() => {
+    process = start()
+    expect shows(process, "Riders: 65 ")
+    process.type_text("x")
+    scenarios.wait(2s)
+    scenarios.remove_file("out/totals.json")
+    expect quit(process) == 0 and saved().excluded == ["7"]
+  })
+}
