@@ -239,7 +239,15 @@ test "whatever fails during a start or a save, the next start loses nothing" wit
 
 type Bus = Int where 0 <= it <= 1
 type Ending = quit | signal | kill | power_loss
-type Step = call(Bus, on: u8, off: u8, ends_empty: Bool) | bad_line | toggle(Bus) | restart(Ending)
+type Mishap = removed | emptied | rolled_back
+
+type Step =
+  | call(Bus, on: u8, off: u8, ends_empty: Bool)
+  | bad_line
+  | toggle(Bus)
+  | restart(Ending)
+  | lose_totals(Mishap)
+
 type Steps = List<Step> where it.size <= 10
 
 fn end(process: HostProcess, ending: Ending) {
@@ -262,6 +270,8 @@ test "however often it restarts, it saves what one reading of the feed gives" (s
     var model = samples.fleet_from(two_buses)
     var skipped = 0
     expect shows(process, "Riders: 65 ")
+    scenarios.wait(1200ms)
+    first_totals = read_file("out/totals.json") else panic("nothing was saved")
     for step in steps {
       match step {
         :call(bus, on, off, ends_empty) => {
@@ -282,6 +292,9 @@ test "however often it restarts, it saves what one reading of the feed gives" (s
           end(process, ending)
           process = start()
         }
+        :lose_totals(:removed) => scenarios.remove_file("out/totals.json")
+        :lose_totals(:emptied) => write_file("out/totals.json", "")
+        :lose_totals(:rolled_back) => write_file("out/totals.json", first_totals)
       }
 
       write_file("feed.csv", feed)
