@@ -27,6 +27,6 @@
 - A line is read once it ends in a line break. One that can't be read, as with a count over 65,535, is skipped and reported. If it would have ended a run, that run goes on to the next `yes`.
 - The feed has to be a plain file, not a pipe, and may only grow. If the last line read is no longer in its place, reading stops with a warning until it is.
 - The program won't start if totals.json is damaged or was made from other counts (an edited feed too), or if another monitor is using the folder.
-- Changes are saved every second and on the way out. A failed save is shown and tried again, and if the last one fails, the exit code is 1.
+- Changes are saved every second and on the way out, and so is a totals.json that was removed or changed meanwhile. A failed save is shown and tried again, and if the last one fails, the exit code is 1.
 - Options aren't remembered, so a start with another `--max-correction` judges every run again.
 - If a run is too long for its numbers to fit, the chart shows only bars, and then scrolls.

@@ -9,8 +9,14 @@ import ./snapshot { Snapshot }
 // A long feed is read in batches, so that keys are answered meanwhile.
 pub const batch_lines = 20_000
 
-// `saved` is what the file at `totals_path` is known to hold.
-pub type Monitor { pub app: App, feed: Follower, totals_path: Path, saved: Snapshot? = none }
+// The file at `totals_path` holds `saved` for as long as it still has `saved_stat`.
+pub type Monitor {
+  pub app: App,
+  feed: Follower,
+  totals_path: Path,
+  saved: Snapshot? = none,
+  saved_stat: io.Stat? = none,
+}
 
 // Carries on from the totals in `folder`, if it has any.
 pub fn Monitor.open(take app: App, feed_path: Path, folder: Path) -> Monitor {
@@ -84,13 +90,24 @@ pub fn Monitor.save(edit self) {
     if write_totals called { write_totals(totals: kept) returned _ } else { old @saved == kept }
   }
 
+  // It only leaves the file alone if it has just found it as it was written.
+  claim if succeeds and write_totals never called {
+    any stat_if_known(_) returned seen { seen is not none and seen == old @saved_stat }
+  }
+
   current = Snapshot.new(@app.fleet, @feed.bookmark(), @app.skipped?.lines else 0)
-  if current == @saved { return }
+  found = stat_if_known(@totals_path)
+  if current == @saved and found is not none and found == @saved_stat { return }
 
   // A save that fails may still have replaced the file.
   @saved = none
   write_totals(@totals_path, current)
-  @saved = current
+  (@saved, @saved_stat) = (current, stat_if_known(@totals_path))
+}
+
+// A file that can't be looked at is written again, and that reports what's wrong.
+fn stat_if_known(path: Path) -> io.Stat? {
+  io.stat(path) catch _ { none }
 }
 
 fn write_totals(path: Path, totals: Snapshot) {
