@@ -15,7 +15,19 @@ const down = "\x1b[B"
 const last_stop = "12,down,Mill,0 0,2 7,yes\n"
 
 fn with_feed(scene: fn()) {
-  scenarios.run(program.main, autostart: false, files: [("feed.csv", two_buses)], scene)
+  scenarios.run(
+    program.main,
+    autostart: false,
+    files: [("feed.csv", two_buses)],
+    other_programs: mv,
+    scene,
+  )
+}
+
+// Stands for `mv out earlier`.
+fn mv(_name: Str) -> u8 {
+  io.rename("out", "earlier") catch _ { return 1 }
+  0
 }
 
 fn start(options: Str = "") -> HostProcess {
@@ -42,8 +54,8 @@ fn is_refused(reason: Str) -> Bool {
   process.wait_for_exit(3s) == 1 and process.stderr().contains(reason)
 }
 
-fn saved() -> Snapshot {
-  json.decode<Snapshot>(read_file("out/totals.json") else panic("nothing was saved"))
+fn saved(folder: Str = "out") -> Snapshot {
+  json.decode<Snapshot>(read_file("{folder}/totals.json") else panic("nothing was saved"))
 }
 
 test "after a power cut, exclusions are remembered and nothing is counted twice" with scenarios {
@@ -315,5 +327,23 @@ test "totals that are moved away while it runs are saved again" with scenarios {
     scenarios.wait(2s)
     scenarios.remove_file("out/totals.json")
     expect quit(process) == 0 and saved().excluded == ["7"]
+  })
+}
+
+test "a monitor whose folder was moved leaves the new one's totals alone" with scenarios {
+  with_feed(() => {
+    first = start()
+    scenarios.wait(1200ms)
+    expect start_command("", program: "mv").wait_for_exit(3s) == 0
+
+    second = start()
+    expect shows(second, "Riders: 65 ")
+    second.type_text("x")
+    expect quit(second) == 0
+
+    write_file("feed.csv", two_buses + last_stop)
+    expect shows(first, "Riders: 74 ") and quit(first) == 0
+    expect saved().excluded == ["7"]
+    expect saved("earlier").totals.riders == 74
   })
 }
