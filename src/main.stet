@@ -13,8 +13,11 @@ import ./monitor { Monitor }
 import ./runs { Percent }
 import ./view
 
+// Nothing is written by its path, which may have come to name a folder that isn't locked.
+claim never uses files except [files.read, io.Folder.open_or_create, io.Folder.lock, io.Folder.save]
+
 // Nothing else writes a file, so the claims on `Monitor.save` cover all that's saved.
-claim never uses files except [files.read, io.make_folders, io.lock, monitor.write_totals]
+claim never uses io.Folder.save except [monitor.write_totals]
 claim never uses monitor.write_totals except [Monitor.save]
 
 type CrowdedLoad = Int where it >= 1
