@@ -28,5 +28,6 @@
 - The feed has to be a plain file, not a pipe, and may only grow. If the last line read is no longer in its place, reading stops with a warning until it is.
 - The program won't start if totals.json is damaged or was made from other counts (an edited feed too), or if another monitor is using the folder.
 - Changes are saved every second and on the way out, and so is a totals.json that was removed or changed meanwhile. A failed save is shown and tried again, and if the last one fails, the exit code is 1.
+- If the folder is moved while the program runs, the totals are still saved in it. If it's deleted, saves fail until the next start.
 - Options aren't remembered, so a start with another `--max-correction` judges every run again.
 - If a run is too long for its numbers to fit, the chart shows only bars, and then scrolls.

@@ -63,9 +63,8 @@ fn run(options: Options) -> ui.Ending {
   // A mistyped name is refused here, before anything is created.
   _ = follower.open_plain_file(options.feed.path())
 
-  folder = options.folder.path()
-  io.make_folders(folder)
-  _lock = io.lock("{folder}/", 0s) catch io.Error { reason: :busy, .. } {
+  folder = io.Folder.open_or_create(options.folder.path())
+  _lock = folder.lock(0s) catch io.Error { reason: :busy, .. } {
     fail error.other("another monitor is saving to that folder")
   }
 

@@ -9,17 +9,19 @@ import ./snapshot { Snapshot }
 // A long feed is read in batches, so that keys are answered meanwhile.
 pub const batch_lines = 20_000
 
-// The file at `totals_path` holds `saved` for as long as it still has `saved_stat`.
+const totals_name = "totals.json"
+
+// The file in `folder` holds `saved` for as long as it still has `saved_stat`.
 pub type Monitor {
   pub app: App,
   feed: Follower,
-  totals_path: Path,
+  folder: io.Folder,
   saved: Snapshot? = none,
   saved_stat: io.Stat? = none,
 }
 
 // Carries on from the totals in `folder`, if it has any.
-pub fn Monitor.open(take app: App, feed_path: Path, folder: Path) -> Monitor {
+pub fn Monitor.open(take app: App, feed_path: Path, take folder: io.Folder) -> Monitor {
   // It only starts if every exclusion that it read is back in force.
   claim if succeeds {
     every json.decode_saved<Snapshot>(_) returned kept {
@@ -27,8 +29,8 @@ pub fn Monitor.open(take app: App, feed_path: Path, folder: Path) -> Monitor {
     }
   }
 
-  var opened = Monitor { app, feed: Follower.new(feed_path), totals_path: "{folder}/totals.json" }
-  bytes = io.read(opened.totals_path) catch io.Error { reason: :missing, .. } { return opened }
+  var opened = Monitor { app, feed: Follower.new(feed_path), folder }
+  bytes = opened.folder.read(totals_name) catch io.Error { reason: :missing, .. } { return opened }
   earlier = json.decode_saved<Snapshot>(bytes) catch e {
     fail error.other("totals.json is damaged: {e}")
   }
@@ -83,7 +85,7 @@ pub fn Monitor.read_feed(edit self, max_lines: Size) {
 pub fn Monitor.save(edit self) {
   claim before write_totals(_, written) { written.describes((old self).app.fleet) }
   claim if succeeds { @saved is some(kept) and kept.describes(@app.fleet) }
-  claim if fails { io.save failed _ }
+  claim if fails { io.Folder.save failed _ }
 
   // Totals are only taken to be saved once they've been written.
   claim if @saved is some(kept) {
@@ -92,28 +94,28 @@ pub fn Monitor.save(edit self) {
 
   // It only leaves the file alone if it has just found it as it was written.
   claim if succeeds and write_totals never called {
-    any stat_if_known(_) returned seen { seen is not none and seen == old @saved_stat }
+    any stat_of_totals(_) returned seen { seen is not none and seen == old @saved_stat }
   }
 
   current = Snapshot.new(@app.fleet, @feed.bookmark(), @app.skipped?.lines else 0)
-  found = stat_if_known(@totals_path)
+  found = stat_of_totals(@folder)
   if current == @saved and found is not none and found == @saved_stat { return }
 
   // A save that fails may still have replaced the file.
   @saved = none
-  write_totals(@totals_path, current)
-  (@saved, @saved_stat) = (current, stat_if_known(@totals_path))
+  write_totals(@folder, current)
+  (@saved, @saved_stat) = (current, stat_of_totals(@folder))
 }
 
 // A file that can't be looked at is written again, and that reports what's wrong.
-fn stat_if_known(path: Path) -> io.Stat? {
-  io.stat(path) catch _ { none }
+fn stat_of_totals(folder: io.Folder) -> io.Stat? {
+  folder.stat(totals_name) catch _ { none }
 }
 
-fn write_totals(path: Path, totals: Snapshot) {
-  claim if succeeds { io.save returned _ }
+fn write_totals(folder: io.Folder, totals: Snapshot) {
+  claim if succeeds { io.Folder.save returned _ }
 
-  io.save(path, json.pretty(json.encode(totals)) + "\n")
+  folder.save(totals_name, json.pretty(json.encode(totals)) + "\n")
 }
 
 // A failure is shown on the screen, and the next call tries again.
