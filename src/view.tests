@@ -199,3 +199,14 @@ test "a whole screen, with a corrected load that's above the raw one" {
     "↑↓ bus  ←→ stop  [ ] run  f follow  r raw  x exclude  Space pause  q quit",
   ]
 }
+
+test "a real stop's name leaves room for its load" {
+  var screen = Screen.new("7,out,Massachusetts Ave @ Marlborough St,45,0,")
+  expect screen.press("").contains(": 45 on, 0 off, 45 aboard")
+}
+
+test "long ids can be told apart in the list, and leave room for the biased door" {
+  run = "MTA NYCT_7101,out,Depot,20 0,0 0,\nMTA NYCT_7101,out,Quay,0 0,2 14,yes\n"
+  var screen = Screen.new(run.repeat(3))
+  expect screen.selected_row().contains("7101") and screen.selected_row().ends_with("2")
+}
