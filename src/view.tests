@@ -210,3 +210,32 @@ test "long ids can be told apart in the list, and leave room for the biased door
   var screen = Screen.new(run.repeat(3))
   expect screen.selected_row().contains("7101") and screen.selected_row().ends_with("2")
 }
+
+type NameSize = Int where 0 <= it <= 80
+
+test "no name, however long, hides a number or a warning" (
+  id_size: NameSize,
+  trip_size: NameSize,
+  stop_size: NameSize,
+  is_wide: Bool,
+) {
+  letter = if is_wide { "駅" } else { "n" }
+  id = "{letter.repeat(id_size)}7"
+  trip = letter.repeat(trip_size)
+  stop = letter.repeat(stop_size)
+  run = """
+    {id},{trip}A,{stop}A,100 0,0 0,
+    {id},{trip}B,{stop}B,20 0,60 0,
+    {id},{trip}B,{stop}C,0 0,40 0,yes
+
+    """
+  var screen = Screen.new(run.repeat(3))
+  text = screen.press(left)
+  expect text.contains("B: 20→18 on, 60→65 off, 44 aboard")
+  expect text.contains("B: 18 boarded, 91 already aboard")
+  expect text.contains("A to ") and text.contains("B (91)")
+  expect screen.selected_row().contains("7 0 ") and screen.selected_row().ends_with("2")
+
+  expect screen.press("fx").contains("7 (excluded), run 3 of 3, following")
+  expect screen.selected_row().contains("7 0 ex")
+}
