@@ -31,3 +31,4 @@
 - If the folder is moved while the program runs, the totals are still saved in it. If it's deleted, saves fail until the next start.
 - Options aren't remembered, so a start with another `--max-correction` judges every run again.
 - If a run is too long for its numbers to fit, the chart shows only bars, and then scrolls.
+- A name that's too long for its line loses its middle. Beside long ids, `door 2` is shortened to `d2`, and `excluded` to `ex`.

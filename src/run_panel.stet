@@ -6,13 +6,18 @@ import ./bias { Bias }
 import ./chart { Chart }
 import ./counts { Count, People }
 import ./fleet { Vehicle }
-import ./profile { Profile }
+import ./names
+import ./profile { Profile, Stretch }
 import ./runs { Run }
 import ./styles
 
 const max_run_marks = 7
 
-pub fn show(app: App, vehicle: Vehicle) {
+// The columns that a panel's border takes, and that it takes around the title.
+const border_columns = 2
+const title_border_columns = 4
+
+pub fn show(app: App, vehicle: Vehicle, columns: Size) {
   cursor = app.cursor_on(vehicle)
   run = vehicle.runs[cursor.run]
   raw = profile.provisional(run)
@@ -28,10 +33,8 @@ pub fn show(app: App, vehicle: Vehicle) {
     bar_style: bar_style(run, app.shows_raw),
   }
 
-  excluded = if vehicle.is_excluded { " (excluded)" } else { "" }
-  following = if app.is_following() { ", following" } else { "" }
-  title = "Bus {vehicle.id}{excluded}, run {cursor.run + 1} of {vehicle.runs.size}{following}"
-  ui.panel(title, width: :fill, () => {
+  inside = columns - border_columns
+  ui.panel(title(app, vehicle, cursor.run, columns - title_border_columns), () => {
     ui.row(gap: 1, () => {
       ui.label(verdict(app, run), style: Style { ..chart.bar_style, bold: true }, width: :fill)
       run_marks(vehicle, cursor.run)
@@ -39,13 +42,20 @@ pub fn show(app: App, vehicle: Vehicle) {
 
     ui.label(discrepancy(run, counts.total(raw.counts)))
     ui.canvas((edit frame) => chart.draw(edit frame))
-    ui.label(stop_details(run, shown, raw.counts[cursor.stop], cursor.stop))
-    ui.label(trip_details(shown, cursor.stop))
-    crowding(run, shown, app.crowded_load)
+    ui.label(stop_details(run, shown, raw.counts[cursor.stop], cursor.stop, inside))
+    ui.label(trip_details(shown, cursor.stop, inside))
+    crowding(run, shown, app.crowded_load, inside)
     if app.biases.get(vehicle.id) is some(found) {
       ui.label(describe(found), style: styles.warning)
     }
   })
+}
+
+fn title(app: App, vehicle: Vehicle, run: Size, columns: Int) -> Text {
+  excluded = if vehicle.is_excluded { " (excluded)" } else { "" }
+  following = if app.is_following() { ", following" } else { "" }
+  state = "{excluded}, run {run + 1} of {vehicle.runs.size}{following}"
+  names.in_line("Bus ", vehicle.id, state, columns)
 }
 
 // How the runs on each side of this one ended, so that a rejected one is easy to find.
@@ -96,32 +106,49 @@ fn share_of(change: People, counted: Count) -> Text {
   "{change} ({tenths / 10}.{tenths % 10}%)"
 }
 
-fn stop_details(run: Run, shown: Profile, counted: Count, stop: Size) -> Text {
+fn stop_details(run: Run, shown: Profile, counted: Count, stop: Size, columns: Int) -> Text {
   on = with_original(shown.counts[stop].on, counted.on)
   off = with_original(shown.counts[stop].off, counted.off)
   note = if shown.is_overdrawn(stop) { ", too many off" } else { "" }
-  "▲ {run.stops[stop].name}: {on} on, {off} off, {shown.loads[stop]} aboard{note}"
+  numbers = ": {on} on, {off} off, {shown.loads[stop]} aboard{note}"
+  names.in_line("▲ ", run.stops[stop].name, numbers, columns)
 }
 
 fn with_original(people: People, counted: People) -> Text {
   if people == counted { "{people}" } else { "{counted}→{people}" }
 }
 
-fn trip_details(shown: Profile, stop: Size) -> Text {
+fn trip_details(shown: Profile, stop: Size, columns: Int) -> Text {
   trip = shown.trips.first_where(each => stop < each.end) else panic("every stop is in a trip")
   stayed = if trip.first > 0 { ", {trip.stayed_aboard} already aboard" } else { "" }
-  "Trip {trip.name}: {trip.boarded} boarded{stayed}"
+  names.in_line("Trip ", trip.name, ": {trip.boarded} boarded{stayed}", columns)
+}
+
+fn crowding(run: Run, shown: Profile, crowded_load: People, columns: Int) {
+  stretches = shown.crowded_stretches(crowded_load)
+  if stretches.is_empty() { return ui.label("Not crowded", style: styles.muted) }
+
+  in_full = list_stretches(run, stretches, Int.max_value())
+  fits = tui.display_width(in_full) <= columns
+  text = if fits { in_full } else { list_stretches(run, stretches, columns) }
+  ui.label(text, style: styles.crowded)
+}
+
+fn list_stretches(run: Run, stretches: [Stretch], columns: Int) -> Text {
+  heading = "Crowded: "
+  share = (columns - heading.size) / stretches.size - ", ".size
+  heading + stretches.map(stretch => stretch_details(run, stretch, share)).join(", ")
 }
 
 // A stretch lasts until the stop after the last one that the bus left crowded.
-fn crowding(run: Run, shown: Profile, crowded_load: People) {
-  stretches = shown.crowded_stretches(crowded_load).map(stretch => {
-    until = if run.stops.get(stretch.end) is some(stop) { "to {stop.name}" } else { "onward" }
-    "{run.stops[stretch.first].name} {until} ({stretch.peak})"
-  })
+fn stretch_details(run: Run, stretch: Stretch, columns: Int) -> Text {
+  peak = " ({stretch.peak})"
+  until = match run.stops.get(stretch.end) {
+    some(stop) => names.in_line(" to ", stop.name, "", (columns - peak.size + " to ".size) / 2)
+    none => " onward"
+  }
 
-  if stretches.is_empty() { return ui.label("Not crowded", style: styles.muted) }
-  ui.label("Crowded: {stretches.join(", ")}", style: styles.crowded)
+  names.in_line("", run.stops[stretch.first].name, until + peak, columns)
 }
 
 fn describe(found: Bias) -> Text {

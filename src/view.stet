@@ -1,15 +1,19 @@
 // The screen's layout, its list of vehicles, and the keys.
 import extra/term_ui as ui
+import extra/tui { Style }
 import ./app { App }
 import ./fleet { Vehicle }
+import ./names
 import ./profile
 import ./run_panel
 import ./styles
 
 const key_help = "↑↓ bus  ←→ stop  [ ] run  f follow  r raw  x exclude  Space pause  q quit"
 
+const max_id_columns = 12
+
 const vehicle_columns = [
-  ui.TableColumn { title: "Bus", width: :at_most(12) },
+  ui.TableColumn { title: "Bus", width: :at_most(max_id_columns) },
   ui.TableColumn { title: "Load", width: :fit, align: :right },
   ui.TableColumn { title: "", width: :fill },
 ]
@@ -20,7 +24,9 @@ pub fn show(edit app: App) {
   if app.selected() is some(selected) {
     ui.row(() => {
       vehicle_list(edit app, selected)
-      if app.vehicle() is some(vehicle) { run_panel.show(app, vehicle) }
+      if app.vehicle() is some(vehicle) {
+        ui.with_size((columns, _) => run_panel.show(app, vehicle, columns))
+      }
     })
   } else {
     ui.panel("", height: :fill, () => ui.label("Waiting for the first door counts."))
@@ -69,14 +75,26 @@ fn vehicle_list(edit app: App, selected: Size) {
 
 fn vehicle_cell(app: App, vehicle: Vehicle, column: Size) {
   match column {
-    0 => ui.label(vehicle.id, style: if vehicle.is_excluded { styles.muted } else { styles.plain })
+    0 => id_cell(vehicle)
     1 => load_cell(app, vehicle)
-    _ if vehicle.is_excluded => ui.label("excluded", style: styles.muted)
+    _ if vehicle.is_excluded => note_cell("excluded", "ex", styles.muted)
     else => match app.biases.get(vehicle.id) {
-      some(found) => ui.label("door {found.door + 1}", style: styles.warning)
+      some(found) => note_cell("door {found.door + 1}", "d{found.door + 1}", styles.warning)
       none => ui.label("")
     }
   }
+}
+
+fn id_cell(vehicle: Vehicle) {
+  style = if vehicle.is_excluded { styles.muted } else { styles.plain }
+  ui.label(names.shorten(vehicle.id, max_id_columns), style: style)
+}
+
+// Long ids only leave room for the short form.
+fn note_cell(full: Str, short: Str, style: Style) {
+  ui.with_size(height: :fixed(1), (columns, _) => {
+    ui.label(if full.size <= columns { full } else { short }, style: style)
+  })
 }
 
 fn load_cell(app: App, vehicle: Vehicle) {

@@ -239,3 +239,8 @@ test "no name, however long, hides a number or a warning" (
   expect screen.press("fx").contains("7 (excluded), run 3 of 3, following")
   expect screen.selected_row().contains("7 0 ex")
 }
+
+test "crowded stretches are named in full if they fit together" {
+  var screen = Screen.new("7,a,Mill,50,0,\n7,a,Royal Hospital,0,1,\n7,a,Quay,1,0,")
+  expect screen.press("").contains("Crowded: Mill to Royal Hospital (50), Quay onward (50)")
+}
