@@ -2,8 +2,8 @@
 part proofs/correction
 
 import ./counts {
-  Count, People, aboard, adds_up, boardings, distance, exits, invents_nobody, least_change,
-  lowest_load, never_negative,
+  Count, People, aboard, adds_up, boardings, distance, exits, invents_nobody, is_fair_share,
+  is_in_proportion, is_spread, least_change, lowest_load, never_negative,
 }
 
 // Spreads the discrepancy over the whole run. If the load would still dip below zero, the bus is
@@ -14,6 +14,7 @@ pub fn correct(raw: [Count]) -> List<Count> {
   claim adds_up(result)
   claim if adds_up(raw) { result == raw }
   claim invents_nobody(raw, result)
+  claim is_spread(raw, result)
   claim distance(raw, result) == least_change(raw)
   claim every other: List<Count> {
     if other.size == raw.size and adds_up(other) { distance(raw, result) <= distance(raw, other) }
@@ -46,6 +47,7 @@ fn spread_discrepancy(raw: [Count]) -> List<Count> {
   claim if aboard(raw) == 0 { result == raw }
   claim invents_nobody(raw, result)
   claim only_lightens(raw, result) or only_lightens(result, raw)
+  claim is_in_proportion(raw, result)
   claim is_scaled_from(result, raw)
 
   counted = counts.total(raw)
@@ -104,11 +106,6 @@ fn share_out(people: People, weights: [People]) -> List<People> {
   }
 
   shares
-}
-
-// A share is less than one person away from `people * weight / whole`.
-spec fn is_fair_share(share: Int, people: Int, weight: Int, whole: Int) -> Bool {
-  if weight == 0 { share == 0 } else { (share * whole - people * weight).abs() < whole }
 }
 
 // A share is `people * weight / whole` to the nearest person, and a half is rounded up.

@@ -29,6 +29,25 @@ pub spec fn invents_nobody(raw: [Count], fixed: [Count]) -> Bool {
   }
 }
 
+// Unless the corrected bus is empty somewhere on the way, each stop has the same share of the
+// boardings, and of the exits, as it had of the raw ones.
+pub spec fn is_spread(raw: [Count], fixed: [Count]) -> Bool {
+  is_ever_empty = any stops in 1..fixed.size { aboard(fixed[..stops]) == 0 }
+  is_ever_empty or is_in_proportion(raw, fixed)
+}
+
+pub spec fn is_in_proportion(raw: [Count], fixed: [Count]) -> Bool {
+  raw.size == fixed.size and every at in 0..raw.size {
+    is_fair_share(fixed[at].on, boardings(fixed), raw[at].on, boardings(raw))
+      and is_fair_share(fixed[at].off, exits(fixed), raw[at].off, exits(raw))
+  }
+}
+
+// A share is less than one person away from `people * weight / whole`.
+pub spec fn is_fair_share(share: Int, people: Int, weight: Int, whole: Int) -> Bool {
+  if weight == 0 { share == 0 } else { (share * whole - people * weight).abs() < whole }
+}
+
 // The number of boardings and exits that were added or removed.
 pub spec fn distance(raw: [Count], fixed: [Count]) -> Int {
   require raw.size == fixed.size
