@@ -83,12 +83,19 @@ pub fn App.select(edit self, at: Size) {
 }
 
 pub fn App.toggle_exclusion(edit self) {
+  claim every at, vehicle in (old @fleet).vehicles {
+    if vehicle.id == old @selected_id {
+      @fleet.only_differs_by_exclusion(old @fleet, at, not vehicle.is_excluded)
+    }
+  }
+
   at = @selected() else return
   @set_excluded(at, not @fleet.vehicles[at].is_excluded)
 }
 
 pub fn App.set_excluded(edit self, at: Size, is_excluded: Bool) {
   require at < @fleet.vehicles.size
+  claim @fleet.only_differs_by_exclusion(old @fleet, at, is_excluded)
   claim every id: Text {
     @fleet.excludes(id)
       == if id == (old @fleet).vehicles[at].id { is_excluded } else { (old @fleet).excludes(id) }

@@ -96,13 +96,22 @@ fn comes_before(id: Str, other: Str) -> Bool { (id.size, id) < (other.size, othe
 
 pub fn Fleet.set_excluded(edit self, at: Size, is_excluded: Bool) {
   require at < @vehicles.size
-  claim @vehicles.size == (old @vehicles).size and @max_correction == old @max_correction
-  claim @vehicles[at] == Vehicle { ..(old @vehicles)[at], is_excluded }
-  claim every other in 0..@vehicles.size {
-    other == at or @vehicles[other] == (old @vehicles)[other]
-  }
+  claim @only_differs_by_exclusion(old self, at, is_excluded)
 
   @vehicles[at].is_excluded = is_excluded
+}
+
+pub spec fn Fleet.only_differs_by_exclusion(
+  self,
+  before: Fleet,
+  at: Int,
+  is_excluded: Bool,
+) -> Bool {
+  @vehicles.size == before.vehicles.size
+    and @max_correction == before.max_correction
+    and every each, vehicle in before.vehicles {
+      @vehicles[each] == if each == at { Vehicle { ..vehicle, is_excluded } } else { vehicle }
+    }
 }
 
 pub fn Fleet.totals(self) -> Totals {

@@ -22,10 +22,18 @@ pub type Monitor {
 
 // Carries on from the totals in `folder`, if it has any.
 pub fn Monitor.open(take app: App, feed_path: Path, take folder: io.Folder) -> Monitor {
-  // It only starts if every exclusion that it read is back in force.
+  // It only starts afresh if there are no totals, and never because they couldn't be read.
+  claim if succeeds {
+    io.Folder.read failed io.Error { reason: :missing, .. }
+      or json.decode_saved<Snapshot> returned _
+  }
+
+  // It only starts if every exclusion that it read is back in force, and it adds no other.
   claim if succeeds {
     every json.decode_saved<Snapshot>(_) returned kept {
-      every id in kept.excluded { result.app.fleet.excludes(id) }
+      every id: Text {
+        result.app.fleet.excludes(id) == (kept.excluded.has(id) or (old app).fleet.excludes(id))
+      }
     }
   }
 
@@ -37,7 +45,10 @@ pub fn Monitor.open(take app: App, feed_path: Path, take folder: io.Folder) -> M
 
   opened.catch_up(earlier.feed)
   for done, id in earlier.excluded {
-    invariant every each in earlier.excluded[..done] { opened.app.fleet.excludes(each) }
+    invariant every each: Text {
+      opened.app.fleet.excludes(each)
+        == (earlier.excluded[..done].has(each) or (old app).fleet.excludes(each))
+    }
 
     at = opened.app.fleet.find(id)
       else fail error.other("totals.json excludes {id}, which isn't in the feed")
@@ -49,6 +60,8 @@ pub fn Monitor.open(take app: App, feed_path: Path, take folder: io.Folder) -> M
 
 // Totals that came from other counts can't be worked out again, so they mustn't be overwritten.
 fn Monitor.catch_up(edit self, bookmark: Bookmark) {
+  claim every id: Text { @app.fleet.excludes(id) == (old self).app.fleet.excludes(id) }
+
   var lines = List<List<u8>>()
   while @feed.position < bookmark.bytes {
     lines.push(@feed.next_line() else break)
