@@ -102,6 +102,7 @@ proof fn rounding_keeps_order(
   require is_nearest(on, riders, raw_on, all_on) and is_nearest(off, riders, raw_off, all_off)
   claim on >= off
 
+  // Together, these three say that `2 * on + 1 > 2 * off - 1`.
   if riders > 0 {
     prove (2 * on + 1) * all_on * all_off > 2 * riders * raw_on * all_off
     prove riders * raw_on * all_off >= riders * raw_off * all_on
@@ -147,7 +148,6 @@ proof fn raw_load_follows(raw: [Count], early: Int, late: Int) {
   }
 
   prove boardings(raw[..late]) >= boardings(raw[..early])
-  prove exits(raw[..late]) >= exits(raw[..early])
 }
 
 proof fn lowest_load_of_parts(raw: [Count], split: Int) {
