@@ -51,6 +51,6 @@ The proofs start from a line that has been parsed. They stop at the profile that
 | Bias | A vehicle is found to be biased exactly when it meets the rule in NOTES.md. | Which door and side are blamed, and the numbers of runs shown. The tests use made-up counts, not real ones |
 | Totals | The riders are the corrected boardings of the vehicles that aren't excluded, and the numbers of corrected and rejected runs are theirs too. The totals and biases that the screen is given are never out of date. | Showing them |
 | Exclusion | Switching the selected vehicle's exclusion changes none of its runs, and no other vehicle. A start only succeeds if totals.json is missing, or if it was read and its exclusions are back in force, with no other added. | The keys that select a vehicle and switch it |
-| Saving | A save lists each vehicle once, with its own totals or as excluded, and just the rejected runs, each with its raw counts. Totals are only taken to be saved once a write of them has succeeded. | The JSON and its file, when it's saved, and that a restart counts nothing twice and loses nothing, even after a kill, a power cut or a failing disk |
+| Saving | A save lists each vehicle once, with its own totals or as excluded, and just the rejected runs, each with its raw counts. Totals are only taken to be saved once a write of them has succeeded. | The JSON and its file, noticing that the file was removed or changed, when it's saved, and that a restart counts nothing twice and loses nothing, even after a kill, a power cut or a failing disk |
 
 Counts and loads, provisional ones included, have a type that holds only whole numbers from zero up. That range, and overflow, are checked at run time. The proofs are about calls that return, and don't show that the program never stops at such a check.
