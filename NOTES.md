@@ -2,6 +2,7 @@
 
 ## Open questions
 - **Should a door be flagged just for differing from those of other buses?** Now a vehicle is only flagged if its boardings and exits disagree. So a dead door that's used equally both ways goes unnoticed, and its riders are lost. Comparing buses would find it, but would also flag buses that are just used differently.
+- **Should a door be named when there's no other bus to compare with?** Now it's a guess. If the rear door counts boardings but no exits, the front one is blamed. The alternative is to name only the side that falls short.
 - **Can a counter count too many?** They're taken only to miss people. A door that keeps adding boardings is reported as some door missing exits.
 - **Should an unreadable line that ends in `yes` still end its run?** Now it's skipped whole, so two runs are judged as one. Runs of 30 on, 10 off and of 10 on, 30 off then pass as 40 riders. Ending the run would mean trusting part of a damaged line.
 - **May more people get off than arrived at a stop?** Loads are only taken on leaving, so a correction can have 11 get off a bus that arrived with 10, where 9 get on. If exits always come first, more runs would be corrected or rejected.
