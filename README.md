@@ -38,6 +38,14 @@ Boardings and exits are scaled to one total, each count in proportion to its siz
 
 totals.json has the riders and runs of the fleet and of each included vehicle, the excluded vehicles, and the raw door counts of every rejected run.
 
+## Limits
+- Counters are taken never to overcount. A door that keeps adding boardings is reported as a door that misses exits.
+- A door that misses only some people, equally both ways, isn't found.
+- An unreadable `yes` line joins two runs, which are then judged as one.
+- Loads are taken on leaving a stop, so more may get off there than arrived, if others get on.
+- The feed's last line needs its line break. Until then it waits, with a warning.
+- An edited feed needs a new folder, which has none of the old one's exclusions.
+
 ## What's proved, and what's tested
 The proofs start from a line that has been parsed. They stop at the profile that's handed to the screen, and the totals that are handed to the JSON writer.
 
