@@ -31,10 +31,10 @@ It's a CSV file, with a line for each call at a stop. The header is optional.
     101,7 back,Quay,5 0,0 0,
     101,7 back,Depot,0 0,1 8,yes
 
-`on` and `off` have a count for each door, front first. `empty` is `yes` if the bus is known to be empty after that stop, which ends its *run*. Trips with no `yes` between them are linked into one run. This one counted 26 on and 24 off, and is corrected to 25 riders.
+`on` and `off` have a count for each door, front first. `empty` is `yes` if the bus is known to be empty after that stop, which ends its *run*. Trips with no `yes` between them are linked into one run. This one counted 26 on and 24 off, and is corrected to 26 riders.
 
 ## The correction
-Boardings and exits are scaled to one total, each count in proportion to its size. If the scaled load still dips below zero, the run is split at its lowest point, and each part is corrected in the same way. Only then are the counts rounded to whole people.
+Exits at stops before the run's first counted boarding are dropped, and so are boardings at stops after its last counted exit. No other count is ever lowered. The smaller side is brought up to the larger, each count in proportion to its size. If the scaled load still dips below zero, the run is split at its lowest point, and each part is corrected in the same way. Only then are the counts rounded to whole people.
 
 totals.json has the riders and runs of the fleet and of each included vehicle, the excluded vehicles, and the raw door counts of every rejected run.
 
@@ -52,7 +52,7 @@ The proofs start from a line that has been parsed. They stop at the profile that
 | | Proved | Only tested |
 |-|-|-|
 | Runs | Each line is added once, to its own vehicle's current run, which ends just if the line says that the bus is empty. Finished runs, other vehicles and exclusions stay as they were. A stop's count is the sum of its doors'. | Following the feed, parsing it, passing on each line once, and counting those that are skipped |
-| Correction | Boardings equal exits, and the load on leaving a stop is never below zero. No other counts that add up are closer to the raw ones, so those that already add up are unchanged. No boarding or exit is put at a stop where none was counted. Unless the corrected bus is empty somewhere on the way, each count is within one person of its raw share of the new total. | Which total is chosen, the spread in a run that's empty on the way, and that a long run is quick to correct |
+| Correction | Boardings equal exits, and the load on leaving a stop is never below zero. No other counts that add up are closer to the raw ones, so those that already add up are unchanged. No boarding or exit is put at a stop where none was counted. The two kinds of count named above are dropped, and no other is lowered. Unless the corrected bus is empty somewhere on the way, each count is within one person of its raw share of the new total. | That the new total is the larger side's, the spread in a run that's empty on the way, and that a long run is quick to correct |
 | Rejection | A finished run is rejected exactly when even the smallest correction is over the limit. Finishing a run never alters its raw counts. | That the limit is the one given by `--max-correction` |
 | Profile | A corrected run's loads come from its corrected counts and end at zero, and any other run's come from its raw counts. A linked trip starts with the load that the one before left, and counts only its own boardings. | Drawing it, its colors and marks, and the keys |
 | Crowding | The crowded stretches cover just the stops that the bus left with the crowded load or more, and each has the right peak. | That this load is the one given by `--crowded` |

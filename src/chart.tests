@@ -31,8 +31,13 @@ test "a profile shows its trips, loads, crowding, missed boardings and counts" {
 
 test "crowded bars and changed counts have their own colors" {
   frame = drawn(finished(trip("out", [(29, 0), (2, 0), (0, 29)])), 0, (17, 6))
-  expect text_in(frame, styles.crowded) == ["30", "▆▆▆", "════"]
-  expect text_in(frame, styles.changed) == ["28", "30"]
+  expect text_in(frame, styles.crowded) == ["31", "▇▇▇", "════"]
+  expect text_in(frame, styles.changed) == ["31"]
+}
+
+test "changed boardings and changed exits are both marked" {
+  run = finished(trip("out", [(20, 0), (0, 22), (20, 0), (0, 18)]))
+  expect text_in(drawn(run, 0, (25, 6)), styles.changed) == ["22", "20"]
 }
 
 test "a long run scrolls to keep the cursor in view" {

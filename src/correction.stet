@@ -3,17 +3,18 @@ part proofs/correction
 
 import ./counts {
   Count, People, aboard, adds_up, boardings, distance, exits, invents_nobody, is_fair_share,
-  is_in_proportion, is_spread, least_change, lowest_load, never_negative,
+  is_in_proportion, is_spread, least_change, lowest_load, never_negative, only_drops_strays,
 }
 
-// Spreads the discrepancy over the whole run. If the load would still dip below zero, the bus is
-// taken to have been empty at the lowest point, and the parts on each side are corrected
-// separately.
+// Counters only miss people, so counts are only raised. The exceptions are the strays, which are
+// exits before the first boarding and boardings after the last exit. They're dropped, since to
+// match them would put someone where none was counted.
 pub fn correct(raw: [Count]) -> List<Count> {
   claim result.size == raw.size
   claim adds_up(result)
   claim if adds_up(raw) { result == raw }
   claim invents_nobody(raw, result)
+  claim only_drops_strays(raw, result)
   claim is_spread(raw, result)
   claim distance(raw, result) == least_change(raw)
   claim every other: List<Count> {
@@ -22,6 +23,30 @@ pub fn correct(raw: [Count]) -> List<Count> {
     none_is_closer(raw, other)
   }
 
+  claim terminates
+
+  first = raw.find_where(count => count.on > 0) else raw.size
+  end = max(first, raw.find_last_where(count => count.off > 0).map(last => last + 1) else 0)
+  raised = raise(raw[first..end])
+  fixed = List.filled(first, Count {}) + raised + List.filled(raw.size - end, Count {})
+  proof dropping_is_least(raw, fixed, first, end)
+  proof only_the_ends_are_strays(raw, fixed, first, end)
+  proof dropping_keeps_the_spread(raw, fixed, first, end)
+  proof no_distance_is_no_change(raw, fixed)
+  fixed
+}
+
+// Spreads the discrepancy over all of these stops. If the load would still dip below zero, the bus
+// is taken to have been empty at the lowest point, and the parts on each side are corrected
+// separately.
+fn raise(raw: [Count]) -> List<Count> {
+  proved require has_no_strays(raw)
+  claim result.size == raw.size
+  claim adds_up(result)
+  claim invents_nobody(raw, result)
+  claim lowers_nothing(raw, result)
+  claim is_spread(raw, result)
+  claim distance(raw, result) == least_change(raw)
   claim terminates
   decreases raw.size
 
@@ -32,7 +57,8 @@ pub fn correct(raw: [Count]) -> List<Count> {
     return balanced
   }
 
-  fixed = correct(raw[..split]) + correct(raw[split..])
+  proof splitting_makes_no_strays(raw, split)
+  fixed = raise(raw[..split]) + raise(raw[split..])
 
   // Without this step, the proof that they add up needs a long search.
   proof parts_add_up(fixed, split)
@@ -41,11 +67,13 @@ pub fn correct(raw: [Count]) -> List<Count> {
   fixed
 }
 
-// Brings boardings and exits to one total, with every count moving by about the same fraction.
+// Brings the smaller side up to the larger, raising each of its counts by about the same fraction.
 fn spread_discrepancy(raw: [Count]) -> List<Count> {
+  proved require (boardings(raw) == 0) == (exits(raw) == 0)
   claim result.size == raw.size and aboard(result) == 0
   claim if aboard(raw) == 0 { result == raw }
   claim invents_nobody(raw, result)
+  claim lowers_nothing(raw, result)
   claim only_lightens(raw, result) or only_lightens(result, raw)
   claim is_in_proportion(raw, result)
   claim is_scaled_from(result, raw)
@@ -53,22 +81,12 @@ fn spread_discrepancy(raw: [Count]) -> List<Count> {
   counted = counts.total(raw)
   if counted.on == counted.off { return raw }
 
-  riders = harmonic_mean(counted.on, counted.off)
+  riders = max(counted.on, counted.off)
   ons = share_out(riders, raw.map(count => count.on))
   offs = share_out(riders, raw.map(count => count.off))
   fixed = List.filled_by(raw.size, stop => Count { on: ons[stop], off: offs[stop] })
   proof shares_are_scaled(raw, fixed, ons, offs, riders)
   fixed
-}
-
-// The number that's the same fraction away from each of the two, to the nearest person.
-fn harmonic_mean(a: People, b: People) -> People {
-  require a > 0 or b > 0
-  claim if a == 0 or b == 0 { result == 0 }
-  claim min(a, b) <= result <= max(a, b)
-
-  both = i128(a) + b
-  Int((2 * i128(a) * b + both / 2) / both)
 }
 
 // Splits `people` in proportion to the weights. What each rounding leaves over is carried to the
@@ -159,6 +177,18 @@ spec fn scaled_load(raw: [Count], made: Int) -> Int {
   require 0 <= made <= raw.size
 
   boardings(raw[..made]) * exits(raw) - exits(raw[..made]) * boardings(raw)
+}
+
+spec fn has_no_strays(raw: [Count]) -> Bool {
+  every made in 0..=raw.size {
+    (boardings(raw[..made]) > 0 or exits(raw[..made]) == 0)
+      and (exits(raw[made..]) > 0 or boardings(raw[made..]) == 0)
+  }
+}
+
+spec fn lowers_nothing(raw: [Count], fixed: [Count]) -> Bool {
+  raw.size == fixed.size
+    and every at in 0..raw.size { fixed[at].on >= raw[at].on and fixed[at].off >= raw[at].off }
 }
 
 // No boarding is added and no exit is removed, so no change cancels another.

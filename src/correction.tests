@@ -10,22 +10,32 @@ test "counts that add up are left alone" {
   expect corrected([]).is_empty()
 }
 
-test "the discrepancy is spread in proportion to the counts" {
-  // 120 got on and 80 got off, so every count moves by a fifth.
-  expect corrected([(80, 0), (40, 20), (0, 60)]) == [(64, 0), (32, 24), (0, 72)]
+test "the short side is raised in proportion to its counts" {
+  // One side counted 120 and the other 80, so each of the latter's counts rises by half.
+  expect corrected([(80, 0), (40, 20), (0, 60)]) == [(80, 0), (40, 30), (0, 90)]
+  expect corrected([(60, 0), (20, 40), (0, 80)]) == [(90, 0), (30, 40), (0, 80)]
 }
 
 test "a dip below zero is corrected even if the totals agree" {
-  expect corrected([(10, 0), (0, 14), (14, 0), (0, 10)]) == [(12, 0), (0, 12), (12, 0), (0, 12)]
+  expect corrected([(10, 0), (0, 14), (14, 0), (0, 10)]) == [(14, 0), (0, 14), (14, 0), (0, 14)]
+  expect corrected([(20, 0), (0, 22), (20, 0), (0, 18)]) == [(22, 0), (0, 22), (20, 0), (0, 20)]
 }
 
-test "an exit before anyone has boarded is dropped" {
+test "exits before the first boarding, and boardings after the last exit, are dropped" {
   expect corrected([(0, 1), (10, 0), (0, 10)]) == [(0, 0), (10, 0), (0, 10)]
+  expect corrected([(0, 1), (20, 0), (0, 20), (1, 0)]) == [(0, 0), (20, 0), (0, 20), (0, 0)]
+  expect corrected([(0, 3), (3, 0)]) == [(0, 0), (0, 0)]
+  expect corrected([each((3, 0), (0, 3))]) == [(0, 0)]
+}
+
+test "exits at the first boarding's stop, and boardings at the last exit's, are kept" {
+  expect corrected([(1, 3), (10, 0), (0, 10)]) == [(3, 3), (10, 0), (0, 10)]
+  expect corrected([(10, 0), (0, 10), (3, 1)]) == [(10, 0), (0, 10), (3, 3)]
 }
 
 test "counts whose product is beyond 64 bits are corrected" {
   expect corrected([(6_000_000_000, 0), (0, 4_000_000_000)])
-    == [(4_800_000_000, 0), (0, 4_800_000_000)]
+    == [(6_000_000_000, 0), (0, 6_000_000_000)]
 }
 
 test "any counts come to add up, with nobody placed where none was counted" (raw: List<(u8, u8)>) {
@@ -60,9 +70,35 @@ test "a run with no dip is scaled as a whole" (ons: List<u16>, offs: List<u16>) 
   }
 }
 
-test "the riders are rounded to the nearest person" {
-  expect corrected([(2, 0), (0, 3)]) == [(2, 0), (0, 2)]  // 2.4
-  expect corrected([(2, 0), (0, 4)]) == [(3, 0), (0, 3)]  // 2.67
+test "strays don't change how the rest of a run is corrected" (
+  early: List<u8>,
+  middle: List<(Few, Few)>,
+  late: List<u8>,
+) {
+  ridden = [Count { on: 1 }] + middle.map(((on, off)) => Count { on, off }) + [Count { off: 1 }]
+  raw = early.map(off => Count { off }) + ridden + late.map(on => Count { on })
+  expect correct(raw) == early.map(_ => Count {}) + correct(ridden) + late.map(_ => Count {})
+}
+
+test "from one empty bus to the next, the riders are the larger side's count" (
+  middle: List<(Few, Few)>,
+) {
+  raw = [Count { on: 1 }] + middle.map(((on, off)) => Count { on, off }) + [Count { off: 1 }]
+  fixed = correct(raw)
+  var first = 0
+  for end in 1..=raw.size {
+    riders = counts.total(fixed[first..end])
+    if riders.on > riders.off { continue }
+
+    counted = counts.total(raw[first..end])
+    expect riders.on == max(counted.on, counted.off)
+    first = end
+  }
+}
+
+test "the raised counts are rounded to the nearest person" {
+  expect corrected([(6, 0), (0, 2), (0, 3)]) == [(6, 0), (0, 2), (0, 4)]  // 2.4 and 3.6
+  expect corrected([(4, 0), (0, 2), (0, 1)]) == [(4, 0), (0, 3), (0, 1)]  // 2.67 and 1.33
 }
 
 test "a long run of a bus whose exits keep falling short is corrected at once" {

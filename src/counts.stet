@@ -29,6 +29,15 @@ pub spec fn invents_nobody(raw: [Count], fixed: [Count]) -> Bool {
   }
 }
 
+// Exits before the first boarding, and boardings after the last exit, are dropped. No other count
+// is lowered.
+pub spec fn only_drops_strays(raw: [Count], fixed: [Count]) -> Bool {
+  raw.size == fixed.size and every at, count in fixed {
+    (if boardings(raw[..at + 1]) == 0 { count.off == 0 } else { count.off >= raw[at].off })
+      and (if exits(raw[at..]) == 0 { count.on == 0 } else { count.on >= raw[at].on })
+  }
+}
+
 // Unless the corrected bus is empty somewhere on the way, each stop has the same share of the
 // boardings, and of the exits, as it had of the raw ones.
 pub spec fn is_spread(raw: [Count], fixed: [Count]) -> Bool {

@@ -5,7 +5,7 @@ test "each vehicle's reports are gathered into runs" {
   buses = fleet_from(two_buses)
   expect buses.vehicles.map(vehicle => vehicle.id) == ["7", "12"]
   expect buses.vehicles.map(vehicle => vehicle.runs.map(run => run.stops.size)) == [[5], [2, 1]]
-  expect buses.totals() == Totals { riders: 65, corrected_runs: 1, rejected_runs: 1 }
+  expect buses.totals() == Totals { riders: 67, corrected_runs: 1, rejected_runs: 1 }
   expect buses.find("12") == 1 and buses.find("8") is none
 }
 
@@ -19,7 +19,7 @@ test "an excluded vehicle is left out of the totals, and loses nothing meanwhile
   expect buses.totals() == Totals { rejected_runs: 1 }
 
   buses.set_excluded(0, false)
-  expect buses.totals() == Totals { riders: 69, corrected_runs: 2, rejected_runs: 1 }
+  expect buses.totals() == Totals { riders: 71, corrected_runs: 2, rejected_runs: 1 }
 }
 
 type Bus = red | blue | green

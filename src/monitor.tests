@@ -61,7 +61,7 @@ fn saved(folder: Str = "out") -> Snapshot {
 test "after a power cut, exclusions are remembered and nothing is counted twice" with scenarios {
   with_feed(() => {
     first = start()
-    expect shows(first, "Riders: 65 ")
+    expect shows(first, "Riders: 67 ")
     first.type_text("x")
     scenarios.wait(2s)
     scenarios.power_loss()
@@ -73,16 +73,16 @@ test "after a power cut, exclusions are remembered and nothing is counted twice"
     expect shows(second, "Riders: 9 ")
     second.type_text("x")
     expect quit(second) == 0
-    expect saved().totals.riders == 74 and saved().excluded.is_empty()
+    expect saved().totals.riders == 76 and saved().excluded.is_empty()
   })
 }
 
 test "a second monitor can't overwrite the first one's totals" with scenarios {
   with_feed(() => {
     first = start()
-    expect shows(first, "Riders: 65 ")
+    expect shows(first, "Riders: 67 ")
     expect is_refused("another monitor")
-    expect quit(first) == 0 and saved().totals.riders == 65
+    expect quit(first) == 0 and saved().totals.riders == 67
   })
 }
 
@@ -90,9 +90,9 @@ test "totals from a different feed are left alone" with scenarios {
   other_feed = each("", two_buses.replace("30 2", "31 2"))
   with_feed(() => {
     first = start()
-    expect shows(first, "Riders: 65 ") and quit(first) == 0
+    expect shows(first, "Riders: 67 ") and quit(first) == 0
     write_file("feed.csv", other_feed)
-    expect is_refused("a different feed") and saved().totals.riders == 65
+    expect is_refused("a different feed") and saved().totals.riders == 67
   })
 }
 
@@ -107,7 +107,7 @@ test "a full disk is reported, and the save is tried again" with scenarios {
   is_mended = each(true, false)
   with_feed(() => {
     process = start()
-    expect shows(process, "Riders: 65 ")
+    expect shows(process, "Riders: 67 ")
     scenarios.set_disk_fault(:full)
     process.type_text("x")
     expect shows(process, "Not saved")
@@ -125,13 +125,13 @@ test "a full disk is reported, and the save is tried again" with scenarios {
 test "a feed that's cut short is reported, and followed again once it's back" with scenarios {
   with_feed(() => {
     process = start()
-    expect shows(process, "Riders: 65 ")
+    expect shows(process, "Riders: 67 ")
     write_file("feed.csv", "")
     expect shows(process, "truncated or rewritten")
     write_file("feed.csv", two_buses + last_stop.trim())
     expect shows(process, "Waiting for the feed's last line")
     write_file("feed.csv", two_buses + last_stop)
-    expect shows(process, "Riders: 74 ") and not screen_of(process).contains("the feed")
+    expect shows(process, "Riders: 76 ") and not screen_of(process).contains("the feed")
     expect quit(process) == 0
   })
 }
@@ -145,16 +145,16 @@ test "a replay goes line by line, and Space holds it" with scenarios {
     expect shows(process, "Paused") and shows(process, "line 2") and saved().totals.riders == 0
 
     process.type_text(" ")
-    expect shows(process, "Riders: 65 ") and quit(process) == 0
+    expect shows(process, "Riders: 67 ") and quit(process) == 0
   })
 }
 
-// Bus 7 leaves its first two stops with 33 and 56 aboard.
+// Bus 7 leaves its first two stops with 34 and 58 aboard.
 test "--crowded sets the load that's highlighted, however large it is" with scenarios {
   (load, verdict) = each(
-    (33, "Crowded: Depot to Quay (56)"),
-    (56, "Crowded: Market to Quay (56)"),
-    (57, "Not crowded"),
+    (34, "Crowded: Depot to Quay (58)"),
+    (58, "Crowded: Market to Quay (58)"),
+    (59, "Not crowded"),
     (Int.max_value(), "Not crowded"),
   )
   with_feed(() => {
@@ -166,10 +166,10 @@ test "--crowded sets the load that's highlighted, however large it is" with scen
 // Bus 7's run needs a correction of 3.1%, and bus 12's needs one of 60%.
 test "each start judges every run again, by its own --max-correction" with scenarios {
   starts = [
-    ("--max-correction 60", 60, Totals { riders: 73, corrected_runs: 2 }),
-    ("--max-correction 59", 59, Totals { riders: 65, corrected_runs: 1, rejected_runs: 1 }),
+    ("--max-correction 60", 60, Totals { riders: 87, corrected_runs: 2 }),
+    ("--max-correction 59", 59, Totals { riders: 67, corrected_runs: 1, rejected_runs: 1 }),
     ("--max-correction 3", 3, Totals { rejected_runs: 2 }),
-    ("", 10, Totals { riders: 65, corrected_runs: 1, rejected_runs: 1 }),
+    ("", 10, Totals { riders: 67, corrected_runs: 1, rejected_runs: 1 }),
   ]
   with_feed(
     () => for (options, limit, totals) in starts {
@@ -204,7 +204,7 @@ test "skipped lines are saved, and aren't counted again at the next start" with 
       write_file("feed.csv", feed)
       process = start()
       expect shows(process, "{skipped} lines skipped") and quit(process) == 0
-      expect saved().skipped_lines == skipped and saved().totals.riders == 65
+      expect saved().skipped_lines == skipped and saved().totals.riders == 67
     }
   )
 }
@@ -221,7 +221,7 @@ test "a run whose last line is skipped goes on to the next yes" with scenarios {
 test "totals that exclude an unknown vehicle are left alone" with scenarios {
   with_feed(() => {
     first = start()
-    expect shows(first, "Riders: 65 ") and quit(first) == 0
+    expect shows(first, "Riders: 67 ") and quit(first) == 0
     write_file("out/totals.json", json.encode(Snapshot { ..saved(), excluded: ["8"] }))
     expect is_refused("excludes 8") and saved().excluded == ["8"]
   })
@@ -230,7 +230,7 @@ test "totals that exclude an unknown vehicle are left alone" with scenarios {
 test "whatever fails during a start or a save, the next start loses nothing" with scenarios {
   with_feed(() => {
     first = start()
-    expect shows(first, "Riders: 65 ")
+    expect shows(first, "Riders: 67 ")
     first.type_text("x")
     expect quit(first) == 0
     write_file("feed.csv", two_buses + last_stop)
@@ -281,7 +281,7 @@ test "however often it restarts, it saves what one reading of the feed gives" (s
     var feed: Text = two_buses
     var model = samples.fleet_from(two_buses)
     var skipped = 0
-    expect shows(process, "Riders: 65 ")
+    expect shows(process, "Riders: 67 ")
     scenarios.wait(1200ms)
     first_totals = read_file("out/totals.json") else panic("nothing was saved")
     for step in steps {
@@ -322,7 +322,7 @@ test "however often it restarts, it saves what one reading of the feed gives" (s
 test "totals that are moved away while it runs are saved again" with scenarios {
   with_feed(() => {
     process = start()
-    expect shows(process, "Riders: 65 ")
+    expect shows(process, "Riders: 67 ")
     process.type_text("x")
     scenarios.wait(2s)
     scenarios.remove_file("out/totals.json")
@@ -337,13 +337,13 @@ test "a monitor whose folder was moved leaves the new one's totals alone" with s
     expect start_command("", program: "mv").wait_for_exit(3s) == 0
 
     second = start()
-    expect shows(second, "Riders: 65 ")
+    expect shows(second, "Riders: 67 ")
     second.type_text("x")
     expect quit(second) == 0
 
     write_file("feed.csv", two_buses + last_stop)
-    expect shows(first, "Riders: 74 ") and quit(first) == 0
+    expect shows(first, "Riders: 76 ") and quit(first) == 0
     expect saved().excluded == ["7"]
-    expect saved("earlier").totals.riders == 74
+    expect saved("earlier").totals.riders == 76
   })
 }

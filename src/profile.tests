@@ -9,9 +9,16 @@ test "a provisional load stops at zero, and the stop is marked" {
 
 test "a corrected run is redrawn, and a rejected one isn't" {
   stops = trip("out", [(21, 0), (0, 19)])
-  expect best_known(finished(stops)).loads == [20, 0]
+  expect best_known(finished(stops)).loads == [21, 0]
   expect provisional(finished(stops)).loads == [21, 2]
   expect best_known(finished(stops, 1)).loads == [21, 2]
+}
+
+test "missed exits are added, and the boardings stay" {
+  run = finished(trip("out", [(30, 0), (20, 21), (0, 21)]))
+  shown = best_known(run)
+  expect shown.counts == [Count { on: 30 }, Count { on: 20, off: 25 }, Count { off: 25 }]
+  expect shown.loads == [30, 25, 0] and run.riders() == 50
 }
 
 test "those who stay aboard are in the next trip's load but not its boardings" {

@@ -1,7 +1,9 @@
 // A run is all that a bus does from one time that it's known to be empty until the next. It may be
 // several linked trips.
 import ./correction
-import ./counts { Count, People, adds_up, distance, invents_nobody, is_spread, least_change }
+import ./counts {
+  Count, People, adds_up, distance, invents_nobody, is_spread, least_change, only_drops_strays,
+}
 
 pub type Percent = Int where 0 <= it <= 100
 
@@ -79,6 +81,7 @@ spec fn is_right_verdict(status: Status, raw: [Count], max_correction: Int) -> B
   match status {
     :corrected(fixed, change) => adds_up(fixed)
       and invents_nobody(raw, fixed)
+      and only_drops_strays(raw, fixed)
       and is_spread(raw, fixed)
       and change == distance(raw, fixed) == least_change(raw)
       and change * 100 <= allowed

@@ -3,8 +3,8 @@ import ./samples { finished, trip, under_way }
 test "a run has no riders until it's corrected" {
   stops = trip("out", [(21, 0), (0, 19)])
   expect under_way(stops).riders() == 0
-  expect finished(stops).riders() == 20
-  expect finished(stops).status == :corrected([Count { on: 20 }, Count { off: 20 }], 2)
+  expect finished(stops).riders() == 21
+  expect finished(stops).status == :corrected([Count { on: 21 }, Count { off: 21 }], 2)
 }
 
 test "a run at the limit is corrected, and one past it is rejected with its raw counts" {
@@ -17,6 +17,11 @@ test "a run at the limit is corrected, and one past it is rejected with its raw 
 
 test "a run whose totals agree is still rejected for a deep dip" {
   expect finished(trip("out", [(5, 0), (0, 20), (20, 0), (0, 5)])).status == :rejected(30)
+}
+
+test "a run that's split, or has strays, has its corrected boardings as riders" {
+  expect finished(trip("out", [(20, 0), (0, 22), (20, 0), (0, 18)])).riders() == 42
+  expect finished(trip("out", [(0, 1), (20, 0), (0, 20), (1, 0)])).riders() == 20
 }
 
 test "a run on which nobody was seen to leave is rejected" {

@@ -46,9 +46,9 @@ test "keys are harmless before any vehicle has reported" {
 
 test "x takes the selected vehicle out of the totals, and puts it back" {
   var screen = Screen.new(two_buses)
-  expect screen.press("").contains("Riders: 65  Runs: 1 corrected, 1 rejected")
+  expect screen.press("").contains("Riders: 67  Runs: 1 corrected, 1 rejected")
   expect screen.press("x").contains("Riders: 0  Runs: 0 corrected, 1 rejected  Excluded: 1")
-  expect screen.press("x{down}x").contains("Riders: 65  Runs: 1 corrected, 0 rejected  Excluded: 1")
+  expect screen.press("x{down}x").contains("Riders: 67  Runs: 1 corrected, 0 rejected  Excluded: 1")
 }
 
 test "the selection stays on its vehicle when another is listed above it" {
@@ -69,7 +69,7 @@ test "a biased door is named beside its vehicle" {
 test "bad lines are reported, and the rest are still read" {
   var screen = Screen.new("nonsense\n7,out,Depot,-1,0,\n{two_buses}")
   text = screen.press("")
-  expect text.contains("2 lines skipped. Line 2: expected a count") and text.contains("Riders: 65")
+  expect text.contains("2 lines skipped. Line 2: expected a count") and text.contains("Riders: 67")
 }
 
 test "a provisional profile is corrected and redrawn when the bus empties" {
@@ -80,17 +80,17 @@ test "a provisional profile is corrected and redrawn when the bus empties" {
 
   screen.receive("7,out,Quay,0,0,yes")
   after = screen.press(left)
-  expect after.contains("Corrected: 20 riders") and after.contains("changed by 2 (5.0%)")
-  expect after.contains("▲ Market: 0 on, 21→20 off, 0 aboard ")
-  expect screen.press(left).contains("▲ Depot: 19→20 on, 0 off, 20 aboard")
+  expect after.contains("Corrected: 21 riders") and after.contains("changed by 2 (5.0%)")
+  expect after.contains("▲ Market: 0 on, 21 off, 0 aboard ")
+  expect screen.press(left).contains("▲ Depot: 19→21 on, 0 off, 21 aboard")
   expect screen.press("r").contains("▲ Depot: 19 on, 0 off, 19 aboard")
 }
 
 test "a linked trip says who stayed aboard, and a crowded stretch is named" {
   var screen = Screen.new(two_buses)
   text = screen.press("")
-  expect text.contains("Trip back: 6 boarded, 12 already aboard")
-  expect text.contains("Crowded: Market to Quay (56)")
+  expect text.contains("Trip back: 6 boarded, 13 already aboard")
+  expect text.contains("Crowded: Market to Quay (58)")
 
   screen.receive("7,out,Depot,50,0,")
   expect screen.press("").contains("Crowded: Depot onward (50)")
@@ -126,8 +126,8 @@ test "the chart draws the corrected loads, or the raw ones after r" {
   expect screen.numbers_in(styles.provisional) == [19, 10]
 
   screen.receive("7,out,Quay,0,12,yes")
-  expect screen.numbers_in(styles.corrected) == [20, 11, 0]
-  expect screen.numbers_in(styles.changed) == [20, 11] and not screen.press("").contains("!")
+  expect screen.numbers_in(styles.corrected) == [21, 12, 0]
+  expect screen.numbers_in(styles.changed) == [21] and not screen.press("").contains("!")
 
   expect screen.press("r").contains("!")
   expect screen.numbers_in(styles.provisional) == [19, 10, 0]
@@ -163,38 +163,38 @@ test "the list has a vehicle's latest load, which is zero once it's known to be 
 
 test "the cursor moves both ways through stops, trips and runs, and stops at the ends" {
   var screen = Screen.new("{two_buses}7,late,Mill,4,0,")
-  expect screen.press("[[{left}").contains("▲ Depot: 32→33 on")
-  expect screen.press("{right}{right}").contains("Trip out: 59 boarded ")
+  expect screen.press("[[{left}").contains("▲ Depot: 32→34 on")
+  expect screen.press("{right}{right}").contains("Trip out: 61 boarded ")
   expect screen.press(right).contains("Trip back: 6 boarded")
-  expect screen.press("{right}{right}").contains("▲ Depot: 0 on, 19→18 off, 0 aboard")
+  expect screen.press("{right}{right}").contains("▲ Depot: 0 on, 19 off, 0 aboard")
   expect screen.press("]]").contains("▲ Mill: 4 on")
 }
 
 test "a whole screen, with a corrected load that's above the raw one" {
   var screen = Screen.new("7,out,Depot,82,0,\n7,out,Market,0,60,\n7,out,Quay,0,40,yes", (76, 24))
   expect screen.press(left).lines() == [
-    "Riders: 90  Runs: 1 corrected, 0 rejected                             line 3",
+    "Riders: 100  Runs: 1 corrected, 0 rejected                            line 3",
     "╭ Fleet ──────────────╮╭ Bus 7, run 1 of 1 ────────────────────────────────╮",
-    "│Bus Load             ││Corrected: 90 riders                              ✓│",
+    "│Bus Load             ││Corrected: 100 riders                             ✓│",
     "│7      0             ││Counted 82 on, 100 off; changed by 18 (9.9%)       │",
     "│                     ││    ▏out                                           │",
-    "│                     ││       90                                          │",
+    "│                     ││      100                                          │",
     "│                     ││    █████                                          │",
     "│                     ││    █████                                          │",
     "│                     ││    █████                                          │",
     "│                     ││    █████                                          │",
-    "│                     ││ 50 █████┄┄┄┄┄┄┄┄┄┄┄┄┄┄┄┄┄┄┄┄┄┄┄┄┄┄┄┄┄┄┄┄┄┄┄┄┄┄┄┄┄┄│",
-    "│                     ││    █████    36                                    │",
+    "│                     ││    █████                                          │",
+    "│                     ││ 50 █████┄┄┄┄40┄┄┄┄┄┄┄┄┄┄┄┄┄┄┄┄┄┄┄┄┄┄┄┄┄┄┄┄┄┄┄┄┄┄┄┄│",
     "│                     ││    █████ █████                                    │",
     "│                     ││    █████ █████                                    │",
     "│                     ││    █████ █████                                    │",
     "│                     ││    █████ █████     0                              │",
     "│                     ││  0 ══════────▲────────────────────────────────────│",
-    "│                     ││ on    90     0     0                              │",
-    "│                     ││off     0    54    36                              │",
-    "│                     ││▲ Market: 0 on, 60→54 off, 36 aboard               │",
-    "│                     ││Trip out: 90 boarded                               │",
-    "│                     ││Crowded: Depot to Market (90)                      │",
+    "│                     ││ on   100     0     0                              │",
+    "│                     ││off     0    60    40                              │",
+    "│                     ││▲ Market: 0 on, 60 off, 40 aboard                  │",
+    "│                     ││Trip out: 100 boarded                              │",
+    "│                     ││Crowded: Depot to Market (100)                     │",
     "╰─────────────────────╯╰───────────────────────────────────────────────────╯",
     "↑↓ bus  ←→ stop  [ ] run  f follow  r raw  x exclude  Space pause  q quit",
   ]
@@ -231,9 +231,9 @@ test "no name, however long, hides a number or a warning" (
     """
   var screen = Screen.new(run.repeat(3))
   text = screen.press(left)
-  expect text.contains("B: 20→18 on, 60→65 off, 44 aboard")
-  expect text.contains("B: 18 boarded, 91 already aboard")
-  expect text.contains("A to ") and text.contains("B (91)")
+  expect text.contains("B: 20 on, 60→72 off, 48 aboard")
+  expect text.contains("B: 20 boarded, 100 already aboard")
+  expect text.contains("A to ") and text.contains("B (100)")
   expect screen.selected_row().contains("7 0 ") and screen.selected_row().ends_with("2")
 
   expect screen.press("fx").contains("7 (excluded), run 3 of 3, following")

@@ -16,7 +16,7 @@ fn wait_for(terminal: net.Conn, edit screen: tui.Pane, text: Str) {
   }
 }
 
-// 1,000 buses make 20 runs of 30 stops. Each run counts 31 on and 29 off, so it has 30 riders.
+// 1,000 buses make 20 runs of 30 stops. Each run counts 31 on and 29 off, so it has 31 riders.
 fn city_day() -> Text {
   var feed = ""
   for run in 0..20 {
@@ -61,14 +61,14 @@ fn main() {
   with_program((terminal, edit screen) => {
     wait_for(terminal, edit screen, "line 1")
     io.append_lines("feed.csv", "7,out,Quay,0,19,yes\n")
-    wait_for(terminal, edit screen, "Riders: 20")
+    wait_for(terminal, edit screen, "Riders: 21")
     terminal.add("x".bytes)
     io.append_lines("feed.csv", city_day())
-    wait_for(terminal, edit screen, "Riders: 600,000")
+    wait_for(terminal, edit screen, "Riders: 620,000")
   })
 
   saved = io.read_text("out/totals.json")
-  if not saved.contains(`"riders": 600000,`) { panic("it didn't save") }
+  if not saved.contains(`"riders": 620000,`) { panic("it didn't save") }
 
   // A feed this long is read again in many batches.
   with_program((terminal, edit screen) => wait_for(terminal, edit screen, "line 600002"))

@@ -136,6 +136,27 @@ proof fn splitting_costs_nothing(raw: [Count], split: Int) {
   lowest_load_of_parts(raw, split)
 }
 
+// The scaled load only reaches its lowest by an exit, and can only leave it by a boarding.
+proof fn splitting_makes_no_strays(raw: [Count], split: Int) {
+  require has_no_strays(raw)
+  require 0 <= split <= raw.size and scaled_load(raw, split) < 0
+  require every made in 0..=raw.size { scaled_load(raw, made) >= scaled_load(raw, split) }
+  claim has_no_strays(raw[..split]) and has_no_strays(raw[split..])
+
+  prove boardings(raw) > 0 and exits(raw) > 0
+  prove every made in 0..=split {
+    exits(raw[..split][made..]) > 0 or boardings(raw[..split][made..]) == 0
+  } by {
+    prove scaled_load(raw, made) >= scaled_load(raw, split)
+  }
+
+  prove every made in 0..=raw.size - split {
+    boardings(raw[split..][..made]) > 0 or exits(raw[split..][..made]) == 0
+  } by {
+    prove scaled_load(raw, split + made) >= scaled_load(raw, split)
+  }
+}
+
 // Scaling favors the side that fell short, so if that side still loses ground, it did before.
 proof fn raw_load_follows(raw: [Count], early: Int, late: Int) {
   require 0 <= early <= late <= raw.size and boardings(raw) > 0
@@ -161,4 +182,58 @@ proof fn lowest_load_of_parts(raw: [Count], split: Int) {
 proof fn parts_add_up(fixed: [Count], split: Int) {
   require 0 <= split <= fixed.size and adds_up(fixed[..split]) and adds_up(fixed[split..])
   claim adds_up(fixed)
+}
+
+// Nobody boards before `first` or leaves from `end` on, and `fixed` has nobody at those stops.
+spec fn has_ends_dropped(raw: [Count], fixed: [Count], first: Int, end: Int) -> Bool {
+  0 <= first <= end <= raw.size
+    and raw.size == fixed.size
+    and has_no_strays(raw[first..end])
+    and (every at in 0..first { raw[at].on == 0 and fixed[at] == Count {} })
+    and (every at in end..raw.size { raw[at].off == 0 and fixed[at] == Count {} })
+}
+
+proof fn dropping_is_least(raw: [Count], fixed: [Count], first: Int, end: Int) {
+  require has_ends_dropped(raw, fixed, first, end) and adds_up(fixed[first..end])
+  require distance(raw[first..end], fixed[first..end]) == least_change(raw[first..end])
+  claim adds_up(fixed) and distance(raw, fixed) == least_change(raw)
+
+  parts_add_up(fixed[..end], first)
+  parts_add_up(fixed, end)
+  distance_of_parts(raw[..end], fixed[..end], first)
+  distance_of_parts(raw, fixed, end)
+  lightening_adds_up(fixed[..first], raw[..first])
+  lightening_adds_up(raw[end..], fixed[end..])
+  lowest_load_of_parts(raw[..end], first)
+  lowest_load_of_parts(raw, end)
+  none_is_closer(raw, fixed)
+}
+
+proof fn only_the_ends_are_strays(raw: [Count], fixed: [Count], first: Int, end: Int) {
+  require has_ends_dropped(raw, fixed, first, end)
+  require lowers_nothing(raw[first..end], fixed[first..end])
+  require first == end or (raw[first].on > 0 and raw[end - 1].off > 0)
+  claim only_drops_strays(raw, fixed)
+}
+
+proof fn dropping_keeps_the_spread(raw: [Count], fixed: [Count], first: Int, end: Int) {
+  require has_ends_dropped(raw, fixed, first, end) and aboard(fixed) == 0
+  require is_spread(raw[first..end], fixed[first..end])
+  claim is_spread(raw, fixed)
+
+  if first == end {
+    prove boardings(fixed) == 0 and exits(fixed) == 0
+    prove is_in_proportion(raw, fixed)
+  } else if first > 0 {
+    prove aboard(fixed[..first]) == 0
+  } else if end < raw.size {
+    prove aboard(fixed[..end]) == 0
+  } else {
+    prove raw[first..end] == raw and fixed[first..end] == fixed
+  }
+}
+
+proof fn no_distance_is_no_change(raw: [Count], fixed: [Count]) {
+  require raw.size == fixed.size
+  claim if distance(raw, fixed) == 0 { fixed == raw }
 }
