@@ -18,8 +18,7 @@ None.
 - Someone may get on and off at the same stop.
 - A provisional load that would be negative starts again from zero.
 - A correction never puts a boarding, or an exit, at a stop where none was counted. So a run that counted only boardings, or only exits, has them all dropped.
-- A correction brings the smaller side up to the larger, in proportion, and likewise in each part of a run that's split.
-- A change of one or two people in all is always allowed, unless the limit is 0. Counts that are dropped are part of the change.
+- Counts that are dropped are part of a run's change. So a run of 2 on and none off is corrected to no riders.
 - A vehicle is biased if its boardings, or its exits, fell short of the other by 5% or more in at least three, and at least two thirds, of its last ten finished runs that counted anyone. Rejected runs count.
 - The door that's blamed is the one whose median share of that side, over those runs, is furthest below that on sound, included vehicles with as many doors. If there are none, it's a door that usually counts nobody, or else that side's busiest. This is an estimate, it names one door for a vehicle, and it doesn't affect the correction.
 - An exclusion covers all of a vehicle's runs, past and future.

@@ -7,7 +7,7 @@ A terminal monitor that turns imperfect door counts into passenger loads. It dra
 
 That plays a made-up morning, and keeps its totals in tmp/morning/totals.json. Bus 101 gets crowded, 102 has a bad rear door, 205 makes linked trips, and 206 has a run rejected. The next start carries on where you left off, so name another folder to watch it again.
 
-Without `--replay`, it reads the whole feed and then follows it as it grows. `--crowded N` sets the crowded load (50). `--max-correction PERCENT` sets how much of a run's counts may change before it's rejected (10).
+Without `--replay`, it reads the whole feed and then follows it as it grows. `--crowded N` sets the crowded load (50). `--max-correction PERCENT` sets how much of a run's counts may change before it's rejected (10). A change of one or two people in all is always allowed, unless that limit is 0.
 
 | Key | What it does |
 |-|-|
@@ -53,7 +53,7 @@ The proofs start from a line that has been parsed. They stop at the profile that
 |-|-|-|
 | Runs | Each line is added once, to its own vehicle's current run, which ends just if the line says that the bus is empty. Finished runs, other vehicles and exclusions stay as they were. A stop's count is the sum of its doors'. | Following the feed, parsing it, passing on each line once, and counting those that are skipped |
 | Correction | Boardings equal exits, and the load on leaving a stop is never below zero. No other counts that add up are closer to the raw ones, so those that already add up are unchanged. No boarding or exit is put at a stop where none was counted. The two kinds of count named above are dropped, and no other is lowered. Unless the corrected bus is empty somewhere on the way, each count is within one person of its raw share of the new total. | That the new total is the larger side's, the spread in a run that's empty on the way, and that a long run is quick to correct |
-| Rejection | A finished run is rejected exactly when even the smallest correction is over the limit. Finishing a run never alters its raw counts. | That the limit is the one given by `--max-correction` |
+| Rejection | A finished run is rejected exactly when even the smallest correction is over the limit and, unless that is 0, over two people. Finishing a run never alters its raw counts. | That the limit is the one given by `--max-correction` |
 | Profile | A corrected run's loads come from its corrected counts and end at zero, and any other run's come from its raw counts. A linked trip starts with the load that the one before left, and counts only its own boardings. | Drawing it, its colors and marks, and the keys |
 | Crowding | The crowded stretches cover just the stops that the bus left with the crowded load or more, and each has the right peak. | That this load is the one given by `--crowded` |
 | Bias | A vehicle is found to be biased exactly when it meets the rule in NOTES.md. | Which door and side are blamed, and the numbers of runs shown. The tests use made-up counts, not real ones |

@@ -11,7 +11,7 @@ test "a corrected run is redrawn, and a rejected one isn't" {
   stops = trip("out", [(21, 0), (0, 19)])
   expect best_known(finished(stops)).loads == [21, 0]
   expect provisional(finished(stops)).loads == [21, 2]
-  expect best_known(finished(stops, 1)).loads == [21, 2]
+  expect best_known(finished(stops, 0)).loads == [21, 2]
 }
 
 test "missed exits are added, and the boardings stay" {

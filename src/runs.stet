@@ -7,6 +7,9 @@ import ./counts {
 
 pub type Percent = Int where 0 <= it <= 100
 
+// On a quiet run, even sound counters soon miss more than the limit's share.
+const small_change = 2
+
 // One call at a stop, with what each door counted there, from the front of the bus to the back.
 pub data Stop { trip: Text, name: Text, doors: List<Count> }
 
@@ -71,13 +74,20 @@ fn judge(raw: [Count], max_correction: Percent) -> Status {
   fixed = correction.correct(raw)
   change = change_between(raw, fixed)
   counted = counts.total(raw)
-  if change * 100 > max_correction * (counted.on + counted.off) { return :rejected(change) }
+  if not is_allowed(change, counted, max_correction) { return :rejected(change) }
   :corrected(fixed, change)
 }
 
-// A run is rejected just if no correction at all is within the limit.
+fn is_allowed(change: People, counted: Count, max_correction: Percent) -> Bool {
+  if change <= small_change and max_correction > 0 { return true }
+  change * 100 <= max_correction * (counted.on + counted.off)
+}
+
+// A run is rejected just if no correction at all is within the limit, which is at least two people
+// unless it's 0. `share` and `allowed` are in hundredths of a person.
 spec fn is_right_verdict(status: Status, raw: [Count], max_correction: Int) -> Bool {
-  allowed = max_correction * (raw.sum(count => count.on) + raw.sum(count => count.off))
+  share = max_correction * (raw.sum(count => count.on) + raw.sum(count => count.off))
+  allowed = if max_correction == 0 { 0 } else { max(share, 200) }
   match status {
     :corrected(fixed, change) => adds_up(fixed)
       and invents_nobody(raw, fixed)

@@ -15,6 +15,23 @@ test "a run at the limit is corrected, and one past it is rejected with its raw 
   expect rejected.status == :rejected(10) and rejected.riders() == 0 and rejected.stops == stops
 }
 
+test "a change of two people is allowed however few rode, but one of three isn't" {
+  limit = each(1, 10)
+  expect finished(trip("out", [(4, 0), (0, 2)]), limit).riders() == 4
+  expect finished(trip("out", [(2, 0)]), limit).status == :corrected([Count {}], 2)
+
+  stops = trip("out", [(5, 0), (0, 2)])
+  expect finished(stops, limit).status == :rejected(3) and finished(stops, limit).stops == stops
+}
+
+test "the two people are for the whole run, and not for each part of it" {
+  expect finished(trip("out", [(2, 0), (0, 4), (4, 0), (0, 3)])).status == :rejected(3)
+}
+
+test "a limit of 0 allows no change at all" {
+  expect finished(trip("out", [(4, 0), (0, 3)]), 0).status == :rejected(1)
+}
+
 test "a run whose totals agree is still rejected for a deep dip" {
   expect finished(trip("out", [(5, 0), (0, 20), (20, 0), (0, 5)])).status == :rejected(30)
 }
