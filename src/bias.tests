@@ -2,7 +2,7 @@
 import random
 import ./feed { Report }
 import ./runs { Stop }
-import ./samples
+import ./samples { run_lines }
 
 const route_stops = 12
 const riders_per_run = 150
@@ -77,12 +77,6 @@ test "errors that go both ways aren't a bias" {
 
 test "runs with no passengers are no evidence" {
   expect find_all(samples.fleet_from("1,a,Depot,0,0,yes\n".repeat(5))).is_empty()
-}
-
-// One run of two stops, with a count for each door.
-fn run_lines(vehicle: Str, ons: Str, offs: Str) -> Text {
-  nobody = ons.words().map(_ => "0").join(" ")
-  "{vehicle},out,Depot,{ons},{nobody},\n{vehicle},out,Quay,{nobody},{offs},yes\n"
 }
 
 fn bias_of_bus_1(lines: Str) -> Bias? { find_all(samples.fleet_from(lines)).get("1") }

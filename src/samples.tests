@@ -38,6 +38,12 @@ pub const two_buses = """
 
   """
 
+// One run of two stops, with a count for each door.
+pub fn run_lines(vehicle: Str, ons: Str, offs: Str) -> Text {
+  nobody = ons.words().map(_ => "0").join(" ")
+  "{vehicle},out,Depot,{ons},{nobody},\n{vehicle},out,Quay,{nobody},{offs},yes\n"
+}
+
 pub fn fleet_from(lines: Str) -> Fleet {
   var buses = Fleet.new(10)
   for line in lines.lines() {

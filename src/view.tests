@@ -1,6 +1,6 @@
 // A Session runs the view with no terminal.
 import extra/tui { Frame, Style }
-import ./samples { two_buses }
+import ./samples { run_lines, two_buses }
 
 const down = "\x1b[B"
 const right = "\x1b[C"
@@ -64,6 +64,28 @@ test "a biased door is named beside its vehicle" {
   var screen = Screen.new("5,out,Depot,20 0,0 0,\n5,out,Quay,0 0,2 14,yes\n".repeat(3))
   expect ui.highlighted_text(screen.frame()).contains("door 2")
   expect screen.press("").contains("Door 2 likely misses exits: short in 3 of 3 runs")
+}
+
+test "a dead door is highlighted from its third run, until it counts someone" {
+  run = run_lines("1", "20 0", "20 0")
+  var screen = Screen.new(run.repeat(2))
+  expect screen.selected_row() == "1 0" and not screen.press("").contains("Door")
+
+  screen.receive(run)
+  expect screen.selected_row() == "1 0 door 2"
+  text = screen.press("")
+  expect text.contains("Door 2 counted nobody in the last 3 runs") and text.contains("Riders: 60 ")
+
+  screen.receive(run_lines("1", "20 0", "19 1"))
+  expect screen.selected_row() == "1 0" and not screen.press("").contains("Door")
+}
+
+test "a door isn't dead until the others have counted 100" {
+  var screen = Screen.new(run_lines("1", "16 0", "16 0").repeat(3))
+  expect screen.selected_row() == "1 0" and not screen.press("").contains("Door")
+
+  screen.receive(run_lines("1", "2 0", "2 0"))
+  expect screen.press("").contains("Door 2 counted nobody in the last 4 runs")
 }
 
 test "bad lines are reported, and the rest are still read" {
