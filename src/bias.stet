@@ -63,7 +63,8 @@ fn gather(vehicle: Vehicle) -> Evidence {
 
   var recent = List<Doors>(), run_totals = List<Count>()
   for at, run in reverse vehicle.runs {
-    invariant as_seen(run_totals) == latest_with_people(vehicle.runs[at..], 10)
+    invariant as_seen(run_totals)
+      == latest_with_people(vehicle.runs[at..], 10).map(each => seen_on(each))
 
     if run_totals.size == recent_runs {
       proof older_runs_are_ignored(vehicle.runs, at, 10)
@@ -171,14 +172,41 @@ fn Side.part_of(self, counted: Count) -> People {
 
 // Which of a vehicle's doors is blamed is only tested.
 pub spec fn are_found_in(biases: Map<Text, Bias>, buses: Fleet) -> Bool {
-  every vehicle in buses.vehicles { biases.has(vehicle.id) == is_biased(vehicle) }
+  every vehicle in buses.vehicles {
+    biases.has(vehicle.id) == (has_dead_door(vehicle) or is_biased(vehicle))
+  }
+}
+
+spec fn has_dead_door(vehicle: Vehicle) -> Bool {
+  opaque
+
+  any door: Size { is_dead(latest_with_people(vehicle.runs, 10), door) }
+}
+
+spec fn is_dead(recent: [Run], door: Int) -> Bool {
+  silent = recent[..silent_runs(recent, door)]
+  silent.size >= 3 and silent.sum(run => seen_on(run).on + seen_on(run).off) >= 100
+}
+
+// For how many of these runs in a row, from the first, the door was there and counted nobody.
+spec fn silent_runs(recent: [Run], door: Int) -> Int {
+  recent.find_where(run => not is_silent_on(run, door)) else recent.size
+}
+
+spec fn is_silent_on(run: Run, door: Int) -> Bool {
+  run.stops.any(stop => 0 <= door < stop.doors.size)
+    and run.stops.all(stop => counted_nobody(stop.doors, door))
+}
+
+spec fn counted_nobody(doors: [Count], door: Int) -> Bool {
+  if 0 <= door < doors.size { doors[door] == Count {} } else { true }
 }
 
 // This is the rule in NOTES.md. It has its own numbers, so that it checks the constants too.
 spec fn is_biased(vehicle: Vehicle) -> Bool {
   opaque
 
-  keeps_falling_short(latest_with_people(vehicle.runs, 10))
+  keeps_falling_short(latest_with_people(vehicle.runs, 10).map(run => seen_on(run)))
 }
 
 spec fn keeps_falling_short(recent: [Seen]) -> Bool {
@@ -193,13 +221,13 @@ spec data Seen { on: Int, off: Int }
 
 spec fn as_seen(totals: [Count]) -> [Seen] { totals.map(sum => Seen { on: sum.on, off: sum.off }) }
 
-// What was seen on each of the latest finished runs that counted anyone, newest first.
-spec fn latest_with_people(made: [Run], limit: Int) -> [Seen] {
+// The latest finished runs that counted anyone, newest first.
+spec fn latest_with_people(made: [Run], limit: Int) -> [Run] {
   oldest = made.first() else return []
   later = latest_with_people(made[1..], limit)
   seen = seen_on(oldest)
   if later.size == limit or oldest.status is :under_way or seen.on + seen.off == 0 { return later }
-  later + [seen]
+  later + [oldest]
 }
 
 spec fn seen_on(run: Run) -> Seen {

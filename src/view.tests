@@ -36,6 +36,13 @@ fn Screen.numbers_in(edit self, style: Style) -> List<Int> {
   }))
 }
 
+// All that's drawn in the color of a warning, row by row.
+fn Screen.warnings(edit self) -> List<Text> {
+  @frame().runs().flat_map(row => {
+    row.filter(run => run.style.color == styles.warning.color).map(run => copy run.text.trim())
+  })
+}
+
 // What the list of vehicles says of the selected one.
 fn Screen.selected_row(edit self) -> Text { ui.highlighted_text(@frame()).words().list().join(" ") }
 
@@ -86,6 +93,32 @@ test "a door isn't dead until the others have counted 100" {
 
   screen.receive(run_lines("1", "2 0", "2 0"))
   expect screen.press("").contains("Door 2 counted nobody in the last 4 runs")
+}
+
+type Door = Int where 0 <= it <= 2
+type Busy = Int where 17 <= it <= 255
+type SilentRuns = List<(Busy, u8)> where 3 <= it.size <= 12
+
+test "a dead door is highlighted, whatever the other doors and buses count" (
+  dead: Door,
+  silent: SilentRuns,
+  has_peer: Bool,
+  is_excluded: Bool,
+) {
+  var lines = run_lines("1", "9 9 9", "9 9 9")
+  for (on, off) in silent {
+    ons = List.filled_by(3, door => if door == dead { "0" } else { "{on}" })
+    offs = List.filled_by(3, door => if door == dead { "0" } else { "{off}" })
+    lines += run_lines("1", ons.join(" "), offs.join(" "))
+  }
+
+  if has_peer { lines += run_lines("2", "9 9 9", "9 9 9") }
+  var screen = Screen.new(lines)
+  if is_excluded { _ = screen.press("x") }
+  expect screen.warnings() == [
+    if is_excluded { "excluded" } else { "door {dead + 1}" },
+    "Door {dead + 1} counted nobody in the last {min(silent.size, 10)} runs",
+  ]
 }
 
 test "bad lines are reported, and the rest are still read" {
