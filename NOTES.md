@@ -12,6 +12,7 @@ None.
 6. An excluded vehicle adds nothing to the saved totals, and including it again loses nothing.
 7. Stopping and starting again never counts a stop twice, or forgets a saved exclusion.
 8. A correction never lowers a count, apart from dropping exits at stops before the run's first counted boarding, and boardings at stops after its last counted exit.
+9. A vehicle with a dead door is always highlighted.
 
 ## Other rules
 - A bus is taken to be empty before its first line. A run that's still under way adds nothing to the totals.
@@ -20,7 +21,10 @@ None.
 - A correction never puts a boarding, or an exit, at a stop where none was counted. So a run that counted only boardings, or only exits, has them all dropped.
 - Counts that are dropped are part of a run's change. So a run of 2 on and none off is corrected to no riders.
 - A vehicle is biased if its boardings, or its exits, fell short of the other by 5% or more in at least three, and at least two thirds, of its last ten finished runs that counted anyone. Rejected runs count.
-- The door that's blamed is the one whose median share of that side, over those runs, is furthest below that on sound, included vehicles with as many doors. If there are none, it's a door that usually counts nobody, or else that side's busiest. This is an estimate, it names one door for a vehicle, and it doesn't affect the correction.
+- Of those same ten runs, go back from the latest for as long as a door is there, on any of the run's lines, and counted nobody. If that's three runs or more, and the other doors' raw boardings and exits in them come to 100 or more, the door is dead. The frontmost dead door is named, in place of any other blame.
+- An excluded vehicle is listed as `excluded`, and only its panel names a door. If a door is dead, that word has the color of a warning.
+- A vehicle is sound if it isn't biased and has no dead door.
+- The door that's blamed for a shortfall is the one whose median share of that side, over those runs, is furthest below that on sound, included vehicles with as many doors. If there are none, it's a door that usually counts nobody, or else that side's busiest. This is an estimate, it names one door for a vehicle, and it doesn't affect the correction.
 - An exclusion covers all of a vehicle's runs, past and future.
 - The feed has no times. Each vehicle's lines are taken in order, and a repeated line is another stop.
 - A line that can't be read, as with a count over 65,535, is skipped and reported.

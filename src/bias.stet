@@ -1,5 +1,6 @@
 // Finds doors that keep missing people. A vehicle's runs show whether its boardings or its exits
 // keep falling short, but not at which door, so that comes from comparing it with other vehicles.
+// Only a dead door, which counts nobody at all, shows in the vehicle's own runs.
 import ./counts { Count, People }
 import ./fleet { Fleet, Vehicle }
 import ./runs { Run }
@@ -7,6 +8,8 @@ import ./runs { Run }
 const recent_runs = 10
 const min_short_runs = 3
 const min_shortfall_percent = 5
+const min_silent_runs = 3
+const min_counted_elsewhere = 100
 
 // Runs are scaled to this many riders, so that busy and quiet ones can be compared.
 const standard_riders = 1_000_000
@@ -16,14 +19,26 @@ pub type Side = boardings | exits
 // In `short_runs` of the vehicle's last `runs`, this side fell short of the other.
 pub data Shortfall { side: Side, short_runs: Size, runs: Size }
 
-// `door` is the likeliest cause, counted from 0 at the front.
-pub data Bias { door: Size, shortfall: Shortfall }
+// This door counted nobody in the vehicle's last `runs`. Doors are counted from 0 at the front.
+pub data DeadDoor { door: Size, runs: Size }
+
+// A shortfall's `door` is its likeliest cause.
+pub type Bias = dead(DeadDoor) | short(door: Size, shortfall: Shortfall)
+
+pub fn Bias.door(self) -> Size {
+  match self {
+    :dead(dead) => dead.door
+    :short(door, _) => door
+  }
+}
 
 // A count for each door, over a whole run.
 type Doors = List<Count>
 
-// `recent` has an item for each of the vehicle's recent runs.
-data Evidence { recent: List<Doors>, shortfall: Shortfall? }
+// `recent` has an item for each of the vehicle's recent runs, newest first.
+data Evidence { recent: List<Doors>, dead_door: DeadDoor?, shortfall: Shortfall? }
+
+fn Evidence.is_sound(self) -> Bool { @dead_door is none and @shortfall is none }
 
 // The result is by vehicle id.
 pub fn find_all(buses: Fleet) -> Map<Text, Bias> {
@@ -35,22 +50,27 @@ pub fn find_all(buses: Fleet) -> Map<Text, Bias> {
   var found = Map<Text, Bias>()
   for at, own in evidence {
     invariant every each, vehicle in buses.vehicles {
-      found.has(vehicle.id) == (each < at and is_biased(vehicle))
+      if each < at { is_bias_of(found.get(vehicle.id), vehicle) } else { not found.has(vehicle.id) }
     }
 
-    shortfall = own.shortfall else continue
-    door = likeliest_door(own.recent, usual, shortfall.side)
-    found[buses.vehicles[at].id] = Bias { door, shortfall }
+    if blame(own, usual) is some(bias) { found[buses.vehicles[at].id] = bias }
   }
 
   found
+}
+
+fn blame(own: Evidence, usual: Map<Size, Doors>) -> Bias? {
+  if own.dead_door is some(dead) { return :dead(dead) }
+
+  shortfall = try own.shortfall
+  :short(likeliest_door(own.recent, usual, shortfall.side), shortfall)
 }
 
 // The typical run of the sound, included vehicles, for each number of doors.
 fn typical_of_sound(vehicles: [Vehicle], evidence: [Evidence]) -> Map<Size, Doors> {
   var alike = Map<Size, List<Doors>>()
   for at, own in evidence {
-    if own.shortfall is not none or vehicles[at].is_excluded { continue }
+    if not own.is_sound() or vehicles[at].is_excluded { continue }
     for doors in own.recent { alike.get_or_insert(doors.size, []).push(doors) }
   }
 
@@ -59,12 +79,12 @@ fn typical_of_sound(vehicles: [Vehicle], evidence: [Evidence]) -> Map<Size, Door
 
 // Rejected runs count too, since the worst doors get every run rejected.
 fn gather(vehicle: Vehicle) -> Evidence {
+  claim is_dead_door_of(result.dead_door, vehicle)
   claim (result.shortfall is not none) == is_biased(vehicle)
 
   var recent = List<Doors>(), run_totals = List<Count>()
   for at, run in reverse vehicle.runs {
-    invariant as_seen(run_totals)
-      == latest_with_people(vehicle.runs[at..], 10).map(each => seen_on(each))
+    invariant are_sums_of(recent, run_totals, latest_with_people(vehicle.runs[at..], 10))
 
     if run_totals.size == recent_runs {
       proof older_runs_are_ignored(vehicle.runs, at, 10)
@@ -80,7 +100,39 @@ fn gather(vehicle: Vehicle) -> Evidence {
     run_totals.push(counted)
   }
 
-  Evidence { recent, shortfall: persistent_shortfall(run_totals) }
+  dead_door = find_dead_door(recent, run_totals)
+  Evidence { recent, dead_door, shortfall: persistent_shortfall(run_totals) }
+}
+
+fn find_dead_door(recent: [Doors], run_totals: [Count]) -> DeadDoor? {
+  claim every made: List<Run> {
+    if are_sums_of(recent, run_totals, made) { is_frontmost_dead(result, made) }
+  }
+
+  latest = try recent.first()
+  for door in 0..latest.size {
+    invariant every made: List<Run> {
+      if are_sums_of(recent, run_totals, made) {
+        every earlier in 0..door { not is_dead(made, earlier) }
+      }
+    }
+
+    silent = recent.find_where(doors => doors.get(door) != Count {}) else recent.size
+    counted = counts.total(run_totals[..silent])
+    prove every made: List<Run> {
+      if are_sums_of(recent, run_totals, made) {
+        silent == silent_runs(made, door) and counted.on + counted.off == counted_in(made[..silent])
+      }
+    } by {
+      sums_show_silence(recent, run_totals, made, door, silent)
+    }
+
+    if silent >= min_silent_runs and counted.on + counted.off >= min_counted_elsewhere {
+      return DeadDoor { door, runs: silent }
+    }
+  }
+
+  none
 }
 
 fn persistent_shortfall(run_totals: [Count]) -> Shortfall? {
@@ -146,15 +198,31 @@ fn silent_or_busiest(doors: [Count], side: Side) -> Size {
 fn door_totals(run: Run) -> Doors {
   claim result.sum(door => door.on) == seen_on(run).on
   claim result.sum(door => door.off) == seen_on(run).off
+  claim has_same_silence(result, run)
 
   var by_door = List<Count>()
-  for stop in run.stops { add_by_door(edit by_door, stop.doors) }
+  for at, stop in run.stops {
+    invariant every door: Size {
+      (door < by_door.size) == run.stops[..at].any(each => door < each.doors.size)
+    }
+
+    invariant every door: Size {
+      counted_nobody(by_door, door) == run.stops[..at].all(each => counted_nobody(each.doors, door))
+    }
+
+    add_by_door(edit by_door, stop.doors)
+  }
+
   by_door
 }
 
 fn add_by_door(edit sums: List<Count>, doors: [Count]) {
   claim sums.sum(door => door.on) == (old sums).sum(door => door.on) + doors.sum(door => door.on)
   claim sums.sum(door => door.off) == (old sums).sum(door => door.off) + doors.sum(door => door.off)
+  claim sums.size == max((old sums).size, doors.size)
+  claim every door: Size {
+    counted_nobody(sums, door) == (counted_nobody(old sums, door) and counted_nobody(doors, door))
+  }
 
   sums.grow_to(doors.size, Count {})
   for door, counted in doors {
@@ -170,23 +238,40 @@ fn Side.part_of(self, counted: Count) -> People {
   }
 }
 
-// Which of a vehicle's doors is blamed is only tested.
 pub spec fn are_found_in(biases: Map<Text, Bias>, buses: Fleet) -> Bool {
-  every vehicle in buses.vehicles {
-    biases.has(vehicle.id) == (has_dead_door(vehicle) or is_biased(vehicle))
+  every vehicle in buses.vehicles { is_bias_of(biases.get(vehicle.id), vehicle) }
+}
+
+// Which door is blamed for a shortfall is only tested.
+spec fn is_bias_of(found: Bias?, vehicle: Vehicle) -> Bool {
+  match found {
+    some(:dead(dead)) => is_dead_door_of(dead, vehicle)
+    some(:short(_, _)) => is_dead_door_of(none, vehicle) and is_biased(vehicle)
+    none => is_dead_door_of(none, vehicle) and not is_biased(vehicle)
   }
 }
 
-spec fn has_dead_door(vehicle: Vehicle) -> Bool {
+spec fn is_dead_door_of(found: DeadDoor?, vehicle: Vehicle) -> Bool {
   opaque
 
-  any door: Size { is_dead(latest_with_people(vehicle.runs, 10), door) }
+  is_frontmost_dead(found, latest_with_people(vehicle.runs, 10))
+}
+
+spec fn is_frontmost_dead(found: DeadDoor?, recent: [Run]) -> Bool {
+  match found {
+    some(DeadDoor { door, runs }) => is_dead(recent, door)
+      and runs == silent_runs(recent, door)
+      and every earlier in 0..door { not is_dead(recent, earlier) }
+    none => every door: Size { not is_dead(recent, door) }
+  }
 }
 
 spec fn is_dead(recent: [Run], door: Int) -> Bool {
-  silent = recent[..silent_runs(recent, door)]
-  silent.size >= 3 and silent.sum(run => seen_on(run).on + seen_on(run).off) >= 100
+  silent = silent_runs(recent, door)
+  silent >= 3 and counted_in(recent[..silent]) >= 100
 }
+
+spec fn counted_in(made: [Run]) -> Int { made.sum(run => seen_on(run).on + seen_on(run).off) }
 
 // For how many of these runs in a row, from the first, the door was there and counted nobody.
 spec fn silent_runs(recent: [Run], door: Int) -> Int {
@@ -200,6 +285,18 @@ spec fn is_silent_on(run: Run, door: Int) -> Bool {
 
 spec fn counted_nobody(doors: [Count], door: Int) -> Bool {
   if 0 <= door < doors.size { doors[door] == Count {} } else { true }
+}
+
+spec fn are_sums_of(recent: [Doors], run_totals: [Count], made: [Run]) -> Bool {
+  as_seen(run_totals) == made.map(run => seen_on(run))
+    and recent.size == made.size
+    and every at, doors in recent { has_same_silence(doors, made[at]) }
+}
+
+spec fn has_same_silence(doors: [Count], run: Run) -> Bool {
+  every door: Size {
+    (door < doors.size and counted_nobody(doors, door)) == is_silent_on(run, door)
+  }
 }
 
 // This is the rule in NOTES.md. It has its own numbers, so that it checks the constants too.
@@ -242,4 +339,22 @@ proof fn older_runs_are_ignored(made: [Run], at: Int, limit: Int) {
   claim latest_with_people(made, limit) == latest_with_people(made[at + 1..], limit)
 
   if at > 0 { older_runs_are_ignored(made[1..], at - 1, limit) }
+}
+
+proof fn sums_show_silence(
+  recent: [Doors],
+  run_totals: [Count],
+  made: [Run],
+  door: Size,
+  silent: Int,
+) {
+  require are_sums_of(recent, run_totals, made)
+  require silent == (recent.find_where(doors => doors.get(door) != Count {}) else recent.size)
+  claim silent == silent_runs(made, door)
+  claim counted_in(made[..silent])
+    == counts.boardings(run_totals[..silent]) + counts.exits(run_totals[..silent])
+
+  prove every at, doors in recent {
+    (doors.get(door) == Count {}) == is_silent_on(made[at], door)
+  }
 }

@@ -47,7 +47,9 @@ test "the faulty door is found, whichever it is, and sound vehicles aren't blame
 
   found = find_all(buses)
   expect found.keys() == ["2"]
-  expect found["2"].door == fault.door and found["2"].shortfall.side == fault.side
+  expect found["2"] is :short(door, shortfall)
+    and door == fault.door
+    and shortfall.side == fault.side
 }
 
 test "a door is blamed from its third bad run, and cleared once it's mended" {
@@ -57,8 +59,7 @@ test "a door is blamed from its third bad run, and cleared once it's mended" {
   expect find_all(buses).is_empty()
 
   drive(edit buses, edit rng, "1", 1, fault)
-  expect find_all(buses).get("1")
-    == Bias { door: 1, shortfall: Shortfall { side: :exits, short_runs: 3, runs: 3 } }
+  expect find_all(buses).get("1") == :short(1, Shortfall { side: :exits, short_runs: 3, runs: 3 })
 
   drive(edit buses, edit rng, "1", 20, fault)
   drive(edit buses, edit rng, "1", 4)
@@ -67,7 +68,7 @@ test "a door is blamed from its third bad run, and cleared once it's mended" {
 
 test "a dead door is found with no other vehicle to compare with" {
   buses = samples.fleet_from("1,out,Depot,20 0,0 0,\n1,out,Quay,0 0,4 0,yes\n".repeat(3))
-  expect find_all(buses).get("1")?.door == 1
+  expect find_all(buses).get("1")?.door() == 1
 }
 
 test "errors that go both ways aren't a bias" {
@@ -89,9 +90,9 @@ test "a shortfall of 5% is a bias, and one just under it isn't" {
     :exits => run_lines("1", "1000", "{seen}")
   }
 
-  found = bias_of_bus_1(run.repeat(3))?.shortfall
+  found = bias_of_bus_1(run.repeat(3))
   if seen == 950 {
-    expect found == Shortfall { side, short_runs: 3, runs: 3 }
+    expect found == :short(0, Shortfall { side, short_runs: 3, runs: 3 })
   } else {
     expect found is none
   }
@@ -109,7 +110,8 @@ fn short_runs_among(history: Str) -> (Size, Size)? {
   })
 
   found = try bias_of_bus_1(lines.join(""))
-  (found.shortfall.short_runs, found.shortfall.runs)
+  :short(_, shortfall) = found else panic("a bus's only door is never dead")
+  (shortfall.short_runs, shortfall.runs)
 }
 
 test short_runs_among {
@@ -132,29 +134,29 @@ const even_peer = run_lines("2", "100 0", "50 50")
 const front_peer = run_lines("3", "1000 0", "700 300").repeat(2)
 
 test "the door that's blamed is the one furthest below its peers" {
-  expect bias_of_bus_1(short_of_exits + even_peer)?.door == 1
-  expect bias_of_bus_1(short_of_exits + front_peer)?.door == 0
+  expect bias_of_bus_1(short_of_exits + even_peer)?.door() == 1
+  expect bias_of_bus_1(short_of_exits + front_peer)?.door() == 0
 }
 
 test "an excluded vehicle is no peer, but its own bias is still found" {
   var buses = samples.fleet_from(short_of_exits + even_peer + front_peer)
-  expect find_all(buses).get("1")?.door == 0
+  expect find_all(buses).get("1")?.door() == 0
 
   buses.set_excluded(2, true)
-  expect find_all(buses).get("1")?.door == 1
+  expect find_all(buses).get("1")?.door() == 1
 
   buses.set_excluded(0, true)
-  expect find_all(buses).get("1")?.door == 1
+  expect find_all(buses).get("1")?.door() == 1
 }
 
 test "a vehicle that's biased, or has other doors, is no peer" {
   unlike = each(run_lines("3", "1000 0", "700 100"), run_lines("3", "1000 0 0", "700 300 0"))
-  expect bias_of_bus_1(short_of_exits + even_peer + unlike.repeat(3))?.door == 1
+  expect bias_of_bus_1(short_of_exits + even_peer + unlike.repeat(3))?.door() == 1
 }
 
 test "with no peer and no dead door, the short side's busiest door is blamed" {
-  expect bias_of_bus_1(run_lines("1", "100 0 0", "10 50 20").repeat(3))?.door == 1
-  expect bias_of_bus_1(run_lines("1", "10 20 50", "0 100 0").repeat(3))?.door == 2
+  expect bias_of_bus_1(run_lines("1", "100 0 0", "10 50 20").repeat(3))?.door() == 1
+  expect bias_of_bus_1(run_lines("1", "10 20 50", "0 100 0").repeat(3))?.door() == 2
 }
 
 test "only the last ten runs decide which door is blamed" {
@@ -163,8 +165,8 @@ test "only the last ten runs decide which door is blamed" {
 
   // With five of each, the front door is further below. One run more or less would change that.
   five_of_each = bad_rear + bad_front.repeat(5) + bad_rear.repeat(5)
-  expect bias_of_bus_1(five_of_each + even_peer)?.door == 0
-  expect bias_of_bus_1(five_of_each + bad_rear + even_peer)?.door == 1
+  expect bias_of_bus_1(five_of_each + even_peer)?.door() == 0
+  expect bias_of_bus_1(five_of_each + bad_rear + even_peer)?.door() == 1
 }
 
 test "one wild run doesn't move the blame to a sound door" {
@@ -173,7 +175,7 @@ test "one wild run doesn't move the blame to a sound door" {
     run_lines("1", "100 0 0", "50 30 0"),
     run_lines("2", "100 0", "350 50"),
   )
-  expect bias_of_bus_1(short_of_exits.repeat(3) + even_peer.repeat(9) + wild)?.door == 1
+  expect bias_of_bus_1(short_of_exits.repeat(3) + even_peer.repeat(9) + wild)?.door() == 1
 }
 
 type Door = Int where 0 <= it <= 2
@@ -204,5 +206,63 @@ test "a door that's dead on most runs is blamed, whatever the other runs count" 
     lines += run_lines("2", "40 40 40", "40 40 40").repeat(8) + wild_lines("3", wild)
   }
 
-  expect bias_of_bus_1(lines)?.door == dead
+  expect bias_of_bus_1(lines)?.door() == dead
+}
+
+// Each letter is a run, oldest first. The rear door is silent while the front one counts 40 or 10
+// or 9, or it counts someone, or isn't there, or the run is empty or under way.
+fn dead_runs_among(history: Str) -> Size? {
+  lines = history.bytes.map(letter => match letter {
+    's' => run_lines("1", "20 0", "20 0")
+    't' => run_lines("1", "5 0", "5 0")
+    'n' => run_lines("1", "5 0", "4 0")
+    'c' => run_lines("1", "19 1", "20 0")
+    'x' => run_lines("1", "20", "20")
+    'e' => run_lines("1", "0 0", "0 0")
+    'u' => "1,out,Depot,20 1,0 0,\n"
+    else => panic("that isn't a kind of run")
+  })
+
+  found = try bias_of_bus_1(lines.join(""))
+  :dead(DeadDoor { door: 1, runs }) = found else panic("only the rear door is at fault")
+  runs
+}
+
+test dead_runs_among {
+  "ss"            => none
+  "sse"           => none
+  "sss"           => 3
+  "sssu"          => 3
+  "sesese"        => 3
+  "ssseeeeeeeeee" => 3
+  "sssc"          => none
+  "ssscss"        => none
+  "sscsss"        => 3
+  "sssx"          => none
+  "ssxss"         => none
+  "sxssss"        => 4
+  "ssssssssssss"  => 10
+  "tttttttttt"    => 10
+  "ssnttttttttt"  => none
+}
+
+test "two runs don't make a door dead, however busy they are" {
+  expect bias_of_bus_1(run_lines("1", "500 0", "500 0").repeat(2)) is none
+}
+
+test "the frontmost dead door is named, even if another has been dead for longer" {
+  rear_silent = run_lines("1", "10 10 0", "10 10 0").repeat(3)
+  both_silent = run_lines("1", "0 20 0", "0 20 0")
+  expect bias_of_bus_1(rear_silent + both_silent.repeat(2)) == :dead(DeadDoor { door: 2, runs: 5 })
+  expect bias_of_bus_1(rear_silent + both_silent.repeat(3)) == :dead(DeadDoor { door: 0, runs: 3 })
+}
+
+test "a dead door takes the place of the blame for a shortfall" {
+  lines = run_lines("1", "100 0", "10 0").repeat(3) + run_lines("2", "100 0", "95 5")
+  expect bias_of_bus_1(lines) == :dead(DeadDoor { door: 1, runs: 3 })
+}
+
+test "a vehicle with a dead door is no peer" {
+  dead_rear = run_lines("3", "100 0", "100 0").repeat(3)
+  expect bias_of_bus_1(short_of_exits + even_peer + dead_rear)?.door() == 1
 }

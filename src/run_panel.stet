@@ -152,6 +152,11 @@ fn stretch_details(run: Run, stretch: Stretch, columns: Int) -> Text {
 }
 
 fn describe(found: Bias) -> Text {
-  evidence = "short in {found.shortfall.short_runs} of {found.shortfall.runs} runs"
-  "Door {found.door + 1} likely misses {found.shortfall.side.name}: {evidence}"
+  match found {
+    :dead(dead) => "Door {dead.door + 1} counted nobody in the last {dead.runs} runs"
+    :short(door, shortfall) => {
+      evidence = "short in {shortfall.short_runs} of {shortfall.runs} runs"
+      "Door {door + 1} likely misses {shortfall.side.name}: {evidence}"
+    }
+  }
 }

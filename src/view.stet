@@ -2,6 +2,7 @@
 import extra/term_ui as ui
 import extra/tui { Style }
 import ./app { App }
+import ./bias { Bias }
 import ./fleet { Vehicle }
 import ./names
 import ./profile
@@ -77,11 +78,18 @@ fn vehicle_cell(app: App, vehicle: Vehicle, column: Size) {
   match column {
     0 => id_cell(vehicle)
     1 => load_cell(app, vehicle)
-    _ if vehicle.is_excluded => note_cell("excluded", "ex", styles.muted)
-    else => match app.biases.get(vehicle.id) {
-      some(found) => note_cell("door {found.door + 1}", "d{found.door + 1}", styles.warning)
-      none => ui.label("")
-    }
+    else => status_cell(vehicle, app.biases.get(vehicle.id))
+  }
+}
+
+fn status_cell(vehicle: Vehicle, found: Bias?) {
+  if vehicle.is_excluded {
+    // A dead door is always highlighted.
+    note_cell("excluded", "ex", if found is some(:dead(_)) { styles.warning } else { styles.muted })
+  } else if found is some(blamed) {
+    note_cell("door {blamed.door() + 1}", "d{blamed.door() + 1}", styles.warning)
+  } else {
+    ui.label("")
   }
 }
 

@@ -36,11 +36,13 @@ fn Screen.numbers_in(edit self, style: Style) -> List<Int> {
   }))
 }
 
-// All that's drawn in the color of a warning, row by row.
+// All that's drawn in the color of a warning, row by row, apart from the chart's marks.
 fn Screen.warnings(edit self) -> List<Text> {
-  @frame().runs().flat_map(row => {
+  texts = @frame().runs().flat_map(row => {
     row.filter(run => run.style.color == styles.warning.color).map(run => copy run.text.trim())
   })
+
+  texts.filter(text => text != "!")
 }
 
 // What the list of vehicles says of the selected one.
