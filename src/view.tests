@@ -2,6 +2,7 @@
 import extra/tui { Frame, Style }
 import ./samples { run_lines, two_buses }
 
+const up = "\x1b[A"
 const down = "\x1b[B"
 const right = "\x1b[C"
 const left = "\x1b[D"
@@ -121,6 +122,18 @@ test "a dead door is highlighted, whatever the other doors and buses count" (
     if is_excluded { "excluded" } else { "door {dead + 1}" },
     "Door {dead + 1} counted nobody in the last {min(silent.size, 10)} runs",
   ]
+}
+
+test "a door is only named while there's a bus to compare with" {
+  no_guess: List<Text> = ["door ?", "Some door misses exits: short in 3 of 3 runs"]
+  var screen = Screen.new(run_lines("1", "30 10", "10 0").repeat(3))
+  expect screen.warnings() == no_guess
+
+  screen.receive(run_lines("2", "30 10", "10 30"))
+  expect screen.warnings() == ["door 2", "Door 2 likely misses exits: short in 3 of 3 runs"]
+
+  _ = screen.press("{down}x{up}")
+  expect screen.warnings() == no_guess
 }
 
 test "bad lines are reported, and the rest are still read" {
