@@ -1,5 +1,6 @@
 // A Session runs the view with no terminal.
 import extra/tui { Frame, Style }
+import ./bias
 import ./samples { run_lines, two_buses }
 
 const up = "\x1b[A"
@@ -134,6 +135,50 @@ test "a door is only named while there's a bus to compare with" {
 
   _ = screen.press("{down}x{up}")
   expect screen.warnings() == no_guess
+}
+
+type DoorCount = Int where 1 <= it <= 4
+type Other = sound | excluded | biased | dead_door | unfinished | more_doors | one_odd_run
+type Others = List<Other> where it.size <= 4
+
+// The rear door counts `rear`, and each of the others 40.
+fn by_door(doors: Size, rear: Int = 40) -> Text { "{"40 ".repeat(doors - 1)}{rear}" }
+
+fn other_bus(id: Str, kind: Other, doors: Size) -> Text {
+  alike = run_lines(id, by_door(doors), by_door(doors))
+  longer = run_lines(id, by_door(doors + 1), by_door(doors + 1))
+  match kind {
+    :sound | :excluded => alike
+    :biased => run_lines(id, by_door(doors), by_door(doors, 1)).repeat(3)
+    :dead_door => run_lines(id, by_door(doors, 0), by_door(doors, 0)).repeat(3)
+    :unfinished => alike.replace("yes", "no")
+    :more_doors => longer
+    :one_odd_run => longer.repeat(3) + alike + longer
+  }
+}
+
+test "the faulty door is named if there's a peer or no other door, and otherwise none is" (
+  doors: DoorCount,
+  side: bias.Side,
+  seen: u8,
+  others: Others,
+) {
+  (all, few) = (by_door(doors), by_door(doors, seen % 30))
+  short = if side is :boardings { run_lines("1", few, all) } else { run_lines("1", all, few) }
+  var screen = Screen.new(short.repeat(3))
+  for at, kind in others {
+    screen.receive(other_bus("{at + 2}", kind, doors))
+    screen.app.set_excluded(at + 1, kind is :excluded)
+  }
+
+  (mark, blame) = if doors == 1 or others.has(:sound) {
+    ("{doors}", "Door {doors} likely")
+  } else {
+    ("?", "Some door")
+  }
+
+  expect screen.selected_row() == "1 0 door {mark}"
+  expect screen.warnings().last() == "{blame} misses {side.name}: short in 3 of 3 runs"
 }
 
 test "bad lines are reported, and the rest are still read" {
