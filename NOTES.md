@@ -24,7 +24,9 @@ None.
 - Of those same ten runs, go back from the latest for as long as a door is there, on any of the run's lines, and counted nobody. If that's three runs or more, and the other doors' raw boardings and exits in them come to 100 or more, the door is dead. The frontmost dead door is named, in place of any other blame.
 - An excluded vehicle is listed as `excluded`, and only its panel names a door. If a door is dead, that word has the color of a warning.
 - A vehicle is sound if it isn't biased and has no dead door.
-- The door that's blamed for a shortfall is the one whose median share of that side, over those runs, is furthest below that on sound, included vehicles with as many doors. If there are none, it's a door that usually counts nobody, or else that side's busiest. This is an estimate, it names one door for a vehicle, and it doesn't affect the correction.
+- The door that's blamed for a shortfall is the one whose median share of that side, over those runs, is furthest below that on sound, included vehicles with as many doors. This is an estimate, it names one door for a vehicle, and it doesn't affect the correction.
+- With no such vehicle, only the side is named, and the list says `door ?`, unless the bus has just one door.
+- A vehicle's number of doors is the median over those runs, so one odd run doesn't make it a peer of another kind of bus.
 - An exclusion covers all of a vehicle's runs, past and future.
 - The feed has no times. Each vehicle's lines are taken in order, and a repeated line is another stop.
 - A line that can't be read, as with a count over 65,535, is skipped and reported.
@@ -35,4 +37,4 @@ None.
 - The totals cover the lines read so far, so quitting before the feed's end saves part of it. The next start reads the rest.
 - Options aren't remembered, so a start with another `--max-correction` judges every run again.
 - If a run is too long for its numbers to fit, the chart shows only bars, and then scrolls.
-- A name that's too long for its line loses its middle. Beside long ids, `door 2` is shortened to `d2`, and `excluded` to `ex`.
+- A name that's too long for its line loses its middle. Beside long ids, `door 2` is shortened to `d2`, `door ?` to `d?`, and `excluded` to `ex`.

@@ -57,7 +57,7 @@ The proofs start from a line that has been parsed. They stop at the profile that
 | Rejection | A finished run is rejected exactly when even the smallest correction is over the limit and, unless that is 0, over two people. Finishing a run never alters its raw counts. | That the limit is the one given by `--max-correction` |
 | Profile | A corrected run's loads come from its corrected counts and end at zero, and any other run's come from its raw counts. A linked trip starts with the load that the one before left, and counts only its own boardings. | Drawing it, its colors and marks, and the keys |
 | Crowding | The crowded stretches cover just the stops that the bus left with the crowded load or more, and each has the right peak. | That this load is the one given by `--crowded` |
-| Bias | A vehicle is flagged exactly when it is biased or has a dead door, by the rules in NOTES.md. If any door is dead, the frontmost is named, with the right number of runs. | Highlighting it. For a shortfall, which door and side are blamed, and the numbers of runs. The tests use made-up counts, not real ones |
+| Bias | A vehicle is flagged exactly when it is biased or has a dead door, by the rules in NOTES.md. If any door is dead, the frontmost is named, with the right number of runs. | Highlighting it. For a shortfall, whether a door is named, which door and side are blamed, and the numbers of runs. The tests use made-up counts, not real ones |
 | Totals | The riders are the corrected boardings of the vehicles that aren't excluded, and the numbers of corrected and rejected runs are theirs too. The totals and biases that the screen is given are never out of date. | Showing them |
 | Exclusion | Switching the selected vehicle's exclusion changes none of its runs, and no other vehicle. A start only succeeds if totals.json is missing, or if it was read and its exclusions are back in force, with no other added. | The keys that select a vehicle and switch it |
 | Saving | A save lists each vehicle once, with its own totals or as excluded, and just the rejected runs, each with its raw counts. Totals are only taken to be saved once a write of them has succeeded. | The JSON and its file, noticing that the file was removed or changed, when it's saved, and that a restart counts nothing twice and loses nothing, even after a kill, a power cut or a failing disk |

@@ -22,10 +22,10 @@ pub data Shortfall { side: Side, short_runs: Size, runs: Size }
 // This door counted nobody in the vehicle's last `runs`. Doors are counted from 0 at the front.
 pub data DeadDoor { door: Size, runs: Size }
 
-// A shortfall's `door` is its likeliest cause.
-pub type Bias = dead(DeadDoor) | short(door: Size, shortfall: Shortfall)
+// A shortfall's `door` is its likeliest cause, or none if there's no way to tell.
+pub type Bias = dead(DeadDoor) | short(door: Size?, shortfall: Shortfall)
 
-pub fn Bias.door(self) -> Size {
+pub fn Bias.door(self) -> Size? {
   match self {
     :dead(dead) => dead.door
     :short(door, _) => door
@@ -71,7 +71,7 @@ fn typical_of_sound(vehicles: [Vehicle], evidence: [Evidence]) -> Map<Size, Door
   var alike = Map<Size, List<Doors>>()
   for at, own in evidence {
     if not own.is_sound() or vehicles[at].is_excluded { continue }
-    for doors in own.recent { alike.get_or_insert(doors.size, []).push(doors) }
+    for doors in with_usual_doors(own.recent) { alike.get_or_insert(doors.size, []).push(doors) }
   }
 
   Map.of_pairs(alike.map((door_count, made) => (door_count, typical_run(made))))
@@ -154,23 +154,28 @@ fn falls_short(counted: Count, side: Side) -> Bool {
   (riders - side.part_of(counted)) * 100 >= min_shortfall_percent * riders
 }
 
-fn likeliest_door(recent: [Doors], usual: Map<Size, Doors>, side: Side) -> Size {
+fn likeliest_door(recent: [Doors], usual: Map<Size, Doors>, side: Side) -> Size? {
   own = typical_run(recent)
-  match usual.get(own.size) {
-    some(peers) => furthest_below(own, peers, side)
-    none => silent_or_busiest(own, side)
-  }
+  if own.size == 1 { return 0 }
+  furthest_below(own, try usual.get(own.size), side)
 }
 
 // What each door usually sees of the standard riders. It takes medians, since a faulty counter may
 // count anything on a few runs.
 fn typical_run(made: [Doors]) -> Doors {
-  door_count = median(made.map(doors => doors.size))
-  scaled = made.filter(doors => doors.size == door_count).map(doors => to_standard(doors))
-  List.filled_by(door_count, door => Count {
+  scaled = with_usual_doors(made).map(doors => to_standard(doors))
+  List.filled_by(scaled[0].size, door => Count {
     on: median(scaled.map(doors => doors[door].on)),
     off: median(scaled.map(doors => doors[door].off)),
   })
+}
+
+// A stray line can give a run more doors than its vehicle has.
+fn with_usual_doors(made: [Doors]) -> List<Doors> {
+  if made.is_empty() { return [] }
+
+  door_count = median(made.map(doors => doors.size))
+  made.filter(doors => doors.size == door_count)
 }
 
 fn to_standard(doors: Doors) -> Doors {
@@ -187,12 +192,6 @@ fn median<T: Ordered + Copy>(values: [T]) -> T { values.sorted()[values.size / 2
 fn furthest_below(doors: [Count], peers: [Count], side: Side) -> Size {
   gaps = List.filled_by(doors.size, door => side.part_of(peers[door]) - side.part_of(doors[door]))
   gaps.find_max_by(gap => gap) else panic("a vehicle that counted someone has a door")
-}
-
-fn silent_or_busiest(doors: [Count], side: Side) -> Size {
-  doors.find(Count {})
-    else doors.find_max_by(counted => side.part_of(counted))
-    else panic("a vehicle that counted someone has a door")
 }
 
 fn door_totals(run: Run) -> Doors {

@@ -55,6 +55,7 @@ test "the faulty door is found, whichever it is, and sound vehicles aren't blame
 test "a door is blamed from its third bad run, and cleared once it's mended" {
   fault = Fault { door: 1, side: :exits, percent_missed: 30 }
   var buses = Fleet.new(10), rng = random.new(1)
+  drive(edit buses, edit rng, "2", 8)
   drive(edit buses, edit rng, "1", 2, fault)
   expect find_all(buses).is_empty()
 
@@ -66,9 +67,10 @@ test "a door is blamed from its third bad run, and cleared once it's mended" {
   expect find_all(buses).is_empty()
 }
 
-test "a dead door is found with no other vehicle to compare with" {
-  buses = samples.fleet_from("1,out,Depot,20 0,0 0,\n1,out,Quay,0 0,4 0,yes\n".repeat(3))
-  expect find_all(buses).get("1")?.door() == 1
+test "with no other vehicle to compare with, a silent door is only named once it's dead" {
+  run = run_lines("1", "20 0", "4 0")
+  expect bias_of_bus_1(run.repeat(3)) is some(:short(none, _))
+  expect bias_of_bus_1(run.repeat(5)) == :dead(DeadDoor { door: 1, runs: 5 })
 }
 
 test "errors that go both ways aren't a bias" {
@@ -154,9 +156,9 @@ test "a vehicle that's biased, or has other doors, is no peer" {
   expect bias_of_bus_1(short_of_exits + even_peer + unlike.repeat(3))?.door() == 1
 }
 
-test "with no peer and no dead door, the short side's busiest door is blamed" {
-  expect bias_of_bus_1(run_lines("1", "100 0 0", "10 50 20").repeat(3))?.door() == 1
-  expect bias_of_bus_1(run_lines("1", "10 20 50", "0 100 0").repeat(3))?.door() == 2
+test "with no peer and no dead door, no door is named" {
+  expect bias_of_bus_1(run_lines("1", "100 0 0", "10 50 20").repeat(3)) is some(:short(none, _))
+  expect bias_of_bus_1(run_lines("1", "10 20 50", "0 100 0").repeat(3)) is some(:short(none, _))
 }
 
 test "only the last ten runs decide which door is blamed" {
@@ -192,7 +194,7 @@ fn wild_lines(vehicle: Str, wild: WildRuns) -> Text {
   lines.join("")
 }
 
-test "a door that's dead on most runs is blamed, whatever the other runs count" (
+test "a door that's dead on most runs is the one to blame, whatever the other runs count" (
   dead: Door,
   side: Side,
   own: WildRuns,
@@ -206,7 +208,15 @@ test "a door that's dead on most runs is blamed, whatever the other runs count" 
     lines += run_lines("2", "40 40 40", "40 40 40").repeat(8) + wild_lines("3", wild)
   }
 
-  expect bias_of_bus_1(lines)?.door() == dead
+  match bias_of_bus_1(lines) else panic("the bus isn't flagged") {
+    :short(door, _) => expect door == of_peer.map(_ => dead)
+    :dead(found) => {
+      // Three wild runs can have a dead door of their own.
+      with_people = own.filter(doors => doors.any(door => door != (0, 0)))
+      expect found.door == dead or with_people.size == 3
+      expect with_people.all(doors => doors.get(found.door) == (0, 0))
+    }
+  }
 }
 
 // Each letter is a run, oldest first. The rear door is silent while the front one counts 40 or 10

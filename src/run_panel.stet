@@ -155,8 +155,9 @@ fn describe(found: Bias) -> Text {
   match found {
     :dead(dead) => "Door {dead.door + 1} counted nobody in the last {dead.runs} runs"
     :short(door, shortfall) => {
+      blame = if door is some(likeliest) { "Door {likeliest + 1} likely" } else { "Some door" }
       evidence = "short in {shortfall.short_runs} of {shortfall.runs} runs"
-      "Door {door + 1} likely misses {shortfall.side.name}: {evidence}"
+      "{blame} misses {shortfall.side.name}: {evidence}"
     }
   }
 }

@@ -87,7 +87,8 @@ fn status_cell(vehicle: Vehicle, found: Bias?) {
     // A dead door is always highlighted.
     note_cell("excluded", "ex", if found is some(:dead(_)) { styles.warning } else { styles.muted })
   } else if found is some(blamed) {
-    note_cell("door {blamed.door() + 1}", "d{blamed.door() + 1}", styles.warning)
+    number = if blamed.door() is some(door) { "{door + 1}" } else { "?" }
+    note_cell("door {number}", "d{number}", styles.warning)
   } else {
     ui.label("")
   }

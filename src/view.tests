@@ -73,6 +73,7 @@ test "the selection stays on its vehicle when another is listed above it" {
 
 test "a biased door is named beside its vehicle" {
   var screen = Screen.new("5,out,Depot,20 0,0 0,\n5,out,Quay,0 0,2 14,yes\n".repeat(3))
+  screen.receive(run_lines("6", "20 0", "2 18"))
   expect ui.highlighted_text(screen.frame()).contains("door 2")
   expect screen.press("").contains("Door 2 likely misses exits: short in 3 of 3 runs")
 }
@@ -323,6 +324,9 @@ test "a real stop's name leaves room for its load" {
 test "long ids can be told apart in the list, and leave room for the biased door" {
   run = "MTA NYCT_7101,out,Depot,20 0,0 0,\nMTA NYCT_7101,out,Quay,0 0,2 14,yes\n"
   var screen = Screen.new(run.repeat(3))
+  expect screen.selected_row().contains("7101") and screen.selected_row().ends_with("d?")
+
+  screen.receive(run_lines("MTA NYCT_7102", "20 0", "2 18"))
   expect screen.selected_row().contains("7101") and screen.selected_row().ends_with("2")
 }
 
