@@ -163,6 +163,15 @@ test "--crowded sets the load that's highlighted, however large it is" with scen
   })
 }
 
+fn expect_start_to_save(options: Str, limit: Int, totals: Totals) {
+  process = start(options)
+  runs = "{totals.corrected_runs} corrected, {totals.rejected_runs} rejected"
+  expect shows(process, "Riders: {totals.riders}  Runs: {runs}")
+  expect quit(process) == 0
+  expect saved().totals == totals and saved().max_correction_percent == limit
+  expect saved().rejected.size == totals.rejected_runs
+}
+
 // Bus 7's run needs a correction of 3.1%, and bus 12's needs one of 60%.
 test "each start judges every run again, by its own --max-correction" with scenarios {
   starts = [
@@ -172,14 +181,20 @@ test "each start judges every run again, by its own --max-correction" with scena
     ("", 10, Totals { riders: 67, corrected_runs: 1, rejected_runs: 1 }),
   ]
   with_feed(
-    () => for (options, limit, totals) in starts {
-      process = start(options)
-      expect shows(process, "Riders: {totals.riders}  Runs: {totals.corrected_runs} corrected")
-      expect quit(process) == 0
-      expect saved().totals == totals and saved().max_correction_percent == limit
-      expect saved().rejected.size == totals.rejected_runs
-    }
+    () => for (options, limit, totals) in starts { expect_start_to_save(options, limit, totals) }
   )
+}
+
+test "a start without --max-correction keeps the saved limit and totals" with scenarios {
+  corrected = Totals { riders: 30, corrected_runs: 1 }
+  rejected = Totals { rejected_runs: 1 }
+  with_feed(() => {
+    write_file("feed.csv", samples.run_lines("1", "30", "20"))
+    expect_start_to_save("--max-correction 25", 25, corrected)
+    expect_start_to_save("", 25, corrected)
+    expect_start_to_save("--max-correction 10", 10, rejected)
+    expect_start_to_save("", 10, rejected)
+  })
 }
 
 test "without --crowded, 50 aboard is crowded and 49 isn't" with scenarios {
