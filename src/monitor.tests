@@ -7,7 +7,7 @@ import ./counts { Count }
 import ./feed { Report }
 import ./fleet { Totals }
 import ./main as program
-import ./runs { Stop }
+import ./runs { Percent, Stop }
 import ./samples { two_buses }
 
 const up = "\x1b[A"
@@ -272,7 +272,7 @@ type Step =
   | call(Bus, on: u8, off: u8, ends_empty: Bool)
   | bad_line
   | toggle(Bus)
-  | restart(Ending)
+  | restart(Ending, max_correction: Percent?)
   | lose_totals(Mishap)
 
 type Steps = List<Step> where it.size <= 10
@@ -315,9 +315,15 @@ test "however often it restarts, it saves what one reading of the feed gives" (s
           process.type_text(if bus == 0 { "{up}x" } else { "{down}x" })
           model.set_excluded(bus, not model.vehicles[bus].is_excluded)
         }
-        :restart(ending) => {
+        :restart(ending, none) => {
           end(process, ending)
           process = start()
+        }
+        :restart(ending, some(limit)) => {
+          end(process, ending)
+          process = start("--max-correction {limit}")
+          before = replace(edit model, samples.fleet_from(feed, limit))
+          for bus, vehicle in before.vehicles { model.set_excluded(bus, vehicle.is_excluded) }
         }
         :lose_totals(:removed) => scenarios.remove_file("out/totals.json")
         :lose_totals(:emptied) => write_file("out/totals.json", "")
@@ -331,6 +337,29 @@ test "however often it restarts, it saves what one reading of the feed gives" (s
     }
 
     expect quit(process) == 0
+  })
+}
+
+test "a start with no options leaves totals.json as it was, whatever saved it" (
+  limit: Percent,
+  on: u8,
+  off: u8,
+  excludes: Bool,
+  ending: Ending,
+) with scenarios {
+  set_time_limit(120s)
+  with_feed(() => {
+    write_file("feed.csv", two_buses + samples.run_lines("8", "{on}", "{off}"))
+    first = start("--max-correction {limit} --crowded 5")
+    expect shows(first, "line 10")
+    if excludes { first.type_text("x") }
+    scenarios.wait(1200ms)
+    end(first, ending)
+    before = read_file("out/totals.json") else panic("nothing was saved")
+
+    second = start()
+    scenarios.wait(1200ms)
+    expect quit(second) == 0 and read_file("out/totals.json") == before
   })
 }
 

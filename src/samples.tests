@@ -44,8 +44,8 @@ pub fn run_lines(vehicle: Str, ons: Str, offs: Str) -> Text {
   "{vehicle},out,Depot,{ons},{nobody},\n{vehicle},out,Quay,{nobody},{offs},yes\n"
 }
 
-pub fn fleet_from(lines: Str) -> Fleet {
-  var buses = Fleet.new(10)
+pub fn fleet_from(lines: Str, max_correction: Percent = 10) -> Fleet {
+  var buses = Fleet.new(max_correction)
   for line in lines.lines() {
     if feed.parse_line(line) is some(report) { buses.record(report) }
   }
