@@ -13,6 +13,7 @@ None.
 7. Stopping and starting again never counts a stop twice, or forgets a saved exclusion.
 8. A correction never lowers a count, apart from dropping exits at stops before the run's first counted boarding, and boardings at stops after its last counted exit.
 9. A vehicle with a dead door is always highlighted.
+10. Starting again on the same feed, with no options, never changes totals saved under these rules.
 
 ## Other rules
 - A bus is taken to be empty before its first line. A run that's still under way adds nothing to the totals.
@@ -34,7 +35,7 @@ None.
 - The program won't start if totals.json is damaged or was made from other counts (an edited feed too), or if another monitor is using the folder.
 - Changes are saved every second and on the way out, and so is a totals.json that was removed or changed meanwhile. A failed save is shown and tried again, and if the last one fails, the exit code is 1.
 - If the folder is moved while the program runs, the totals are still saved in it. If it's deleted, saves fail until the next start.
-- The totals cover the lines read so far, so quitting before the feed's end saves part of it. The next start reads the rest.
-- Options aren't remembered, so a start with another `--max-correction` judges every run again.
+- The totals cover the lines read so far, so quitting before the feed's end saves part of it. The next start reads the rest, as if the feed had grown.
+- Each start judges every run again, by today's rules and the limit in force, even in a folder that an earlier version saved.
 - If a run is too long for its numbers to fit, the chart shows only bars, and then scrolls.
 - A name that's too long for its line loses its middle. Beside long ids, `door 2` is shortened to `d2`, `door ?` to `d?`, and `excluded` to `ex`.

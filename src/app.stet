@@ -35,6 +35,7 @@ pub type App {
   claim every method except [toggle_exclusion, set_excluded] {
     every id: Text { @fleet.excludes(id) == (old @fleet).excludes(id) }
   }
+  claim every method { @fleet.max_correction == old @fleet.max_correction }
 
 pub fn App.new(max_correction: Percent, crowded_load: People) -> App {
   claim are_current(result.totals, result.biases, result.fleet)

@@ -7,7 +7,6 @@ import io
 import screen_io { ScreenIo }
 import terminal
 import extra/term_ui as ui
-import ./app { App }
 import ./follower
 import ./monitor { Monitor }
 import ./runs { Percent }
@@ -26,9 +25,10 @@ type CrowdedLoad = Int where it >= 1
 data Options {
   feed: cli.File,
   folder: cli.File,
-  replay: Bool,                  // read the feed slowly, to watch a recorded day
-  crowded: CrowdedLoad = 50,     // highlight loads of this many people or more
-  max_correction: Percent = 10,  // reject a run if more than this share of its counts has to change
+  replay: Bool,               // read the feed slowly, to watch a recorded day
+  crowded: CrowdedLoad = 50,  // highlight loads of this many people or more
+  // reject a run if more than this share of its counts has to change; by default as saved, or 10
+  max_correction: Percent?,
 }
 
 Options is cli.Cli {
@@ -68,8 +68,7 @@ fn run(options: Options) -> ui.Ending {
     fail error.other("another monitor is saving to that folder")
   }
 
-  fresh = App.new(options.max_correction, options.crowded)
-  var state = Monitor.open(fresh, options.feed.path(), folder)
+  var state = Monitor.open(options.feed.path(), folder, options.max_correction, options.crowded)
   ending = run_on_screen(edit state, options.replay) catch e {
     fail error.other("can't use the terminal: {e}")
   }

@@ -3,13 +3,16 @@ import error
 import io
 import json
 import ./app { App }
+import ./counts { People }
 import ./follower { Bookmark, Follower }
+import ./runs { Percent }
 import ./snapshot { Snapshot }
 
 // A long feed is read in batches, so that keys are answered meanwhile.
 pub const batch_lines = 20_000
 
 const totals_name = "totals.json"
+const default_max_correction = 10
 
 // The file in `folder` holds `saved` for as long as it still has `saved_stat`.
 pub type Monitor {
@@ -21,7 +24,12 @@ pub type Monitor {
 }
 
 // Carries on from the totals in `folder`, if it has any.
-pub fn Monitor.open(take app: App, feed_path: Path, take folder: io.Folder) -> Monitor {
+pub fn Monitor.open(
+  feed_path: Path,
+  take folder: io.Folder,
+  max_correction: Percent?,
+  crowded_load: People,
+) -> Monitor {
   // It only starts afresh if there are no totals, and never because they couldn't be read.
   claim if succeeds {
     io.Folder.read failed io.Error { reason: :missing, .. }
@@ -31,23 +39,30 @@ pub fn Monitor.open(take app: App, feed_path: Path, take folder: io.Folder) -> M
   // It only starts if every exclusion that it read is back in force, and it adds no other.
   claim if succeeds {
     every json.decode_saved<Snapshot>(_) returned kept {
-      every id: Text {
-        result.app.fleet.excludes(id) == (kept.excluded.has(id) or (old app).fleet.excludes(id))
-      }
+      every id: Text { result.app.fleet.excludes(id) == kept.excluded.has(id) }
     }
   }
 
-  var opened = Monitor { app, feed: Follower.new(feed_path), folder }
-  bytes = opened.folder.read(totals_name) catch io.Error { reason: :missing, .. } { return opened }
-  earlier = json.decode_saved<Snapshot>(bytes) catch e {
-    fail error.other("totals.json is damaged: {e}")
+  // A limit that's given wins. Otherwise it's the saved one, or 10 if there are no totals.
+  claim if succeeds {
+    every json.decode_saved<Snapshot>(_) returned kept {
+      result.app.fleet.max_correction == (max_correction else kept.max_correction_percent)
+    }
   }
+
+  claim if succeeds and json.decode_saved<Snapshot> never called {
+    result.app.fleet.max_correction == (max_correction else 10)
+  }
+
+  found = read_totals(folder)
+  limit = max_correction else found?.max_correction_percent else default_max_correction
+  var opened = Monitor { app: App.new(limit, crowded_load), feed: Follower.new(feed_path), folder }
+  earlier = found else return opened
 
   opened.catch_up(earlier.feed)
   for done, id in earlier.excluded {
     invariant every each: Text {
-      opened.app.fleet.excludes(each)
-        == (earlier.excluded[..done].has(each) or (old app).fleet.excludes(each))
+      opened.app.fleet.excludes(each) == earlier.excluded[..done].has(each)
     }
 
     at = opened.app.fleet.find(id)
@@ -56,6 +71,11 @@ pub fn Monitor.open(take app: App, feed_path: Path, take folder: io.Folder) -> M
   }
 
   opened
+}
+
+fn read_totals(folder: io.Folder) -> Snapshot? {
+  bytes = folder.read(totals_name) catch io.Error { reason: :missing, .. } { return none }
+  json.decode_saved<Snapshot>(bytes) catch e { fail error.other("totals.json is damaged: {e}") }
 }
 
 // Totals that came from other counts can't be worked out again, so they mustn't be overwritten.

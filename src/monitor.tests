@@ -8,7 +8,7 @@ import ./feed { Report }
 import ./fleet { Totals }
 import ./main as program
 import ./runs { Percent, Stop }
-import ./samples { two_buses }
+import ./samples { run_lines, two_buses }
 
 const up = "\x1b[A"
 const down = "\x1b[B"
@@ -173,12 +173,13 @@ fn expect_start_to_save(options: Str, limit: Int, totals: Totals) {
 }
 
 // Bus 7's run needs a correction of 3.1%, and bus 12's needs one of 60%.
-test "each start judges every run again, by its own --max-correction" with scenarios {
+test "each start judges every run again, by the limit in force" with scenarios {
   starts = [
+    ("", 10, Totals { riders: 67, corrected_runs: 1, rejected_runs: 1 }),
     ("--max-correction 60", 60, Totals { riders: 87, corrected_runs: 2 }),
     ("--max-correction 59", 59, Totals { riders: 67, corrected_runs: 1, rejected_runs: 1 }),
     ("--max-correction 3", 3, Totals { rejected_runs: 2 }),
-    ("", 10, Totals { riders: 67, corrected_runs: 1, rejected_runs: 1 }),
+    ("", 3, Totals { rejected_runs: 2 }),
   ]
   with_feed(
     () => for (options, limit, totals) in starts { expect_start_to_save(options, limit, totals) }
@@ -189,11 +190,37 @@ test "a start without --max-correction keeps the saved limit and totals" with sc
   corrected = Totals { riders: 30, corrected_runs: 1 }
   rejected = Totals { rejected_runs: 1 }
   with_feed(() => {
-    write_file("feed.csv", samples.run_lines("1", "30", "20"))
+    write_file("feed.csv", run_lines("1", "30", "20"))
     expect_start_to_save("--max-correction 25", 25, corrected)
     expect_start_to_save("", 25, corrected)
     expect_start_to_save("--max-correction 10", 10, rejected)
     expect_start_to_save("", 10, rejected)
+  })
+}
+
+// This was saved when a correction met in the middle, and two people weren't always allowed.
+const earlier_totals = """
+  \{"totals": \{"riders": 24, "corrected_runs": 1, "rejected_runs": 1},
+   "included": [
+     \{"vehicle": "1", "totals": \{"riders": 24, "corrected_runs": 1, "rejected_runs": 0}},
+     \{"vehicle": "3", "totals": \{"riders": 0, "corrected_runs": 0, "rejected_runs": 1}}],
+   "excluded": ["2"],
+   "max_correction_percent": 25,
+   "skipped_lines": 0,
+   "feed": \{"bytes": 110,
+     "sha256": "429e8a7a335f1ef07f49e901c0d8f586c5a5fc0cd19438868280bb7352f72a0f"},
+   "rejected": [\{"vehicle": "3", "run": 1, "stops": [
+     \{"trip": "out", "name": "Depot", "doors": [\{"on": 2, "off": 0}]},
+     \{"trip": "out", "name": "Quay", "doors": [\{"on": 0, "off": 1}]}]}]}
+  """
+
+test "an earlier version's folder keeps its exclusions, and is judged again" with scenarios {
+  feed = run_lines("1", "30", "20") + run_lines("2", "9", "9") + run_lines("3", "2", "1")
+  with_feed(() => {
+    write_file("feed.csv", feed)
+    write_file("out/totals.json", earlier_totals)
+    expect_start_to_save("", 25, Totals { riders: 32, corrected_runs: 2 })
+    expect saved().excluded == ["2"]
   })
 }
 
@@ -322,7 +349,7 @@ test "however often it restarts, it saves what one reading of the feed gives" (s
         :restart(ending, some(limit)) => {
           end(process, ending)
           process = start("--max-correction {limit}")
-          before = replace(edit model, samples.fleet_from(feed, limit))
+          before = replace(edit model, samples.fleet_from(feed.replace("nonsense\n", ""), limit))
           for bus, vehicle in before.vehicles { model.set_excluded(bus, vehicle.is_excluded) }
         }
         :lose_totals(:removed) => scenarios.remove_file("out/totals.json")
@@ -349,7 +376,7 @@ test "a start with no options leaves totals.json as it was, whatever saved it" (
 ) with scenarios {
   set_time_limit(120s)
   with_feed(() => {
-    write_file("feed.csv", two_buses + samples.run_lines("8", "{on}", "{off}"))
+    write_file("feed.csv", two_buses + run_lines("8", "{on}", "{off}"))
     first = start("--max-correction {limit} --crowded 5")
     expect shows(first, "line 10")
     if excludes { first.type_text("x") }

@@ -4,8 +4,8 @@ import ./fleet { Fleet, Totals, Vehicle }
 import ./follower { Bookmark }
 import ./runs { Percent, Stop }
 
-// Only `excluded` and `feed` are used at the next start. The rest is worked out again from the
-// feed.
+// Only `excluded`, `max_correction_percent` and `feed` are used at the next start. The rest is
+// worked out again from the feed.
 pub data Snapshot {
   totals: Totals,
   included: List<VehicleTotals>,
