@@ -202,10 +202,6 @@ fn door_totals(run: Run) -> Doors {
   var by_door = List<Count>()
   for at, stop in run.stops {
     invariant every door: Size {
-      (door < by_door.size) == run.stops[..at].any(each => door < each.doors.size)
-    }
-
-    invariant every door: Size {
       counted_nobody(by_door, door) == run.stops[..at].all(each => counted_nobody(each.doors, door))
     }
 

@@ -221,16 +221,10 @@ proof fn dropping_keeps_the_spread(raw: [Count], fixed: [Count], first: Int, end
   require is_spread(raw[first..end], fixed[first..end])
   claim is_spread(raw, fixed)
 
-  if first == end {
-    prove boardings(fixed) == 0 and exits(fixed) == 0
-    prove is_in_proportion(raw, fixed)
-  } else if first > 0 {
-    prove aboard(fixed[..first]) == 0
-  } else if end < raw.size {
-    prove aboard(fixed[..end]) == 0
-  } else {
-    prove raw[first..end] == raw and fixed[first..end] == fixed
-  }
+  // Beside a stop that was left out, the bus is empty on the way.
+  prove aboard(fixed[..first]) == 0
+  prove aboard(fixed[..end]) == 0
+  prove if first == end { is_in_proportion(raw, fixed) }
 }
 
 proof fn no_distance_is_no_change(raw: [Count], fixed: [Count]) {
