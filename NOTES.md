@@ -27,7 +27,7 @@ None.
 - A vehicle is sound if it isn't biased and has no dead door.
 - The door that's blamed for a shortfall is the one whose median share of that side, over those runs, is furthest below that on sound, included vehicles with as many doors. This is an estimate, it names one door for a vehicle, and it doesn't affect the correction.
 - With no such vehicle, only the side is named, and the list says `door ?`, unless the bus has just one door.
-- A vehicle's number of doors is the median over those runs, so one odd run doesn't make it a peer of another kind of bus.
+- In that comparison, a vehicle's number of doors is the median over those runs, or the larger of the middle two.
 - An exclusion covers all of a vehicle's runs, past and future.
 - The feed has no times. Each vehicle's lines are taken in order, and a repeated line is another stop.
 - A line that can't be read, as with a count over 65,535, is skipped and reported.

@@ -53,7 +53,7 @@ The proofs start from a line that has been parsed. They stop at the profile that
 | | Proved | Only tested |
 |-|-|-|
 | Runs | Each line is added once, to its own vehicle's current run, which ends just if the line says that the bus is empty. Finished runs, other vehicles and exclusions stay as they were. A stop's count is the sum of its doors'. | Following the feed, parsing it, passing on each line once, and counting those that are skipped |
-| Correction | Boardings equal exits, and the load on leaving a stop is never below zero. No other counts that add up are closer to the raw ones, so those that already add up are unchanged. No boarding or exit is put at a stop where none was counted. The two kinds of count named above are dropped, and no other is lowered. Unless the corrected bus is empty somewhere on the way, each count is within one person of its raw share of the new total. | That the new total is the larger side's, the spread in a run that's empty on the way, and that a long run is quick to correct |
+| Correction | Boardings equal exits, and the load on leaving a stop is never below zero. No other counts that add up are closer to the raw ones, so those that already add up are unchanged. No boarding or exit is put at a stop where none was counted. The two kinds of count named above are dropped, and no other is lowered. Unless the corrected bus is empty somewhere on the way, each count is within one person of its raw share of the new total. | That the new total is the larger side's, the spread in a run that's empty on the way or has counts dropped, and that a long run is quick to correct |
 | Rejection | A finished run is rejected exactly when even the smallest correction is over the limit and, unless that is 0, over two people. Finishing a run never alters its raw counts. A start uses the limit that it's given, or else the saved one, or else 10. | Reading `--max-correction` from the command line |
 | Profile | A corrected run's loads come from its corrected counts and end at zero, and any other run's come from its raw counts. A linked trip starts with the load that the one before left, and counts only its own boardings. | Drawing it, its colors and marks, and the keys |
 | Crowding | The crowded stretches cover just the stops that the bus left with the crowded load or more, and each has the right peak. | That this load is the one given by `--crowded` |
