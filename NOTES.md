@@ -1,7 +1,7 @@
 # Notes
 
 ## Open questions
-None.
+- Should a name that starts with `=`, `+`, `-` or `@` be marked in the CSV files, so that a spreadsheet won't take it for a formula? The ticket asks only for quotes where CSV needs them, so names are written as the feed has them.
 
 ## Rules that must always hold
 1. A bus is never shown with fewer than zero passengers.
@@ -14,6 +14,8 @@ None.
 8. A correction never lowers a count, apart from dropping exits at stops before the run's first counted boarding, and boardings at stops after its last counted exit.
 9. A vehicle with a dead door is always highlighted.
 10. Starting again on the same feed, with no options, never changes totals saved under these rules.
+11. The routes' riders add up to exactly the fleet's riders, and so does the `on` column of routes.csv and of calls.csv.
+12. An excluded vehicle adds nothing to any route, or to either of those files.
 
 ## Other rules
 - A bus is taken to be empty before its first line. A run that's still under way adds nothing to the totals.
@@ -39,3 +41,13 @@ None.
 - Each start judges every run again, by today's rules and the limit in force, even in a folder that an earlier version saved.
 - If a run is too long for its numbers to fit, the chart shows only bars, and then scrolls.
 - A name that's too long for its line loses its middle. Beside long ids, `door 2` is shortened to `d2`, `door ?` to `d?`, and `excluded` to `ex`.
+- A trip's name loses only its last closing time, which needn't be a real time of day. So `R 6:00 99:99` is on `R 6:00`.
+- The first route is chosen when the route view first has one to show. Choosing another route, or losing the chosen one, starts again at the first stop.
+- A route or a stop that disappears and comes back while the bus view is showing stays chosen.
+- Enter leaves `r` as it was, so the bus view may open on the raw counts.
+- The bars of a route are scaled to its highest mean load.
+- The save that's made every second writes only totals.json, so the CSV files are as of the last `w` or way out.
+- totals.json is saved first, and if that fails, the CSV files are left alone. If one of those fails, the other is still written.
+- A CSV file that's also the feed is never replaced, which counts as a failure to write it.
+- The screen says that the files are written until the next key. A failure stays until the next `w`.
+- The CSV files are UTF-8 with no byte-order mark, and their lines end in LF.
