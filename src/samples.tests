@@ -52,3 +52,22 @@ pub fn fleet_from(lines: Str, max_correction: Percent = 10) -> Fleet {
 
   buses
 }
+
+// The lines of a trip, from calls such as "A 30 0; B 0 30".
+pub fn trip_lines(vehicle: Str, name: Str, calls: Str, ends_empty: Bool = true) -> Text {
+  lines = calls.split(';').map(call => "{vehicle},{name},{call.words().list().join(",")},")
+  lines.join("\n") + if ends_empty { "yes\n" } else { "\n" }
+}
+
+// Bus 1 is corrected to 50 riders, and bus 2 leaves A crowded.
+pub const crowded_route = trip_lines("1", "7 out 06:00", "A 30 0; B 20 21; C 0 21")
+  + trip_lines("2", "7 out 6:30", "A 55 0; B 0 30; C 0 25")
+
+pub const linked_routes = trip_lines("1", "7 out 06:00", "A 20 0; B 0 12", ends_empty: false)
+  + trip_lines("1", "9 06:20", "B 5 0; C 0 13")
+
+// A rejected run, and then one that's under way.
+pub const rejected_route = trip_lines("1", "5 07:00", "A 30 0; B 0 10")
+  + trip_lines("1", "6 08:00", "A 4 0", ends_empty: false)
+
+pub const morning: Str = embed "../examples/morning.csv"
