@@ -71,3 +71,21 @@ pub const rejected_route = trip_lines("1", "5 07:00", "A 30 0; B 0 10")
   + trip_lines("1", "6 08:00", "A 4 0", ends_empty: false)
 
 pub const morning: Str = embed "../examples/morning.csv"
+
+// With so few names, made-up trips often share routes and stops, and often tie.
+pub type Few = Int where 0 <= it <= 3
+pub data MadeUpCall { stop: Few, on: Few, off: Few }
+pub type MadeUpCalls = List<MadeUpCall> where 1 <= it.size <= 6
+pub data MadeUpTrip { bus: Few, name: Few, calls: MadeUpCalls, ends_empty: Bool }
+pub data MadeUpDay { trips: List<MadeUpTrip>, excluded: Few? }
+
+pub fn MadeUpTrip.lines(self) -> Text {
+  calls = @calls.map(call => "S{call.stop} {call.on} {call.off}").join("; ")
+  trip_lines("{@bus + 8}", ["P", "P 6:00", "Q", "Q 7:00"][@name], calls, @ends_empty)
+}
+
+pub fn MadeUpDay.fleet(self) -> Fleet {
+  var buses = fleet_from(@trips.map(each => each.lines()).join(""), 50)
+  if @excluded is some(at) and at < buses.vehicles.size { buses.set_excluded(at, true) }
+  buses
+}

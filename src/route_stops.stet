@@ -1,0 +1,67 @@
+// A route's load profile: its stops in order, and what its corrected trips did at each.
+import ./counts { Count, People }
+import ./fleet { Fleet }
+import ./paths { Paths }
+import ./profile
+import ./routes { Route }
+
+pub type MeanLoad = Decimal(1)
+
+// One call at a stop. `vehicle` is a place in the fleet's list.
+pub data Call { vehicle: Size, run: Size, stop: Size }
+
+// A trip's second call at a name is another stop, with one earlier call, and so on.
+pub data StopId { name: Text, earlier_calls: Size }
+
+// `order` counts the route's stops from 1. Loads are taken on leaving.
+pub data RouteStop {
+  id: StopId,
+  order: Size = 0,
+  trips: Int = 0,
+  crowded_trips: Int = 0,
+  on: People = 0,
+  off: People = 0,
+  load_sum: People = 0,
+  peak_load: People = 0,
+  peak_call: Call,
+}
+
+pub fn find_all(buses: Fleet, route: Route, crowded_load: People) -> List<RouteStop> {
+  var stops = List<RouteStop>(), taken = Paths.new()
+  for trip in route.trips {
+    run = buses.vehicles[trip.vehicle].runs[trip.run]
+    :corrected(fixed, _) = run.status else panic("a route's trips are corrected")
+
+    var load = trip.stayed_aboard
+    taken.start_trip()
+    for at in trip.first..trip.end {
+      call = Call { vehicle: trip.vehicle, run: trip.run, stop: at }
+      name = run.stops[at].name
+      (number, earlier_calls) = taken.add_call(name)
+      if number == stops.size {
+        stops.push(RouteStop { id: StopId { name, earlier_calls }, peak_call: call })
+      }
+
+      load = load + fixed[at].on - fixed[at].off
+      stops[number].add(call, fixed[at], load, crowded_load)
+    }
+  }
+
+  for at, number in taken.merged() { stops[number].order = at + 1 }
+  stops.sort_by_int(stop => stop.order)
+  stops
+}
+
+// Calls come in the order of the fleet's list and then of the feed, so the first wins a tie.
+fn RouteStop.add(edit self, call: Call, count: Count, load: People, crowded_load: People) {
+  @trips += 1
+  @on += count.on
+  @off += count.off
+  @load_sum += load
+  if profile.is_crowded(load, crowded_load) { @crowded_trips += 1 }
+  if load > @peak_load { (@peak_load, @peak_call) = (load, call) }
+}
+
+pub fn RouteStop.mean_load(self) -> MeanLoad {
+  MeanLoad.units(@load_sum.mul_div(10, @trips, :half_up) else panic("a stop has a trip"))
+}
