@@ -89,3 +89,22 @@ pub fn MadeUpDay.fleet(self) -> Fleet {
   if @excluded is some(at) and at < buses.vehicles.size { buses.set_excluded(at, true) }
   buses
 }
+
+pub const crowded_routes_csv = """
+  route,order,stop,trips,on,off,mean_load,peak_load
+  7 out,1,A,2,85,0,42.5,55
+  7 out,2,B,2,20,55,25.0,25
+  7 out,3,C,2,0,50,0.0,0
+
+  """
+
+pub const crowded_calls_csv = """
+  vehicle,run,trip,stop,status,raw_on,raw_off,on,off,load
+  1,1,7 out 06:00,A,corrected,30,0,30,0,30
+  1,1,7 out 06:00,B,corrected,20,21,20,25,25
+  1,1,7 out 06:00,C,corrected,0,21,0,25,0
+  2,1,7 out 6:30,A,corrected,55,0,55,0,55
+  2,1,7 out 6:30,B,corrected,0,30,0,30,25
+  2,1,7 out 6:30,C,corrected,0,25,0,25,0
+
+  """

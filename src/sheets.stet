@@ -1,0 +1,109 @@
+// What's written in routes.csv and calls.csv.
+import csv
+import ./counts { People }
+import ./fleet { Fleet }
+import ./profile
+import ./route_stops { MeanLoad }
+import ./routes
+import ./runs { Run }
+
+// The fields of these two are the files' columns.
+data RouteRow {
+  route: Text,
+  order: Size,
+  stop: Text,
+  trips: Int,
+  on: People,
+  off: People,
+  mean_load: MeanLoad,
+  peak_load: People,
+}
+
+// `run` counts the vehicle's runs from 1.
+data CallRow {
+  vehicle: Text,
+  run: Int,
+  trip: Text,
+  stop: Text,
+  status: Verdict,
+  raw_on: People,
+  raw_off: People,
+  on: People? = none,
+  off: People? = none,
+  load: People? = none,
+}
+
+type Verdict = corrected | rejected
+
+RouteRow is csv.Csv
+CallRow is csv.Csv
+
+pub fn routes_csv(buses: Fleet, crowded_load: People) -> Text {
+  to_csv(route_rows(buses, crowded_load))
+}
+
+pub fn calls_csv(buses: Fleet) -> Text { to_csv(call_rows(buses)) }
+
+fn route_rows(buses: Fleet, crowded_load: People) -> List<RouteRow> {
+  var rows = List<RouteRow>()
+  for route in routes.find_all(buses) {
+    for stop in route_stops.find_all(buses, route, crowded_load) {
+      rows.push(RouteRow {
+        route: route.name,
+        order: stop.order,
+        stop: stop.id.name,
+        trips: stop.trips,
+        on: stop.on,
+        off: stop.off,
+        mean_load: stop.mean_load(),
+        peak_load: stop.peak_load,
+      })
+    }
+  }
+
+  rows
+}
+
+fn call_rows(buses: Fleet) -> List<CallRow> {
+  var rows = List<CallRow>()
+  for vehicle in buses.vehicles {
+    if vehicle.is_excluded { continue }
+    for at, run in vehicle.runs { rows.append(rows_of_run(vehicle.id, at + 1, run)) }
+  }
+
+  rows
+}
+
+fn rows_of_run(vehicle: Str, run: Int, made: Run) -> List<CallRow> {
+  if made.status is :under_way { return [] }
+
+  raw = made.raw_counts()
+  known = profile.best_known(made)
+  List.filled_by(made.stops.size, at => {
+    row = CallRow {
+      vehicle,
+      run,
+      trip: made.stops[at].trip,
+      stop: made.stops[at].name,
+      status: :rejected,
+      raw_on: raw[at].on,
+      raw_off: raw[at].off,
+    }
+
+    if made.status is :rejected(_) { return row }
+
+    fixed = known.counts[at]
+    CallRow { ..row, status: :corrected, on: fixed.on, off: fixed.off, load: known.loads[at] }
+  })
+}
+
+// `for_people` would alter names such as `@Mall`, to keep a spreadsheet from running them.
+fn to_csv<Row: csv.Csv>(rows: [Row]) -> Text {
+  var sheet = csv.Writer.for_programs(',', line_ending: :lf)
+  sheet.write_header<Row>()
+  for row in rows {
+    sheet.write_record(row) catch _ { panic("a row fits its own header") }
+  }
+
+  sheet.take_text()
+}

@@ -1,0 +1,89 @@
+import ./samples { MadeUpDay, fleet_from, trip_lines }
+
+fn without_header(sheet: Str) -> List<Text> { sheet.lines()[1..].map(line => copy line) }
+
+fn route_lines(feed: Str) -> List<Text> { without_header(routes_csv(fleet_from(feed), 50)) }
+
+fn call_lines(feed: Str) -> List<Text> { without_header(calls_csv(fleet_from(feed))) }
+
+test "there's a row for each of a route's stops, and for each call" {
+  buses = fleet_from(samples.crowded_route)
+  expect routes_csv(buses, 50) == samples.crowded_routes_csv
+  expect calls_csv(buses) == samples.crowded_calls_csv
+}
+
+test "a linked trip's loads include those who stayed aboard" {
+  expect route_lines(samples.linked_routes) == [
+    "7 out,1,A,1,20,0,20.0,20",
+    "7 out,2,B,1,0,12,8.0,8",
+    "9,1,B,1,5,0,13.0,13",
+    "9,2,C,1,0,13,0.0,0",
+  ]
+}
+
+test "a rejected run has only its raw counts, and one that's under way has no rows" {
+  expect route_lines(samples.rejected_route).is_empty()
+  expect call_lines(samples.rejected_route)
+    == ["1,1,5 07:00,A,rejected,30,0,,,", "1,1,5 07:00,B,rejected,0,10,,,"]
+}
+
+test "a loop's stops are numbered in the route's order" {
+  feed = trip_lines("1", "L 09:00", "X 3 0; B 0 1; Y 0 2")
+    + trip_lines("2", "L 09:10", "A 6 0; B 2 1; C 0 3; A 0 4")
+  expect route_lines(feed) == [
+    "L,1,A,1,6,0,6.0,6",
+    "L,2,X,1,3,0,3.0,3",
+    "L,3,B,2,2,2,4.5,7",
+    "L,4,C,1,0,3,4.0,4",
+    "L,5,A,1,0,4,0.0,0",
+    "L,6,Y,1,0,2,0.0,0",
+  ]
+}
+
+test "a name is quoted just where CSV needs it" {
+  cell = each("A", `"Quay, ""East"""`, "@Mall", "駅")
+  trips = [("R", 1), ("R", 1), ("R", 1), ("R", 2), ("06:00", 5), ("R 6:0", 5)]
+  feed = trips
+    .map(((name, riders)) => "1,{name},{cell},{riders},0,\n1,{name},B,0,{riders},yes\n")
+    .join("")
+  lines = route_lines(feed)
+  expect lines.map(line => line.cut(',').0) == ["06:00", "06:00", "R", "R", "R 6:0", "R 6:0"]
+  expect lines[2] == "R,1,{cell},4,5,0,1.3,2"
+  expect call_lines(feed)[6] == "1,4,R,{cell},corrected,2,0,2,0,2"
+}
+
+test "calls go by the fleet's list and then by the feed, with their doors added up" {
+  lines = call_lines("12,early,Mill,1 2,2 1,yes\n{samples.two_buses}")
+  expect lines.map(line => line.split(',').list()[..2].join(" "))
+    == ["7 1", "7 1", "7 1", "7 1", "7 1", "12 1", "12 2", "12 2"]
+  expect lines[5] == "12,1,early,Mill,corrected,3,3,3,3,0"
+}
+
+fn sum_of_on(sheet: Str) -> Int {
+  rows = csv.rows(sheet, ',')
+  on = rows[0].find("on") else panic("there's no such column")
+  rows[1..].filter_map(row => row[on].to_int()).sum()
+}
+
+test "the example morning's files have its 974 riders" {
+  lines = route_lines(samples.morning)
+  expect lines.size == 32 and lines.has("7 out,6,Station,4,37,37,57.0,67")
+  expect call_lines(samples.morning).size == 132
+
+  buses = fleet_from(samples.morning)
+  expect sum_of_on(routes_csv(buses, 50)) == 974 and sum_of_on(calls_csv(buses)) == 974
+}
+
+test "each file's on column adds up to the fleet's riders" (day: MadeUpDay) {
+  buses = day.fleet()
+  expect sum_of_on(routes_csv(buses, 50)) == buses.totals().riders
+  expect sum_of_on(calls_csv(buses)) == buses.totals().riders
+}
+
+test "the files are as if an excluded vehicle had never reported" (day: MadeUpDay) {
+  buses = day.fleet()
+  excluded = buses.vehicles.first_where(vehicle => vehicle.is_excluded) else return
+  trips = day.trips.filter(trip => not trip.lines().starts_with("{excluded.id},"))
+  others = MadeUpDay { trips, excluded: none }.fleet()
+  expect routes_csv(buses, 50) == routes_csv(others, 50) and calls_csv(buses) == calls_csv(others)
+}
