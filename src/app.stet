@@ -11,6 +11,9 @@ pub data Skipped { lines: Int, latest_line: Int, problem: feed.Problem }
 // A stop in one of the selected vehicle's runs.
 pub data Cursor { run: Size, stop: Size }
 
+// What came of pressing w.
+pub type WriteOutcome = written | failed(Text)
+
 // `totals` and `biases` are as of the last `review`, since they take a look at the whole fleet.
 pub type App {
   pub readonly fleet: Fleet,
@@ -21,6 +24,7 @@ pub type App {
   pub readonly skipped: Skipped? = none,
   pub feed_warning: Text? = none,
   pub save_warning: Text? = none,
+  pub last_write: WriteOutcome? = none,
   pub is_paused: Bool = false,
   pub shows_raw: Bool = false,
   selected_id: Text? = none,

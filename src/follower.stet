@@ -15,7 +15,7 @@ pub Rewritten is Shown {
 
 // `position` is the end of `last_line` in the file, and `buffer[used..]` is what comes after it.
 pub type Follower {
-  path: Path,
+  pub readonly path: Path,
   pub readonly position: Size = 0,
   hash: Sha256 = Sha256.new(),
   last_line: List<u8> = [],

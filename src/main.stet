@@ -15,13 +15,13 @@ import ./view
 // Nothing is written by its path, which may have come to name a folder that isn't locked.
 claim never uses files except [files.read, io.Folder.open_or_create, io.Folder.lock, io.Folder.save]
 
-// Nothing else writes a file, so the claims on `Monitor.save` cover all that's saved.
-claim never uses io.Folder.save except [monitor.write_totals]
+// Nothing else writes a file, so the claims on these two methods cover all that's saved.
+claim never uses io.Folder.save except [monitor.write_totals, Monitor.write_sheets]
 claim never uses monitor.write_totals except [Monitor.save]
 
 type CrowdedLoad = Int where it >= 1
 
-// Shows bus loads from the door counts in FEED, and saves FOLDER/totals.json.
+// Shows bus loads from the door counts in FEED, and saves totals and CSV files in FOLDER.
 data Options {
   feed: cli.File,
   folder: cli.File,
@@ -50,6 +50,7 @@ fn run_on_screen(edit state: Monitor, is_replay: Bool) -> ui.Ending {
     ui.run_without_undo((edit provider) => with ui.View = edit provider {
       if not state.app.is_paused and ui.every("read", interval) { state.read_feed(lines) }
       if ui.every("save", save_interval) { state.autosave() }
+      if ui.is_pressed(:char('w')) { state.write_on_request() }
       view.show(edit state.app)
     })
   })
@@ -74,6 +75,7 @@ fn run(options: Options) -> ui.Ending {
   }
 
   state.save() catch e { fail error.other("can't save the totals: {e}") }
+  state.write_sheets() catch e { fail error.other("can't write {e}") }
   ending
 }
 

@@ -2,10 +2,12 @@
 import error
 import io
 import json
+import system
 import ./app { App }
 import ./counts { People }
 import ./follower { Bookmark, Follower }
 import ./runs { Percent }
+import ./sheets
 import ./snapshot { Snapshot }
 
 // A long feed is read in batches, so that keys are answered meanwhile.
@@ -13,6 +15,20 @@ pub const batch_lines = 20_000
 
 const totals_name = "totals.json"
 const default_max_correction = 10
+
+pub type SheetProblem = is_feed | refused(system.FsError)
+
+pub data Unwritten { name: Text, problem: SheetProblem }
+
+pub Unwritten is Shown {
+  fn text(self) -> LogLine {
+    name = system.unquoted_line(@name)
+    match @problem {
+      :is_feed => "{name}: it's the feed, so choose another folder"
+      :refused(reason) => "{name}: {reason}"
+    }
+  }
+}
 
 // The file in `folder` holds `saved` for as long as it still has `saved_stat`.
 pub type Monitor {
@@ -155,4 +171,37 @@ fn write_totals(folder: io.Folder, totals: Snapshot) {
 pub fn Monitor.autosave(edit self) {
   @app.save_warning = none
   @save() catch e { @app.save_warning = "Not saved: {e}" }
+}
+
+// Call this just after `save`, so that all three files come from the same counts.
+pub fn Monitor.write_sheets(self) {
+  var failure: Unwritten? = none
+  @write_sheet("calls.csv", sheets.calls_csv(@app.fleet)) catch e { failure = e }
+  @write_sheet("routes.csv", sheets.routes_csv(@app.fleet, @app.crowded_load))
+  if failure is some(e) { fail e }
+}
+
+fn Monitor.write_sheet(self, name: Str, text: Str) {
+  {
+    if @is_feed(name) { fail Unwritten { name, problem: :is_feed } }
+    @folder.save(name, text)
+  } catch io.Error(e) {
+    fail Unwritten { name, problem: :refused(e.reason) }
+  }
+}
+
+fn Monitor.is_feed(self, name: Str) -> Bool {
+  found = @folder.stat(name) else return false
+  io.stat(@feed.path) is some(feed) and feed.is_same_file(found)
+}
+
+// Writes all three files, and says on the screen how that went.
+pub fn Monitor.write_on_request(edit self) {
+  @save() catch e {
+    @app.last_write = :failed("{totals_name}: {e.reason}")
+    return
+  }
+
+  @app.last_write = :written
+  @write_sheets() catch e { @app.last_write = :failed("{e}") }
 }

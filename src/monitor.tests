@@ -418,3 +418,85 @@ test "a monitor whose folder was moved leaves the new one's totals alone" with s
     expect saved("earlier").totals.riders == 76
   })
 }
+
+fn sheet(name: Str) -> Text { read_file("out/{name}.csv") else panic("it wasn't written") }
+
+fn has_crowded_sheets() -> Bool {
+  sheet("routes") == samples.crowded_routes_csv and sheet("calls") == samples.crowded_calls_csv
+}
+
+fn start_on_crowded_route() -> HostProcess {
+  write_file("feed.csv", samples.crowded_route)
+  process = start()
+  expect shows(process, "Riders: 105 ")
+  process
+}
+
+test "w writes all three files from the same counts, and so does quitting" with scenarios {
+  with_feed(() => {
+    process = start_on_crowded_route()
+    process.type_text("{down}xw")
+    expect shows(process, "are written") and saved().totals.riders == 50
+    expect sheet("routes").lines()[1] == "7 out,1,A,1,30,0,30.0,30"
+    expect sheet("calls").lines() == samples.crowded_calls_csv.lines()[..4]
+
+    process.type_text("x")
+    expect shows(process, "Riders: 105 ") and not screen_of(process).contains("written")
+    expect quit(process) == 0 and has_crowded_sheets()
+  })
+}
+
+test "every way out that saves the totals writes the CSV files" with scenarios {
+  keys = each("q", "\x03", "")
+  with_feed(() => {
+    process = start_on_crowded_route()
+    scenarios.wait(2s)
+    expect read_file("out/routes.csv") is none
+
+    if keys.is_empty() { process.signal(:term) } else { process.type_text(keys) }
+    expect process.wait_for_exit(3s) is not none and has_crowded_sheets()
+  })
+}
+
+test "a CSV file that can't be written is reported, and the others are saved" with scenarios {
+  (blocked, other) = each(("routes", "calls"), ("calls", "routes"))
+  with_feed(() => {
+    write_file("out/{blocked}.csv/notes", "")
+    process = start_on_crowded_route()
+    process.type_text("w{down}")
+    scenarios.wait(2s)
+    expect shows(process, "Can't write {blocked}.csv: ") and sheet(other).contains(",55")
+
+    process.type_text("x")
+    expect quit(process) == 1 and process.stderr().contains("can't write {blocked}.csv: ")
+    expect saved().totals.riders == 50 and not sheet(other).contains(",55")
+  })
+}
+
+test "a w that fails leaves the files whole, and the next one replaces them" with scenarios {
+  with_feed(() => {
+    process = start_on_crowded_route()
+    process.type_text("w")
+    expect shows(process, "are written")
+
+    scenarios.set_disk_fault(:full)
+    process.type_text("xw")
+    expect shows(process, "Can't write totals.json: ") and has_crowded_sheets()
+
+    scenarios.set_disk_fault(:ok)
+    process.type_text("w")
+    expect shows(process, "are written") and sheet("calls").lines().size == 4
+    expect quit(process) == 0
+  })
+}
+
+test "a feed with the name of a CSV file isn't overwritten" with scenarios {
+  name = each("routes", "calls")
+  with_feed(() => {
+    write_file("out/{name}.csv", two_buses)
+    process = start_command("out/{name}.csv out", has_terminal: true)
+    expect shows(process, "Riders: 67 ")
+    expect quit(process) == 1 and process.stderr().contains("it's the feed")
+    expect sheet(name) == two_buses and saved().totals.riders == 67
+  })
+}

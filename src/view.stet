@@ -1,7 +1,7 @@
 // The screen's layout, its list of vehicles, and the keys.
 import extra/term_ui as ui
 import extra/tui { Style }
-import ./app { App }
+import ./app { App, WriteOutcome }
 import ./bias { Bias }
 import ./fleet { Vehicle }
 import ./names
@@ -34,10 +34,17 @@ pub fn show(edit app: App) {
   }
 
   warnings(app)
+  if app.last_write is some(outcome) { write_outcome(outcome) }
   ui.label(key_help, style: styles.muted)
 }
 
 fn handle_keys(edit app: App) {
+  // The next key dismisses the news that the files are written.
+  ui.intercept_keys(_ => {
+    if app.last_write is some(:written) { app.last_write = none }
+    false
+  })
+
   if ui.is_pressed(:left) { app.move_by_stops(-1) }
   if ui.is_pressed(:right) { app.move_by_stops(1) }
   if ui.is_pressed(:char('[')) { app.move_by_runs(-1) }
@@ -123,4 +130,11 @@ fn warnings(app: App) {
 
   if app.save_warning is some(warning) { ui.label(warning, style: styles.warning) }
   if app.feed_warning is some(warning) { ui.label(warning, style: styles.warning) }
+}
+
+fn write_outcome(outcome: WriteOutcome) {
+  match outcome {
+    :written => ui.label("totals.json, routes.csv and calls.csv are written.")
+    :failed(problem) => ui.label("Can't write {problem}", style: styles.warning)
+  }
 }
