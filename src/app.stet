@@ -3,6 +3,7 @@ import ./bias { Bias }
 import ./counts { People }
 import ./feed
 import ./fleet { Fleet, Totals, Vehicle }
+import ./route_browser { RouteBrowser }
 import ./runs { Percent }
 
 // How many of the feed's lines couldn't be read, and the latest of them.
@@ -20,6 +21,9 @@ pub type App {
   pub readonly crowded_load: People,
   pub readonly totals: Totals = Totals {},
   pub readonly biases: Map<Text, Bias> = Map(),
+  pub readonly shows_routes: Bool = false,
+  // This is only kept up to date while the routes are shown.
+  pub readonly browser: RouteBrowser = RouteBrowser.new(),
   pub readonly lines_read: Int = 0,
   pub readonly skipped: Skipped? = none,
   pub feed_warning: Text? = none,
@@ -70,6 +74,7 @@ fn App.add_line(edit self, line: [u8]) {
 fn App.review(edit self) {
   @totals = @fleet.totals()
   @biases = bias.find_all(@fleet)
+  if @shows_routes { @browser.refresh(@fleet, @crowded_load) }
 }
 
 spec fn are_current(totals: Totals, biases: Map<Text, Bias>, buses: Fleet) -> Bool {
@@ -130,4 +135,27 @@ pub fn App.move_by_runs(edit self, step: Int) {
   selected = @vehicle() else return
   run = @cursor_on(selected).run + step
   if 0 <= run < selected.runs.size { @pinned = Cursor { run, stop: 0 } }
+}
+
+pub fn App.switch_view(edit self) {
+  @shows_routes = not @shows_routes
+  if @shows_routes { @browser.refresh(@fleet, @crowded_load) }
+}
+
+pub fn App.select_route(edit self, at: Size) {
+  require @shows_routes
+
+  if at != @browser.route_at { @browser.open_route(at, @fleet, @crowded_load) }
+}
+
+pub fn App.move_by_route_stops(edit self, step: Int) { @browser.move_by_stops(step) }
+
+// Opens the bus view at the call that had the chosen stop's peak.
+pub fn App.open_peak(edit self) {
+  require @shows_routes
+
+  call = @browser.stop()?.peak_call else return
+  @select(call.vehicle)
+  @pinned = Cursor { run: call.run, stop: call.stop }
+  @shows_routes = false
 }
