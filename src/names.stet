@@ -3,7 +3,7 @@ import unicode
 import extra/tui
 
 // However little room there is, a name keeps this many columns.
-const min_columns = 7
+pub const min_columns = 7
 
 // The middle is left out, since stops and vehicles often differ only in how their names end.
 pub fn shorten(name: Str, columns: Int) -> Text {

@@ -14,8 +14,8 @@ import ./styles
 const max_run_marks = 7
 
 // The columns that a panel's border takes, and that it takes around the title.
-const border_columns = 2
-const title_border_columns = 4
+pub const border_columns = 2
+pub const title_border_columns = 4
 
 pub fn show(app: App, vehicle: Vehicle, columns: Size) {
   cursor = app.cursor_on(vehicle)

@@ -6,10 +6,21 @@ import ./bias { Bias }
 import ./fleet { Vehicle }
 import ./names
 import ./profile
+import ./route_view
 import ./run_panel
 import ./styles
 
-const key_help = "↑↓ bus  ←→ stop  [ ] run  f follow  r raw  x exclude  Space pause  q quit"
+const bus_keys = [
+  ("↑↓←→", "move"),
+  ("[ ]", "run"),
+  ("f", "follow"),
+  ("r", "raw"),
+  ("x", "exclude"),
+  ("Tab", "routes"),
+]
+
+const route_keys = [("↑↓", "route"), ("←→", "stop"), ("Enter", "peak's bus"), ("Tab", "buses")]
+const shared_keys = [("w", "write"), ("Space", "pause"), ("q", "quit")]
 
 const max_id_columns = 12
 
@@ -22,6 +33,14 @@ const vehicle_columns = [
 pub fn show(edit app: App) {
   handle_keys(edit app)
   header(app)
+  if app.shows_routes { route_view.show(edit app) } else { bus_view(edit app) }
+
+  warnings(app)
+  if app.last_write is some(outcome) { write_outcome(outcome) }
+  if app.shows_routes { key_help(route_keys) } else { key_help(bus_keys) }
+}
+
+fn bus_view(edit app: App) {
   if app.selected() is some(selected) {
     ui.row(() => {
       vehicle_list(edit app, selected)
@@ -32,12 +51,9 @@ pub fn show(edit app: App) {
   } else {
     ui.panel("", height: :fill, () => ui.label("Waiting for the first door counts."))
   }
-
-  warnings(app)
-  if app.last_write is some(outcome) { write_outcome(outcome) }
-  ui.label(key_help, style: styles.muted)
 }
 
+// main handles w, since it has the files.
 fn handle_keys(edit app: App) {
   // The next key dismisses the news that the files are written.
   ui.intercept_keys(_ => {
@@ -45,6 +61,13 @@ fn handle_keys(edit app: App) {
     false
   })
 
+  if ui.is_pressed(:tab) { app.switch_view() }
+  if ui.is_pressed(:char(' ')) { app.is_paused = not app.is_paused }
+  if ui.is_pressed(:char('q')) { ui.quit() }
+  if app.shows_routes { handle_route_keys(edit app) } else { handle_bus_keys(edit app) }
+}
+
+fn handle_bus_keys(edit app: App) {
   if ui.is_pressed(:left) { app.move_by_stops(-1) }
   if ui.is_pressed(:right) { app.move_by_stops(1) }
   if ui.is_pressed(:char('[')) { app.move_by_runs(-1) }
@@ -52,8 +75,28 @@ fn handle_keys(edit app: App) {
   if ui.is_pressed(:char('f')) { app.follow() }
   if ui.is_pressed(:char('r')) { app.shows_raw = not app.shows_raw }
   if ui.is_pressed(:char('x')) { app.toggle_exclusion() }
-  if ui.is_pressed(:char(' ')) { app.is_paused = not app.is_paused }
-  if ui.is_pressed(:char('q')) { ui.quit() }
+}
+
+fn handle_route_keys(edit app: App) {
+  if ui.is_pressed(:left) { app.move_by_route_stops(-1) }
+  if ui.is_pressed(:right) { app.move_by_route_stops(1) }
+  if ui.is_pressed(:enter) { app.open_peak() }
+}
+
+// The bus view's line takes all of 80 columns, so the keys stand out by their style and not by
+// gaps.
+fn key_help(own_keys: [(Str, Str)]) {
+  var line = List<tui.Run>()
+  for (key, action) in own_keys + shared_keys {
+    line.push(tui.Run {
+      text: if line.is_empty() { "{key}" } else { " {key}" },
+      style: styles.heading,
+    })
+
+    line.push(tui.Run { text: " {action}", style: styles.muted })
+  }
+
+  ui.styled_text(line, wraps: false)
 }
 
 fn header(app: App) {

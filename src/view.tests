@@ -312,7 +312,7 @@ test "a whole screen, with a corrected load that's above the raw one" {
     "│                     ││Trip out: 100 boarded                              │",
     "│                     ││Crowded: Depot to Market (100)                     │",
     "╰─────────────────────╯╰───────────────────────────────────────────────────╯",
-    "↑↓ bus  ←→ stop  [ ] run  f follow  r raw  x exclude  Space pause  q quit",
+    "↑↓←→ move [ ] run f follow r raw x exclude Tab routes w write Space pause q…",
   ]
 }
 
@@ -362,4 +362,118 @@ test "no name, however long, hides a number or a warning" (
 test "crowded stretches are named in full if they fit together" {
   var screen = Screen.new("7,a,Mill,50,0,\n7,a,Royal Hospital,0,1,\n7,a,Quay,1,0,")
   expect screen.press("").contains("Crowded: Mill to Royal Hospital (50), Quay onward (50)")
+}
+
+// The chosen route's row in the list and the chosen stop's name, from the top of the screen down.
+fn Screen.chosen_after(edit self, keys: Str) -> Text {
+  _ = @press(keys)
+  @selected_row()
+}
+
+// All that's drawn in the color of crowding, row by row.
+fn Screen.in_red(edit self) -> List<Text> {
+  texts = @frame().runs().flat_map(row => {
+    row.filter(run => run.style.color == styles.crowded.color).map(run => copy run.text.trim())
+  })
+
+  texts.filter(text => not text.is_empty())
+}
+
+test "a whole screen of routes" {
+  var screen = Screen.new(samples.morning, (80, 18))
+  expect screen.press("\t{right}").lines() == [
+    "Riders: 974  Runs: 11 corrected, 1 rejected                             line 149",
+    "╭ Routes ─────────────╮╭ Route 7 out ──────────────────────────────────────────╮",
+    "│Route       Riders   ││344 riders, 0 stayed aboard                            │",
+    "│7 out          344 ! ││Trips: 4 corrected, 0 rejected                         │",
+    "│12 back        242 ! ││ Stop     Trips On Off Mean Peak Crowded               │",
+    "│12 out         236 ! ││ Depot        4 27   0  6.8    8       0 █▊            │",
+    "│7 back         152 ! ││▸Elm Park     4 50   0 19.3   23       0 ████▊         │",
+    "│                     ││ School       4 62   0 34.8   40       0 ████████▋     │",
+    "│                     ││ Library      4 64   7 49.0   56       3 ████████████▏ │",
+    "│                     ││ Market       4 53  21 57.0   66       3 ██████████████│",
+    "│                     ││ Station      4 37  37 57.0   67       3 ██████████████│",
+    "│                     ││ Hospital     4 31  75 46.0   57       2 ███████████▍  │",
+    "│                     ││ Museum       4 11 100 23.8   28       0 █████▉        │",
+    "│                     ││ Bridge       4  9  80  6.0    8       0 █▌            │",
+    "│                     ││ Quay         4  0  24  0.0    0       0               │",
+    "│                     ││Stop 2 of 10: Elm Park                                 │",
+    "╰─────────────────────╯╰───────────────────────────────────────────────────────╯",
+    "↑↓ route ←→ stop Enter peak's bus Tab buses w write Space pause q quit",
+  ]
+}
+
+test "the bus view's keys all fit in 80 columns" {
+  var screen = Screen.new(two_buses)
+  expect screen.press("").lines().last()
+    == "↑↓←→ move [ ] run f follow r raw x exclude Tab routes w write Space pause q quit"
+}
+
+test "the route view waits for a finished run" {
+  var screen = Screen.new(each("", "1,P,A,5,0,"))
+  expect screen.press("\t{down}{right}\r").contains("No finished runs to show.")
+
+  screen.receive("2,Q,A,2,2,yes\n2,R,A,1,1,yes")
+  expect screen.chosen_after("") == "Q 2 A" and screen.chosen_after(down) == "R 1 A"
+}
+
+test "Enter shows the call that had the stop's peak" {
+  var screen = Screen.new(samples.crowded_route)
+  at_a = screen.press("\t\r")
+  expect at_a.contains("Bus 2, run 1 of 1 ") and at_a.contains("▲ A: 55 on")
+
+  at_b = screen.press("\t{right}\r")
+  expect at_b.contains("Bus 1, run 1 of 1 ") and at_b.contains("▲ B: 20 on")
+}
+
+test "a route is marked, and a stop's bar is red, while a trip that counts left it crowded" {
+  var screen = Screen.new(samples.crowded_route)
+  expect screen.chosen_after("\t") == "7 out 105 ! A"
+  expect screen.press("").contains("▸A        2 85   0 42.5   55       1 █")
+  expect screen.in_red() == ["!", "█".repeat(18)]
+
+  expect screen.chosen_after("\t{down}x\t") == "7 out 50 A" and screen.in_red().is_empty()
+}
+
+test "the bus view's keys do nothing among the routes, and each view keeps its place" {
+  var screen = Screen.new(samples.morning)
+  buses = screen.press("{down}[{right}")
+  routes = screen.press("\t{down}{down}{right}{right}")
+  expect screen.press(each("x", "r", "f", "[", "]")) == routes
+  expect screen.press("\t") == buses and screen.press("\t") == routes
+  expect screen.press(" ").contains("Paused")
+}
+
+test "the route view is live, and what's chosen stays chosen" {
+  var screen = Screen.new(samples.linked_routes)
+  expect screen.chosen_after("\t{left}") == "7 out 20 A"
+  expect screen.chosen_after("{right}{down}") == "9 5 B"
+  expect screen.chosen_after("{right}{right}") == "9 5 C"
+  expect screen.press("").contains("5 riders, 8 stayed aboard")
+
+  screen.receive(samples.trip_lines("2", "9 06:40", "D 40 0; B 0 10; C 0 30"))
+  expect screen.chosen_after("") == "9 45 C" and screen.app.browser.route_at == 0
+  expect screen.app.browser.stops.map(stop => stop.id.name) == ["D", "B", "C"]
+}
+
+test "a route with only rejected trips has no stops, and Enter does nothing" {
+  var screen = Screen.new(samples.rejected_route)
+  text = screen.press("\t")
+  expect screen.selected_row() == "5 0" and not text.contains("6")
+  expect text.contains("0 riders") and text.contains("Trips: 0 corrected, 1 rejected")
+  expect screen.press("{right}\r") == text
+}
+
+test "long lists scroll, and long names hide no figure" {
+  long = each("n", "駅").repeat(70)
+  calls = List.filled_by(40, stop => "{long}{stop} 1000 1000").join("; ")
+  var screen = Screen.new(
+    List.filled_by(30, route => samples.trip_lines("1", "{long}{route + 10}", calls)).join("")
+  )
+  text = screen.press("\t{down.repeat(29)}{right.repeat(39)}")
+  expect text.contains("Stop 40 of 40") and not text.contains("10 40,000")
+  expect text.contains("1 1000 1000  0.0    0       0")
+
+  [stop, route] = ui.highlighted_text(screen.frame()).lines() else panic("two rows are chosen")
+  expect stop.ends_with("39") and route.contains("39 40,000")
 }
