@@ -49,5 +49,5 @@
 - The save that's made every second writes only totals.json, so the CSV files are as of the last `w` or way out.
 - totals.json is saved first, and if that fails, the CSV files are left alone. If one of those fails, the other is still written.
 - A CSV file that's also the feed is never replaced, which counts as a failure to write it.
-- The screen says that the files are written until the next key. A failure stays until the next `w`.
+- After `w`, the screen says up to which line the files are written, until an exclusion changes. A failure stays until the next `w`.
 - The CSV files are UTF-8 with no byte-order mark, and their lines end in LF.

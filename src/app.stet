@@ -13,7 +13,7 @@ pub data Skipped { lines: Int, latest_line: Int, problem: feed.Problem }
 pub data Cursor { run: Size, stop: Size }
 
 // What came of pressing w.
-pub type WriteOutcome = written | failed(Text)
+pub type WriteOutcome = written(lines_read: Int) | failed(Text)
 
 // `totals` and `biases` are as of the last `review`, since they take a look at the whole fleet.
 pub type App {
@@ -113,6 +113,7 @@ pub fn App.set_excluded(edit self, at: Size, is_excluded: Bool) {
 
   @fleet.set_excluded(at, is_excluded)
   @review()
+  if @last_write is some(:written(_)) { @last_write = none }
 }
 
 pub fn App.is_following(self) -> Bool { @pinned is none }

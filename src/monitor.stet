@@ -202,6 +202,6 @@ pub fn Monitor.write_on_request(edit self) {
     return
   }
 
-  @app.last_write = :written
+  @app.last_write = :written(@app.lines_read)
   @write_sheets() catch e { @app.last_write = :failed("{e}") }
 }

@@ -435,19 +435,19 @@ fn start_on_crowded_route() -> HostProcess {
 test "w writes all three files from the same counts, and so does quitting" with scenarios {
   with_feed(() => {
     process = start_on_crowded_route()
-    process.type_text("{down}xw")
-    expect shows(process, "are written") and saved().totals.riders == 50
+    process.type_text("\tx\t{down}x\tw{down}")
+    expect shows(process, "are written, up to line 6") and saved().totals.riders == 50
     expect sheet("routes").lines()[1] == "7 out,1,A,1,30,0,30.0,30"
     expect sheet("calls").lines() == samples.crowded_calls_csv.lines()[..4]
 
-    process.type_text("x")
+    process.type_text("\tx")
     expect shows(process, "Riders: 105 ") and not screen_of(process).contains("written")
     expect quit(process) == 0 and has_crowded_sheets()
   })
 }
 
 test "every way out that saves the totals writes the CSV files" with scenarios {
-  keys = each("q", "\x03", "")
+  keys = each("q", "\tq", "\x03", "")
   with_feed(() => {
     process = start_on_crowded_route()
     scenarios.wait(2s)

@@ -55,12 +55,6 @@ fn bus_view(edit app: App) {
 
 // main handles w, since it has the files.
 fn handle_keys(edit app: App) {
-  // The next key dismisses the news that the files are written.
-  ui.intercept_keys(_ => {
-    if app.last_write is some(:written) { app.last_write = none }
-    false
-  })
-
   if ui.is_pressed(:tab) { app.switch_view() }
   if ui.is_pressed(:char(' ')) { app.is_paused = not app.is_paused }
   if ui.is_pressed(:char('q')) { ui.quit() }
@@ -177,7 +171,8 @@ fn warnings(app: App) {
 
 fn write_outcome(outcome: WriteOutcome) {
   match outcome {
-    :written => ui.label("totals.json, routes.csv and calls.csv are written.")
+    :written(line) =>
+      ui.label("totals.json, routes.csv and calls.csv are written, up to line {line}.")
     :failed(problem) => ui.label("Can't write {problem}", style: styles.warning)
   }
 }
