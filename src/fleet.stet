@@ -2,11 +2,14 @@
 import ./counts { People }
 import ./feed { Report }
 import ./runs { Percent, Run, Stop }
+import ./trips { FinishedTrip }
 
-// Its runs are in the order that they were made.
+// Its runs are in the order that they were made. The finished ones' trips are kept beside them, so
+// that gathering the routes needn't read every call.
 pub type Vehicle {
   pub readonly id: Text,
   pub readonly runs: List<Run>,
+  pub readonly trips: List<FinishedTrip> = [],
   pub readonly is_excluded: Bool = false,
 }
   claim @runs.size > 0
@@ -46,10 +49,7 @@ pub fn Fleet.record(edit self, take report: Report) {
     @vehicles.insert(at, Vehicle { id, runs: [Run.new(stop)] })
   }
 
-  if ends_empty {
-    edit made = @vehicles[at].runs
-    made[made.size - 1].finish(@max_correction)
-  }
+  if ends_empty { @vehicles[at].finish_run(@max_correction) }
 }
 
 // The finished runs are as they were. The stop is added to the run under way, or else starts a new
@@ -179,4 +179,12 @@ fn Vehicle.add(edit self, take stop: Stop) {
   } else {
     @runs.push(Run.new(stop))
   }
+}
+
+fn Vehicle.finish_run(edit self, max_correction: Percent) {
+  require @latest_run().status is :under_way
+
+  latest = @runs.size - 1
+  @runs[latest].finish(max_correction)
+  @trips.append(trips.of_run(@runs[latest], latest))
 }

@@ -28,14 +28,16 @@ pub data RouteStop {
 
 pub fn find_all(buses: Fleet, route: Route, crowded_load: People) -> List<RouteStop> {
   var stops = List<RouteStop>(), taken = Paths.new()
-  for trip in route.trips {
-    run = buses.vehicles[trip.vehicle].runs[trip.run]
+  for place in route.trips {
+    vehicle = buses.vehicles[place.vehicle]
+    trip = vehicle.trips[place.trip]
+    run = vehicle.runs[trip.run]
     :corrected(fixed, _) = run.status else panic("a route's trips are corrected")
 
     var load = trip.stayed_aboard
     taken.start_trip()
     for at in trip.first..trip.end {
-      call = Call { vehicle: trip.vehicle, run: trip.run, stop: at }
+      call = Call { vehicle: place.vehicle, run: trip.run, stop: at }
       name = run.stops[at].name
       (number, earlier_calls) = taken.add_call(name)
       if number == stops.size {

@@ -1,0 +1,55 @@
+// The trips of a finished run, and the route that each is on.
+import ./counts { People }
+import ./profile
+import ./runs { Run }
+
+// The calls in `first..end` of one of a vehicle's runs. A rejected trip has no people.
+pub data FinishedTrip {
+  route: Text,
+  run: Size,
+  first: Size,
+  end: Size,
+  is_rejected: Bool,
+  riders: People = 0,
+  stayed_aboard: People = 0,
+  peak_load: People = 0,
+}
+
+pub fn of_run(made: Run, run: Size) -> List<FinishedTrip> {
+  require made.status is not :under_way
+
+  known = profile.best_known(made)
+  known.trips.map(trip => {
+    profile.Trip { name, first, end, stayed_aboard, boarded } = trip
+    found = FinishedTrip {
+      route: route_of(name),
+      run,
+      first,
+      end,
+      is_rejected: made.status is :rejected(_),
+    }
+
+    if found.is_rejected { return found }
+
+    peak_load = known.loads[first..end].max() else panic("a trip has a stop")
+    FinishedTrip { ..found, riders: boarded, stayed_aboard, peak_load }
+  })
+}
+
+// A trip's name without its closing time, as `7 out 06:00` is on `7 out`.
+fn route_of(trip: Str) -> Str {
+  (before, some(last_word)) = trip.cut_last(' ') else return trip
+  if not is_time(last_word) { return trip }
+
+  var route = before
+  while route.strip_suffix(" ") is some(shorter) { route = shorter }
+  route
+}
+
+fn is_time(word: [u8]) -> Bool {
+  (hours, some(minutes)) = word.cut(':') else return false
+  1 <= hours.size <= 2
+    and minutes.size == 2
+    and hours.all(byte => byte.is_digit())
+    and minutes.all(byte => byte.is_digit())
+}
