@@ -4,20 +4,24 @@
 import cli
 import error
 import io
+import queue
 import screen_io { ScreenIo }
 import terminal
 import extra/term_ui as ui
 import ./follower
 import ./monitor { Monitor }
 import ./runs { Percent }
+import ./saver
+import ./snapshot { Snapshot }
 import ./view
 
 // Nothing is written by its path, which may have come to name a folder that isn't locked.
 claim never uses files except [files.read, io.Folder.open_or_create, io.Folder.lock, io.Folder.save]
 
-// Nothing else writes a file, so the claims on these two methods cover all that's saved.
-claim never uses io.Folder.save except [monitor.write_totals, Monitor.write_sheets]
-claim never uses monitor.write_totals except [Monitor.save]
+// Nothing else writes a file, so the claims on these functions cover all that's saved.
+claim never uses io.Folder.save except [saver.write_totals, Monitor.write_sheets]
+claim never uses saver.write_totals except [Monitor.save, saver.attempt]
+claim never uses saver.start except [Monitor.autosave]
 
 type CrowdedLoad = Int where it >= 1
 
@@ -49,6 +53,7 @@ fn run_on_screen(edit state: Monitor, is_replay: Bool) -> ui.Ending {
     // `ui.run` would copy the whole fleet's counts at every key.
     ui.run_without_undo((edit provider) => with ui.View = edit provider {
       if not state.app.is_paused and ui.every("read", interval) { state.read_feed(lines) }
+      if state.is_autosaving and ui.every("saving", read_interval) { state.check_autosave() }
       if ui.every("save", save_interval) { state.autosave() }
       if ui.is_pressed(:char('w')) { state.write_on_request() }
       view.show(edit state.app)
@@ -58,6 +63,13 @@ fn run_on_screen(edit state: Monitor, is_replay: Bool) -> ui.Ending {
   // If a signal stopped the program, it exits by that signal once main has returned.
   if received is some(signal) { Signals.exit_with_signal(signal) }
   ending
+}
+
+fn run_with_saver(edit state: Monitor, folder: io.Folder, is_replay: Bool) -> ui.Ending {
+  with saver.Jobs = queue.Queue<Snapshot>.new(1),
+      saver.Outcomes = queue.Queue<saver.Outcome>.new(1) {
+    saver.beside(folder, () => run_on_screen(edit state, is_replay))
+  }
 }
 
 fn run(options: Options) -> ui.Ending {
@@ -70,7 +82,7 @@ fn run(options: Options) -> ui.Ending {
   }
 
   var state = Monitor.open(options.feed.path(), folder, options.max_correction, options.crowded)
-  ending = run_on_screen(edit state, options.replay) catch e {
+  ending = run_with_saver(edit state, folder, options.replay) catch e {
     fail error.other("can't use the terminal: {e}")
   }
 

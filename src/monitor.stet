@@ -7,13 +7,13 @@ import ./app { App }
 import ./counts { People }
 import ./follower { Bookmark, Follower }
 import ./runs { Percent }
+import ./saver { stat_of_totals, totals_name, write_totals }
 import ./sheets
 import ./snapshot { Snapshot }
 
 // A long feed is read in batches, so that keys are answered meanwhile.
 pub const batch_lines = 20_000
 
-const totals_name = "totals.json"
 const default_max_correction = 10
 
 pub type SheetProblem = is_feed | refused(system.FsError)
@@ -34,7 +34,8 @@ pub Unwritten is Shown {
 pub type Monitor {
   pub app: App,
   feed: Follower,
-  folder: io.Folder,
+  folder: read io.Folder,
+  pub readonly is_autosaving: Bool = false,
   saved: Snapshot? = none,
   saved_stat: io.Stat? = none,
 }
@@ -42,7 +43,7 @@ pub type Monitor {
 // Carries on from the totals in `folder`, if it has any.
 pub fn Monitor.open(
   feed_path: Path,
-  take folder: io.Folder,
+  folder: io.Folder,
   max_correction: Percent?,
   crowded_load: People,
 ) -> Monitor {
@@ -146,31 +147,45 @@ pub fn Monitor.save(edit self) {
     any stat_of_totals(_) returned seen { seen is not none and seen == old @saved_stat }
   }
 
-  current = Snapshot.new(@app.fleet, @feed.bookmark(), @app.skipped?.lines else 0)
-  found = stat_of_totals(@folder)
-  if current == @saved and found is not none and found == @saved_stat { return }
-
-  // A save that fails may still have replaced the file.
-  @saved = none
+  current = @unsaved_totals() else return
   write_totals(@folder, current)
   (@saved, @saved_stat) = (current, stat_of_totals(@folder))
 }
 
-// A file that can't be looked at is written again, and that reports what's wrong.
-fn stat_of_totals(folder: io.Folder) -> io.Stat? {
-  folder.stat(totals_name) catch _ { none }
+// Returns none if the file already holds them.
+fn Monitor.unsaved_totals(edit self) -> Snapshot? {
+  current = Snapshot.new(@app.fleet, @feed.bookmark(), @app.skipped?.lines else 0)
+  found = stat_of_totals(@folder)
+  if current == @saved and found is not none and found == @saved_stat { return none }
+
+  // A save that fails may still have replaced the file.
+  @saved = none
+  current
 }
 
-fn write_totals(folder: io.Folder, totals: Snapshot) {
-  claim if succeeds { io.Folder.save returned _ }
-
-  folder.save(totals_name, json.pretty(json.encode(totals)) + "\n")
-}
-
-// A failure is shown on the screen, and the next call tries again.
+// Starts to save in the background. A failure is shown on the screen, and the next call tries
+// again.
 pub fn Monitor.autosave(edit self) {
+  claim before saver.start(totals) { totals.describes((old self).app.fleet) }
+
+  if @is_autosaving { return }
+  if take @unsaved_totals() is some(current) {
+    saver.start(current)
+    @is_autosaving = true
+  } else {
+    @app.save_warning = none
+  }
+}
+
+pub fn Monitor.check_autosave(edit self) { @end_autosave(saver.outcome() else return) }
+
+fn Monitor.end_autosave(edit self, take outcome: saver.Outcome) {
+  @is_autosaving = false
   @app.save_warning = none
-  @save() catch e { @app.save_warning = "Not saved: {e}" }
+  match take outcome {
+    :saved(totals, stat) => (@saved, @saved_stat) = (totals, stat)
+    :failed(e) => @app.save_warning = "Not saved: {e}"
+  }
 }
 
 // Call this just after `save`, so that all three files come from the same counts.
@@ -197,11 +212,15 @@ fn Monitor.is_feed(self, name: Str) -> Bool {
 
 // Writes all three files, and says on the screen how that went.
 pub fn Monitor.write_on_request(edit self) {
+  // Otherwise the autosave could replace these totals with its older ones.
+  if @is_autosaving { @end_autosave(saver.wait_for_outcome() else return) }
+
   @save() catch e {
     @app.last_write = :failed("{totals_name}: {e.reason}")
     return
   }
 
+  @app.save_warning = none
   @app.last_write = :written(@app.lines_read)
   @write_sheets() catch e { @app.last_write = :failed("{e}") }
 }

@@ -500,3 +500,26 @@ test "a feed with the name of a CSV file isn't overwritten" with scenarios {
     expect sheet(name) == two_buses and saved().totals.riders == 67
   })
 }
+
+test "keys are answered during a slow autosave, which never undoes a later save" with scenarios {
+  key = each("w", "q")
+  with_feed(() => {
+    process = start_on_crowded_route()
+    scenarios.set_disk_fault(:slow(2s))
+    scenarios.wait(1s)
+    process.type_text("x")
+    scenarios.wait(200ms)
+    expect screen_of(process).contains("Riders: 55 ") and read_file("out/totals.json") is none
+
+    scenarios.set_disk_fault(:ok)
+    process.type_text(key)
+    expect becomes_true(5s, () => read_file("out/routes.csv") is not none)
+    for _ in 0..30 {
+      expect saved().totals.riders == 55
+      scenarios.wait(100ms)
+    }
+
+    if key == "w" { process.type_text("q") }
+    expect process.wait_for_exit(3s) == 0
+  })
+}
