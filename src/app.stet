@@ -39,6 +39,12 @@ pub type App {
   claim every method except [add_line] {
     if are_current(old @totals, old @biases, old @fleet) { are_current(@totals, @biases, @fleet) }
   }
+  // The same goes for the routes, while they are shown.
+  claim every method except [add_line] {
+    if @shows_routes and (not old @shows_routes or (old @browser).is_current(old @fleet)) {
+      @browser.is_current(@fleet)
+    }
+  }
   // Nothing in the feed, and no other key, changes which vehicles are excluded.
   claim every method except [toggle_exclusion, set_excluded] {
     every id: Text { @fleet.excludes(id) == (old @fleet).excludes(id) }
@@ -46,7 +52,7 @@ pub type App {
   claim every method { @fleet.max_correction == old @fleet.max_correction }
 
 pub fn App.new(max_correction: Percent, crowded_load: People) -> App {
-  claim are_current(result.totals, result.biases, result.fleet)
+  claim are_current(result.totals, result.biases, result.fleet) and not result.shows_routes
 
   var fresh = App { fleet: Fleet.new(max_correction), crowded_load }
   fresh.review()

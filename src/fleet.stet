@@ -14,6 +14,8 @@ pub type Vehicle {
 }
   claim @runs.size > 0
   claim every at in 0..@runs.size - 1 { @runs[at].status is not :under_way }
+  claim @trips.sum(trip => trip.riders) == @runs.sum(run => corrected_boardings(run))
+  claim every trip in @trips { trip.run < @runs.size and trip.is_part_of(@runs[trip.run]) }
 
 pub type Fleet { pub readonly max_correction: Percent, pub readonly vehicles: List<Vehicle> = [] }
   // The vehicles are in the order of their ids, so none is listed twice.
@@ -149,8 +151,10 @@ pub spec fn Fleet.included(self) -> [Vehicle] {
   @vehicles.filter(vehicle => not vehicle.is_excluded)
 }
 
+pub spec fn Fleet.riders(self) -> Int { @included().sum(vehicle => vehicle.riders()) }
+
 pub spec fn Fleet.has_totals(self, totals: Totals) -> Bool {
-  totals.riders == @included().sum(vehicle => vehicle.riders())
+  totals.riders == @riders()
     and totals.corrected_runs == @included().sum(vehicle => vehicle.corrected_runs())
     and totals.rejected_runs == @included().sum(vehicle => vehicle.rejected_runs())
 }
@@ -161,13 +165,13 @@ pub spec fn Vehicle.has_totals(self, totals: Totals) -> Bool {
     and totals.rejected_runs == @rejected_runs()
 }
 
-spec fn Vehicle.riders(self) -> Int { @runs.sum(run => corrected_boardings(run)) }
+pub spec fn Vehicle.riders(self) -> Int { @runs.sum(run => corrected_boardings(run)) }
 
 spec fn Vehicle.corrected_runs(self) -> Int { @runs.count(run => run.status is :corrected(_, _)) }
 
 pub spec fn Vehicle.rejected_runs(self) -> Int { @runs.count(run => run.status is :rejected(_)) }
 
-spec fn corrected_boardings(run: Run) -> Int {
+pub spec fn corrected_boardings(run: Run) -> Int {
   if run.status is :corrected(fixed, _) { fixed.sum(count => count.on) } else { 0 }
 }
 

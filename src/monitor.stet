@@ -188,8 +188,13 @@ fn Monitor.end_autosave(edit self, take outcome: saver.Outcome) {
   }
 }
 
-// Call this just after `save`, so that all three files come from the same counts.
 pub fn Monitor.write_sheets(self) {
+  // All three files come from the same counts.
+  proved require @saved is some(kept) and kept.describes(@app.fleet)
+  claim if succeeds {
+    io.Folder.save.calls.size == 2 and io.Folder.save never failed
+  }
+
   var failure: Unwritten? = none
   @write_sheet("calls.csv", sheets.calls_csv(@app.fleet)) catch e { failure = e }
   @write_sheet("routes.csv", sheets.routes_csv(@app.fleet, @app.crowded_load))

@@ -20,6 +20,8 @@ pub fn RouteBrowser.stop(self) -> read RouteStop? { @stops.get(@stop_at) }
 
 // The route and the stop stay chosen wherever they move to, and give way to the first if they go.
 pub fn RouteBrowser.refresh(edit self, buses: Fleet, crowded_load: People) {
+  claim @is_current(buses)
+
   latest = routes.find_all(buses)
   moved_to = latest.find_where(route => route.name == @route()?.name)
   stop_id = @stop().map(stop => copy stop.id)
@@ -44,4 +46,8 @@ pub fn RouteBrowser.open_route(edit self, at: Size, buses: Fleet, crowded_load: 
 pub fn RouteBrowser.move_by_stops(edit self, step: Int) {
   at = @stop_at + step
   if 0 <= at < @stops.size { @stop_at = at }
+}
+
+pub spec fn RouteBrowser.is_current(self, buses: Fleet) -> Bool {
+  routes.are_routes_of(@routes, buses) and @routes == routes.find_all(buses)
 }

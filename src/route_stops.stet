@@ -3,7 +3,7 @@ import ./counts { Count, People }
 import ./fleet { Fleet }
 import ./paths { Paths }
 import ./profile
-import ./routes { Route }
+import ./routes { Route, TripPlace }
 
 pub type MeanLoad = Decimal(1)
 
@@ -27,29 +27,59 @@ pub data RouteStop {
 }
 
 pub fn find_all(buses: Fleet, route: Route, crowded_load: People) -> List<RouteStop> {
+  claim if route.is_made_from(buses) { result.sum(stop => stop.on) == route.riders }
+
   var stops = List<RouteStop>(), taken = Paths.new()
-  for place in route.trips {
-    vehicle = buses.vehicles[place.vehicle]
-    trip = vehicle.trips[place.trip]
-    run = vehicle.runs[trip.run]
-    :corrected(fixed, _) = run.status else panic("a route's trips are corrected")
-
-    var load = trip.stayed_aboard
-    taken.start_trip()
-    for at in trip.first..trip.end {
-      call = Call { vehicle: place.vehicle, run: trip.run, stop: at }
-      name = run.stops[at].name
-      (number, earlier_calls) = taken.add_call(name)
-      if number == stops.size {
-        stops.push(RouteStop { id: StopId { name, earlier_calls }, peak_call: call })
-      }
-
-      load = load + fixed[at].on - fixed[at].off
-      stops[number].add(call, fixed[at], load, crowded_load)
+  for done, place in route.trips {
+    invariant if route.is_made_from(buses) {
+      stops.sum(stop => stop.on)
+        == route.trips[..done].sum(each => routes.counted_trip(buses, each)?.riders else 0)
     }
+
+    add_trip(edit stops, edit taken, buses, place, crowded_load)
   }
 
-  for at, number in taken.merged() { stops[number].order = at + 1 }
+  in_order(stops, taken.merged())
+}
+
+fn add_trip(
+  edit stops: List<RouteStop>,
+  edit taken: Paths,
+  buses: Fleet,
+  place: TripPlace,
+  crowded_load: People,
+) {
+  claim if routes.counted_trip(buses, place) is some(counted) {
+    stops.sum(stop => stop.on) == (old stops).sum(stop => stop.on) + counted.riders
+  }
+
+  vehicle = buses.vehicles[place.vehicle]
+  trip = vehicle.trips[place.trip]
+  run = vehicle.runs[trip.run]
+  :corrected(fixed, _) = run.status else panic("a route's trips are corrected")
+
+  var load = trip.stayed_aboard
+  taken.start_trip()
+  for at in trip.first..trip.end {
+    invariant stops.sum(stop => stop.on)
+      == (old stops).sum(stop => stop.on) + counts.boardings(fixed[trip.first..at])
+
+    call = Call { vehicle: place.vehicle, run: trip.run, stop: at }
+    name = run.stops[at].name
+    (number, earlier_calls) = taken.add_call(name)
+    if number == stops.size {
+      stops.push(RouteStop { id: StopId { name, earlier_calls }, peak_call: call })
+    }
+
+    load = load + fixed[at].on - fixed[at].off
+    stops[number].add(call, fixed[at], load, crowded_load)
+  }
+}
+
+fn in_order(take stops: List<RouteStop>, numbers: [Size]) -> List<RouteStop> {
+  claim result.sum(stop => stop.on) == (old stops).sum(stop => stop.on)
+
+  for at, number in numbers { stops[number].order = at + 1 }
   stops.sort_by_int(stop => stop.order)
   stops
 }
@@ -65,5 +95,10 @@ fn RouteStop.add(edit self, call: Call, count: Count, load: People, crowded_load
 }
 
 pub fn RouteStop.mean_load(self) -> MeanLoad {
+  // It's the nearest tenth, and a half is rounded up.
+  claim if @trips > 0 {
+    -@trips < 2 * (result.units * @trips - 10 * @load_sum) <= @trips
+  }
+
   MeanLoad.units(@load_sum.mul_div(10, @trips, :half_up) else panic("a stop has a trip"))
 }

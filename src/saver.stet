@@ -68,7 +68,9 @@ pub fn stat_of_totals(folder: io.Folder) -> io.Stat? {
 pub fn write_totals(folder: io.Folder, totals: Snapshot) {
   claim if succeeds { io.Folder.save returned _ }
 
-  text = cores.compute(() => Frozen.of(json.pretty(json.encode(totals)) + "\n"))
-    else fail folder.error(totals_name, :canceled)
+  // If the task has been canceled, it's the save that says so.
+  text = cores.compute(() => to_json(totals)) else to_json(totals)
   folder.save(totals_name, text.value)
 }
+
+fn to_json(totals: Snapshot) -> Frozen<Text> { Frozen.of(json.pretty(json.encode(totals)) + "\n") }

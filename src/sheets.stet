@@ -1,7 +1,7 @@
 // What's written in routes.csv and calls.csv.
 import csv
 import ./counts { People }
-import ./fleet { Fleet }
+import ./fleet { Fleet, Vehicle }
 import ./profile
 import ./route_stops { MeanLoad }
 import ./routes
@@ -45,36 +45,55 @@ pub fn routes_csv(buses: Fleet, crowded_load: People) -> Text {
 pub fn calls_csv(buses: Fleet) -> Text { to_csv(call_rows(buses)) }
 
 fn route_rows(buses: Fleet, crowded_load: People) -> List<RouteRow> {
+  claim result.sum(row => row.on) == buses.riders()
+
+  found = routes.find_all(buses)
   var rows = List<RouteRow>()
-  for route in routes.find_all(buses) {
-    for stop in route_stops.find_all(buses, route, crowded_load) {
-      rows.push(RouteRow {
-        route: route.name,
-        order: stop.order,
-        stop: stop.id.name,
-        trips: stop.trips,
-        on: stop.on,
-        off: stop.off,
-        mean_load: stop.mean_load(),
-        peak_load: stop.peak_load,
-      })
-    }
+  for at, route in found {
+    invariant rows.sum(row => row.on) == found[..at].sum(each => each.riders)
+
+    rows += route_stops.find_all(buses, route, crowded_load).map(stop => RouteRow {
+      route: route.name,
+      order: stop.order,
+      stop: stop.id.name,
+      trips: stop.trips,
+      on: stop.on,
+      off: stop.off,
+      mean_load: stop.mean_load(),
+      peak_load: stop.peak_load,
+    })
   }
 
   rows
 }
 
 fn call_rows(buses: Fleet) -> List<CallRow> {
+  claim result.sum(row => row.on else 0) == buses.riders()
+  claim every row in result { not buses.excludes(row.vehicle) }
+  claim result.size == buses.included().sum(vehicle => vehicle.runs.sum(run => finished_calls(run)))
+
   var rows = List<CallRow>()
   for vehicle in buses.vehicles {
-    if vehicle.is_excluded { continue }
-    for at, run in vehicle.runs { rows.append(rows_of_run(vehicle.id, at + 1, run)) }
+    if not vehicle.is_excluded { rows += rows_of_vehicle(vehicle) }
   }
 
   rows
 }
 
+fn rows_of_vehicle(vehicle: Vehicle) -> List<CallRow> {
+  claim result.sum(row => row.on else 0) == vehicle.riders()
+  claim result.size == vehicle.runs.sum(run => finished_calls(run))
+  claim every row in result { row.vehicle == vehicle.id }
+
+  var rows = List<CallRow>()
+  for at, run in vehicle.runs { rows += rows_of_run(vehicle.id, at + 1, run) }
+  rows
+}
+
 fn rows_of_run(vehicle: Str, run: Int, made: Run) -> List<CallRow> {
+  claim result.sum(row => row.on else 0) == fleet.corrected_boardings(made)
+  claim result.size == finished_calls(made) and every row in result { row.vehicle == vehicle }
+
   if made.status is :under_way { return [] }
 
   raw = made.raw_counts()
@@ -106,4 +125,8 @@ fn to_csv<Row: csv.Csv>(rows: [Row]) -> Text {
   }
 
   sheet.take_text()
+}
+
+spec fn finished_calls(run: Run) -> Int {
+  if run.status is :under_way { 0 } else { run.stops.size }
 }

@@ -1,5 +1,5 @@
 // The trips of a finished run, and the route that each is on.
-import ./counts { People }
+import ./counts { People, aboard, boardings }
 import ./profile
 import ./runs { Run }
 
@@ -17,6 +17,9 @@ pub data FinishedTrip {
 
 pub fn of_run(made: Run, run: Size) -> List<FinishedTrip> {
   require made.status is not :under_way
+  claim result.sum(trip => trip.riders)
+    == if made.status is :corrected(fixed, _) { boardings(fixed) } else { 0 }
+  claim every trip in result { trip.run == run and trip.is_part_of(made) }
 
   known = profile.best_known(made)
   known.trips.map(trip => {
@@ -52,4 +55,15 @@ fn is_time(word: [u8]) -> Bool {
     and minutes.size == 2
     and hours.all(byte => byte.is_digit())
     and minutes.all(byte => byte.is_digit())
+}
+
+pub spec fn FinishedTrip.is_part_of(self, made: Run) -> Bool {
+  match made.status {
+    :corrected(fixed, _) => not @is_rejected
+      and @first < @end <= fixed.size
+      and @riders == boardings(fixed[@first..@end])
+      and @stayed_aboard == aboard(fixed[..@first])
+    :rejected(_) => @is_rejected and @riders == 0
+    :under_way => false
+  }
 }
