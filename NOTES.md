@@ -35,7 +35,7 @@
 - A line that can't be read, as with a count over 65,535, is skipped and reported.
 - The feed has to be a plain file, not a pipe, and may only grow. If the last line read is no longer in its place, reading stops with a warning until it is.
 - The program won't start if totals.json is damaged or was made from other counts (an edited feed too), or if another monitor is using the folder.
-- Changes are saved every second and on the way out, and so is a totals.json that was removed or changed meanwhile. A failed save is shown and tried again, and if the last one fails, the exit code is 1.
+- Changes are saved every second and on the way out, and so is a totals.json that was removed or changed meanwhile. A failed save is shown and tried again, and if the last one fails, the exit code is 1, even after a signal.
 - If the folder is moved while the program runs, the totals are still saved in it. If it's deleted, saves fail until the next start.
 - The totals cover the lines read so far, so quitting before the feed's end saves part of it. The next start reads the rest, as if the feed had grown.
 - Each start judges every run again, by today's rules and the limit in force, even in a folder that an earlier version saved.

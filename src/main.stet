@@ -7,6 +7,7 @@ import io
 import queue
 import screen_io { ScreenIo }
 import terminal
+import unix
 import extra/term_ui as ui
 import ./follower
 import ./monitor { Monitor }
@@ -46,10 +47,13 @@ const save_interval = 1s
 // How long the program has to finish after a signal such as SIGTERM.
 const time_to_stop = 5s
 
-fn run_on_screen(edit state: Monitor, is_replay: Bool) -> ui.Ending {
+// How the screen ended, and the signal that ended it, if one did.
+type Exit = (ui.Ending, unix.SignalKind?)
+
+fn run_on_screen(edit state: Monitor, is_replay: Bool) -> Exit {
   interval = if is_replay { replay_interval } else { read_interval }
   lines = if is_replay { 1 } else { monitor.batch_lines }
-  (ending, received) = terminal.full_screen(time_to_stop, screen => with ScreenIo = screen.io() {
+  terminal.full_screen(time_to_stop, screen => with ScreenIo = screen.io() {
     // `ui.run` would copy the whole fleet's counts at every key.
     ui.run_without_undo((edit provider) => with ui.View = edit provider {
       if not state.app.is_paused and ui.every("read", interval) { state.read_feed(lines) }
@@ -59,13 +63,9 @@ fn run_on_screen(edit state: Monitor, is_replay: Bool) -> ui.Ending {
       view.show(edit state.app)
     })
   })
-
-  // If a signal stopped the program, it exits by that signal once main has returned.
-  if received is some(signal) { Signals.exit_with_signal(signal) }
-  ending
 }
 
-fn run_with_saver(edit state: Monitor, folder: io.Folder, is_replay: Bool) -> ui.Ending {
+fn run_with_saver(edit state: Monitor, folder: io.Folder, is_replay: Bool) -> Exit {
   with saver.Jobs = queue.Queue<Snapshot>.new(1),
       saver.Outcomes = queue.Queue<saver.Outcome>.new(1) {
     saver.beside(folder, () => run_on_screen(edit state, is_replay))
@@ -82,12 +82,15 @@ fn run(options: Options) -> ui.Ending {
   }
 
   var state = Monitor.open(options.feed.path(), folder, options.max_correction, options.crowded)
-  ending = run_with_saver(edit state, folder, options.replay) catch e {
+  (ending, received) = run_with_saver(edit state, folder, options.replay) catch e {
     fail error.other("can't use the terminal: {e}")
   }
 
   state.save() catch e { fail error.other("can't save the totals: {e}") }
   state.write_sheets() catch e { fail error.other("can't write {e}") }
+
+  // If a signal stopped the program and all is saved, it exits by that signal once main returns.
+  if received is some(signal) { Signals.exit_with_signal(signal) }
   ending
 }
 

@@ -523,3 +523,32 @@ test "keys are answered during a slow autosave, which never undoes a later save"
     expect process.wait_for_exit(3s) == 0
   })
 }
+
+test "if a CSV file can't be written, every way out exits with 1" with scenarios {
+  keys = each("q", "\x03", "")
+  with_feed(() => {
+    write_file("out/routes.csv/notes", "")
+    process = start_on_crowded_route()
+    if keys.is_empty() { process.signal(:term) } else { process.type_text(keys) }
+    expect process.wait_for_exit(3s) == 1 and saved().totals.riders == 105
+  })
+}
+
+test "whatever fails during w, each CSV file is the old one or the new one" with scenarios {
+  with_feed(() => {
+    expect quit(start_on_crowded_route()) == 0
+    for name in ["routes", "calls"] { write_file("out/{name}.csv", "old") }
+
+    simulate(() => {
+      process = start()
+      process.type_text("w")
+      scenarios.wait(500ms)
+      process.signal(:kill)
+      _ = process.wait_for_exit(3s)
+    })
+
+    expect sheet("routes") == "old" or sheet("routes") == samples.crowded_routes_csv
+    expect sheet("calls") == "old" or sheet("calls") == samples.crowded_calls_csv
+    expect quit(start_on_crowded_route()) == 0 and has_crowded_sheets()
+  })
+}
