@@ -16,7 +16,8 @@ fn wait_for(terminal: net.Conn, edit screen: tui.Pane, text: Str) {
   }
 }
 
-// 1,000 buses make 20 runs of 30 stops. Each run counts 31 on and 29 off, so it has 31 riders.
+// 1,000 buses make 20 runs of 30 stops, on 100 routes. Each run counts 31 on and 29 off, so it has
+// 31 riders.
 fn city_day() -> Text {
   var feed = ""
   for run in 0..20 {
@@ -27,7 +28,9 @@ fn city_day() -> Text {
         else => "1,1,"
       }
 
-      for bus in 1000..2000 { feed.add("{bus},Trip {run},Stop {stop},{counts}\n") }
+      for bus in 1000..2000 {
+        feed.add("{bus},Route {(bus + run) % 100} {run}:00,Stop {stop},{counts}\n")
+      }
     }
   }
 
@@ -56,6 +59,25 @@ fn with_program<E>(use: fn(net.Conn, edit tui.Pane) fails E) {
   if not exec.wait_for_end(child) is :exited(0) { panic("it didn't end cleanly") }
 }
 
+// Switches views while the feed grows. It goes by the median, since any one key may meet a busy
+// machine.
+fn check_key_speed(terminal: net.Conn, edit screen: tui.Pane) {
+  var times = List<Duration>()
+  for press in 0..20 {
+    io.append_lines("feed.csv", "1000,Route 0 23:00,Stop 0,1,1,yes\n")
+    _ = tasks.sleep(70ms)
+
+    start = Clock.monotonic()
+    terminal.add("\t".bytes)
+    wait_for(terminal, edit screen, if press % 2 == 0 { "Routes" } else { "Fleet" })
+    times.push(Clock.monotonic() - start)
+  }
+
+  if times.sorted()[times.size / 2] > 200ms { panic("keys took {times}") }
+}
+
+fn rows_in(sheet: Path) -> Int { io.read_text(sheet).count("\n") - 1 }
+
 fn main() {
   io.save("feed.csv", "7,out,Depot,21,0,\n")
   with_program((terminal, edit screen) => {
@@ -65,12 +87,16 @@ fn main() {
     terminal.add("x".bytes)
     io.append_lines("feed.csv", city_day())
     wait_for(terminal, edit screen, "Riders: 620,000")
+    check_key_speed(terminal, edit screen)
+    wait_for(terminal, edit screen, "Riders: 620,020")
   })
 
   saved = io.read_text("out/totals.json")
-  if not saved.contains(`"riders": 620000,`) { panic("it didn't save") }
+  if not saved.contains(`"riders": 620020,`) { panic("it didn't save") }
+  if rows_in("out/routes.csv") != 3000 { panic("routes.csv doesn't have every stop") }
+  if rows_in("out/calls.csv") != 600_020 { panic("calls.csv doesn't have every call") }
 
   // A feed this long is read again in many batches.
-  with_program((terminal, edit screen) => wait_for(terminal, edit screen, "line 600002"))
+  with_program((terminal, edit screen) => wait_for(terminal, edit screen, "line 600022"))
   if io.read_text("out/totals.json") != saved { panic("a restart changed the totals") }
 }
