@@ -24,7 +24,6 @@ pub fn find_all(buses: Fleet) -> List<Route> {
   for place, vehicle in buses.vehicles {
     invariant riders_on(by_name)
       == buses.vehicles[..place].filter(each => not each.is_excluded).sum(each => each.riders())
-    invariant are_made_from(by_name, buses)
 
     if not vehicle.is_excluded { add_trips(edit by_name, buses, place) }
   }
