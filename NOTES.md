@@ -1,7 +1,7 @@
 # Notes
 
 ## Open questions
-- Should a name that starts with `=`, `+`, `-` or `@` be marked in the CSV files, so that a spreadsheet won't take it for a formula? The ticket asks only for quotes where CSV needs them, so names are written as the feed has them.
+- Is it right that a folder remembers `--crowded`, for the screen too? The ticket on crowded trips doesn't ask for that, but the saved totals depend on the crowded load, so going back to 50 at a start with no options would break rule 10.
 
 ## Rules that must always hold
 1. A bus is never shown with fewer than zero passengers.
@@ -16,6 +16,8 @@
 10. Starting again on the same feed, with no options, never changes totals saved under these rules.
 11. The routes' riders add up to exactly the fleet's riders, and so does the `on` column of routes.csv and of calls.csv.
 12. An excluded vehicle adds nothing to any route, or to either of those files.
+13. The fleet's crowded trips are exactly the sum of its included vehicles'.
+14. A stop's `crowded_trips` is never more than its `trips`.
 
 ## Other rules
 - A bus is taken to be empty before its first line. A run that's still under way adds nothing to the totals.
@@ -38,7 +40,8 @@
 - Changes are saved every second and on the way out, and so is a totals.json that was removed or changed meanwhile. A failed save is shown and tried again, and if the last one fails, the exit code is 1, even after a signal.
 - If the folder is moved while the program runs, the totals are still saved in it. If it's deleted, saves fail until the next start.
 - The totals cover the lines read so far, so quitting before the feed's end saves part of it. The next start reads the rest, as if the feed had grown.
-- Each start judges every run again, by today's rules and the limit in force, even in a folder that an earlier version saved.
+- Each start judges every run again, by today's rules and the limit and crowded load in force, even in a folder that an earlier version saved.
+- The crowded load is saved in totals.json as `crowded_load`. A start without `--crowded` uses that, or 50 if there's none, as in a folder that an earlier version saved.
 - If a run is too long for its numbers to fit, the chart shows only bars, and then scrolls.
 - A name that's too long for its line loses its middle. Beside long ids, `door 2` is shortened to `d2`, `door ?` to `d?`, and `excluded` to `ex`.
 - A trip's name loses only its last closing time, which needn't be a real time of day. So `R 6:00 99:99` is on `R 6:00`.
@@ -51,3 +54,4 @@
 - A CSV file that's also the feed is never replaced, which counts as a failure to write it.
 - After `w`, the screen says up to which line the files are written, until an exclusion changes. A failure stays until the next `w`.
 - The CSV files are UTF-8 with no byte-order mark, and their lines end in LF.
+- A name that starts with `=`, `+`, `-` or `@` is written as the feed has it, since the owner matches names against other tables.
