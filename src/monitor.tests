@@ -437,7 +437,7 @@ test "w writes all three files from the same counts, and so does quitting" with 
     process = start_on_crowded_route()
     process.type_text("\tx\t{down}x\tw{down}")
     expect shows(process, "are written, up to line 6") and saved().totals.riders == 50
-    expect sheet("routes").lines()[1] == "7 out,1,A,1,30,0,30.0,30"
+    expect sheet("routes").lines()[1] == "7 out,1,A,1,30,0,30.0,30,0"
     expect sheet("calls").lines() == samples.crowded_calls_csv.lines()[..4]
 
     process.type_text("\tx")

@@ -70,6 +70,26 @@ pub const linked_routes = trip_lines("1", "7 out 06:00", "A 20 0; B 0 12", ends_
 pub const rejected_route = trip_lines("1", "5 07:00", "A 30 0; B 0 10")
   + trip_lines("1", "6 08:00", "A 4 0", ends_empty: false)
 
+// Bus 1 is corrected to loads of 30 and 25, and bus 2 has 55 and 50.
+pub const crowded_at_two_stops = trip_lines("1", "7 out 06:00", "A 30 0; B 20 21; C 0 21")
+  + trip_lines("2", "7 out 06:30", "A 55 0; B 0 5; C 0 50")
+
+// The first trip is corrected to 50 aboard.
+pub const crowded_once_corrected =
+  trip_lines("1", "5 07:00", "A 48 0; B 0 50") + trip_lines("1", "5 07:30", "A 49 0; B 0 49")
+
+// A rejected run, and then one that's under way.
+pub const crowded_but_uncorrected = trip_lines("1", "5 07:00", "A 90 0; B 0 10")
+  + trip_lines("1", "5 08:00", "A 70 0", ends_empty: false)
+
+pub const two_crowded_stretches = trip_lines("1", "5 07:00", "A 50 0; B 0 10; C 15 0; D 0 55")
+
+// 52 people stay aboard for a linked trip that makes these calls.
+pub fn after_crowded_trip(calls: Str) -> Text {
+  trip_lines("1", "7 out 06:00", "A 40 0; B 12 0", ends_empty: false)
+    + trip_lines("1", "9 06:20", calls)
+}
+
 pub const morning: Str = embed "../examples/morning.csv"
 
 // With so few names, made-up trips often share routes and stops, and often tie.
@@ -91,10 +111,10 @@ pub fn MadeUpDay.fleet(self) -> Fleet {
 }
 
 pub const crowded_routes_csv = """
-  route,order,stop,trips,on,off,mean_load,peak_load
-  7 out,1,A,2,85,0,42.5,55
-  7 out,2,B,2,20,55,25.0,25
-  7 out,3,C,2,0,50,0.0,0
+  route,order,stop,trips,on,off,mean_load,peak_load,crowded_trips
+  7 out,1,A,2,85,0,42.5,55,1
+  7 out,2,B,2,20,55,25.0,25,0
+  7 out,3,C,2,0,50,0.0,0,0
 
   """
 

@@ -17,6 +17,7 @@ data RouteRow {
   off: People,
   mean_load: MeanLoad,
   peak_load: People,
+  crowded_trips: Int,
 }
 
 // `run` counts the vehicle's runs from 1.
@@ -61,6 +62,7 @@ fn route_rows(buses: Fleet, crowded_load: People) -> List<RouteRow> {
       off: stop.off,
       mean_load: stop.mean_load(),
       peak_load: stop.peak_load,
+      crowded_trips: stop.crowded_trips,
     })
   }
 

@@ -14,10 +14,10 @@ test "there's a row for each of a route's stops, and for each call" {
 
 test "a linked trip's loads include those who stayed aboard" {
   expect route_lines(samples.linked_routes) == [
-    "7 out,1,A,1,20,0,20.0,20",
-    "7 out,2,B,1,0,12,8.0,8",
-    "9,1,B,1,5,0,13.0,13",
-    "9,2,C,1,0,13,0.0,0",
+    "7 out,1,A,1,20,0,20.0,20,0",
+    "7 out,2,B,1,0,12,8.0,8,0",
+    "9,1,B,1,5,0,13.0,13,0",
+    "9,2,C,1,0,13,0.0,0,0",
   ]
 }
 
@@ -31,12 +31,12 @@ test "a loop's stops are numbered in the route's order" {
   feed = trip_lines("1", "L 09:00", "X 3 0; B 0 1; Y 0 2")
     + trip_lines("2", "L 09:10", "A 6 0; B 2 1; C 0 3; A 0 4")
   expect route_lines(feed) == [
-    "L,1,A,1,6,0,6.0,6",
-    "L,2,X,1,3,0,3.0,3",
-    "L,3,B,2,2,2,4.5,7",
-    "L,4,C,1,0,3,4.0,4",
-    "L,5,A,1,0,4,0.0,0",
-    "L,6,Y,1,0,2,0.0,0",
+    "L,1,A,1,6,0,6.0,6,0",
+    "L,2,X,1,3,0,3.0,3,0",
+    "L,3,B,2,2,2,4.5,7,0",
+    "L,4,C,1,0,3,4.0,4,0",
+    "L,5,A,1,0,4,0.0,0,0",
+    "L,6,Y,1,0,2,0.0,0,0",
   ]
 }
 
@@ -48,7 +48,7 @@ test "a name is quoted just where CSV needs it" {
     .join("")
   lines = route_lines(feed)
   expect lines.map(line => line.cut(',').0) == ["06:00", "06:00", "R", "R", "R 6:0", "R 6:0"]
-  expect lines[2] == "R,1,{cell},4,5,0,1.3,2"
+  expect lines[2] == "R,1,{cell},4,5,0,1.3,2,0"
   expect call_lines(feed)[6] == "1,4,R,{cell},corrected,2,0,2,0,2"
 }
 
@@ -59,6 +59,33 @@ test "calls go by the fleet's list and then by the feed, with their doors added 
   expect lines[5] == "12,1,early,Mill,corrected,3,3,3,3,0"
 }
 
+fn crowded_column(feed: Str, crowded_load: People = 50) -> List<Int> {
+  rows = csv.rows(routes_csv(fleet_from(feed), crowded_load), ',')
+  rows[1..].map(row => row[row.size - 1].to_int() else panic("it isn't a number"))
+}
+
+test "the last column counts the trips that left the stop with the crowded load or more" {
+  feed = samples.crowded_at_two_stops
+  expect routes_csv(fleet_from(feed), 50).lines() == [
+    "route,order,stop,trips,on,off,mean_load,peak_load,crowded_trips",
+    "7 out,1,A,2,85,0,42.5,55,1",
+    "7 out,2,B,2,20,30,37.5,50,1",
+    "7 out,3,C,2,0,75,0.0,0,0",
+  ]
+  expect crowded_column(feed, 30) == [2, 1, 0] and crowded_column(feed, 56) == [0, 0, 0]
+  expect crowded_column(samples.two_crowded_stretches) == [1, 0, 1, 0]
+}
+
+test "a stop's crowded trips go by corrected loads alone" {
+  expect route_lines(samples.crowded_once_corrected)[0] == "5,1,A,2,99,0,49.5,50,1"
+  expect route_lines(samples.crowded_but_uncorrected).is_empty()
+}
+
+test "those who stayed aboard crowd a stop only if they leave it on the bus" {
+  expect crowded_column(samples.after_crowded_trip("B 0 2; C 0 50")) == [0, 1, 1, 0]
+  expect route_lines(samples.after_crowded_trip("B 0 3; C 0 49"))[2] == "9,1,B,1,0,3,49.0,49,0"
+}
+
 fn sum_of_on(sheet: Str) -> Int {
   rows = csv.rows(sheet, ',')
   on = rows[0].find("on") else panic("there's no such column")
@@ -67,7 +94,7 @@ fn sum_of_on(sheet: Str) -> Int {
 
 test "the example morning's files have its 974 riders" {
   lines = route_lines(samples.morning)
-  expect lines.size == 32 and lines.has("7 out,6,Station,4,37,37,57.0,67")
+  expect lines.size == 32 and lines.has("7 out,6,Station,4,37,37,57.0,67,3")
   expect call_lines(samples.morning).size == 132
 
   buses = fleet_from(samples.morning)
