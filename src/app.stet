@@ -1,8 +1,8 @@
 // What the analyst is looking at, and what they can do to it. There are no ports here.
 import ./bias { Bias }
-import ./counts { People }
 import ./feed
 import ./fleet { Fleet, Totals, Vehicle }
+import ./profile { CrowdedLoad }
 import ./route_browser { RouteBrowser }
 import ./runs { Percent }
 
@@ -18,7 +18,7 @@ pub type WriteOutcome = written(lines_read: Int) | failed(Text)
 // `totals` and `biases` are as of the last `review`, since they take a look at the whole fleet.
 pub type App {
   pub readonly fleet: Fleet,
-  pub readonly crowded_load: People,
+  pub readonly crowded_load: CrowdedLoad,
   pub readonly totals: Totals = Totals {},
   pub readonly biases: Map<Text, Bias> = Map(),
   pub readonly shows_routes: Bool = false,
@@ -50,8 +50,9 @@ pub type App {
     every id: Text { @fleet.excludes(id) == (old @fleet).excludes(id) }
   }
   claim every method { @fleet.max_correction == old @fleet.max_correction }
+  claim every method { @crowded_load == old @crowded_load }
 
-pub fn App.new(max_correction: Percent, crowded_load: People) -> App {
+pub fn App.new(max_correction: Percent, crowded_load: CrowdedLoad) -> App {
   claim are_current(result.totals, result.biases, result.fleet) and not result.shows_routes
 
   var fresh = App { fleet: Fleet.new(max_correction), crowded_load }

@@ -11,6 +11,7 @@ import unix
 import extra/term_ui as ui
 import ./follower
 import ./monitor { Monitor }
+import ./profile { CrowdedLoad }
 import ./runs { Percent }
 import ./saver
 import ./snapshot { Snapshot }
@@ -24,14 +25,13 @@ claim never uses io.Folder.save except [saver.write_totals, Monitor.write_sheets
 claim never uses saver.write_totals except [Monitor.save, saver.attempt]
 claim never uses saver.start except [Monitor.autosave]
 
-type CrowdedLoad = Int where it >= 1
-
 // Shows bus loads from the door counts in FEED, and saves totals and CSV files in FOLDER.
 data Options {
   feed: cli.File,
   folder: cli.File,
-  replay: Bool,               // read the feed slowly, to watch a recorded day
-  crowded: CrowdedLoad = 50,  // highlight loads of this many people or more
+  replay: Bool,  // read the feed slowly, to watch a recorded day
+  // a load of this many people or more is crowded; by default as saved, or 50
+  crowded: CrowdedLoad?,
   // reject a run if more than this share of its counts has to change; by default as saved, or 10
   max_correction: Percent?,
 }

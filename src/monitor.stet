@@ -4,8 +4,8 @@ import io
 import json
 import system
 import ./app { App }
-import ./counts { People }
 import ./follower { Bookmark, Follower }
+import ./profile { CrowdedLoad }
 import ./runs { Percent }
 import ./saver { stat_of_totals, totals_name, write_totals }
 import ./sheets
@@ -15,6 +15,7 @@ import ./snapshot { Snapshot }
 pub const batch_lines = 20_000
 
 const default_max_correction = 10
+const default_crowded_load = 50
 
 pub type SheetProblem = is_feed | refused(system.FsError)
 
@@ -45,7 +46,7 @@ pub fn Monitor.open(
   feed_path: Path,
   folder: io.Folder,
   max_correction: Percent?,
-  crowded_load: People,
+  crowded_load: CrowdedLoad?,
 ) -> Monitor {
   // It only starts afresh if there are no totals, and never because they couldn't be read.
   claim if succeeds {
@@ -71,9 +72,21 @@ pub fn Monitor.open(
     result.app.fleet.max_correction == (max_correction else 10)
   }
 
+  // So does a crowded load. Otherwise it's the one that the totals were counted by, or else 50.
+  claim if succeeds {
+    every json.decode_saved<Snapshot>(_) returned kept {
+      result.app.crowded_load == (crowded_load else kept.crowded_load else 50)
+    }
+  }
+
+  claim if succeeds and json.decode_saved<Snapshot> never called {
+    result.app.crowded_load == (crowded_load else 50)
+  }
+
   found = read_totals(folder)
   limit = max_correction else found?.max_correction_percent else default_max_correction
-  var opened = Monitor { app: App.new(limit, crowded_load), feed: Follower.new(feed_path), folder }
+  crowded = crowded_load else found?.crowded_load else default_crowded_load
+  var opened = Monitor { app: App.new(limit, crowded), feed: Follower.new(feed_path), folder }
   earlier = found else return opened
 
   opened.catch_up(earlier.feed)
@@ -133,8 +146,14 @@ pub fn Monitor.read_feed(edit self, max_lines: Size) {
 }
 
 pub fn Monitor.save(edit self) {
-  claim before write_totals(_, written) { written.describes((old self).app.fleet) }
-  claim if succeeds { @saved is some(kept) and kept.describes(@app.fleet) }
+  claim before write_totals(_, written) {
+    written.describes((old self).app.fleet, (old self).app.crowded_load)
+  }
+
+  claim if succeeds {
+    @saved is some(kept) and kept.describes(@app.fleet, @app.crowded_load)
+  }
+
   claim if fails { io.Folder.save failed _ }
 
   // Totals are only taken to be saved once they've been written.
@@ -154,7 +173,8 @@ pub fn Monitor.save(edit self) {
 
 // Returns none if the file already holds them.
 fn Monitor.unsaved_totals(edit self) -> Snapshot? {
-  current = Snapshot.new(@app.fleet, @feed.bookmark(), @app.skipped?.lines else 0)
+  current =
+    Snapshot.new(@app.fleet, @app.crowded_load, @feed.bookmark(), @app.skipped?.lines else 0)
   found = stat_of_totals(@folder)
   if current == @saved and found is not none and found == @saved_stat { return none }
 
@@ -166,7 +186,9 @@ fn Monitor.unsaved_totals(edit self) -> Snapshot? {
 // Starts to save in the background. A failure is shown on the screen, and the next call tries
 // again.
 pub fn Monitor.autosave(edit self) {
-  claim before saver.start(totals) { totals.describes((old self).app.fleet) }
+  claim before saver.start(totals) {
+    totals.describes((old self).app.fleet, (old self).app.crowded_load)
+  }
 
   if @is_autosaving { return }
   if take @unsaved_totals() is some(current) {
@@ -190,7 +212,7 @@ fn Monitor.end_autosave(edit self, take outcome: saver.Outcome) {
 
 pub fn Monitor.write_sheets(self) {
   // All three files come from the same counts.
-  proved require @saved is some(kept) and kept.describes(@app.fleet)
+  proved require @saved is some(kept) and kept.describes(@app.fleet, @app.crowded_load)
   claim if succeeds {
     io.Folder.save.calls.size == 2 and io.Folder.save never failed
   }

@@ -163,6 +163,24 @@ test "--crowded sets the load that's highlighted, however large it is" with scen
   })
 }
 
+test "a start without --crowded keeps the saved load, and one that's given wins" with scenarios {
+  starts = [
+    ("--crowded 34", 34, "Crowded: Depot to Quay (58)"),
+    ("", 34, "Crowded: Depot to Quay (58)"),
+    ("--max-correction 20", 34, "Crowded: Depot to Quay (58)"),
+    ("--crowded 9223372036854775807", Int.max_value(), "Not crowded"),
+    ("", Int.max_value(), "Not crowded"),
+    ("--crowded 50", 50, "Crowded: Market to Quay (58)"),
+  ]
+  with_feed(
+    () => for (options, load, verdict) in starts {
+      process = start(options)
+      expect shows(process, verdict) and quit(process) == 0
+      expect saved().crowded_load == load
+    }
+  )
+}
+
 fn expect_start_to_save(options: Str, limit: Int, totals: Totals) {
   process = start(options)
   runs = "{totals.corrected_runs} corrected, {totals.rejected_runs} rejected"
@@ -220,7 +238,7 @@ test "an earlier version's folder keeps its exclusions, and is judged again" wit
     write_file("feed.csv", feed)
     write_file("out/totals.json", earlier_totals)
     expect_start_to_save("", 25, Totals { riders: 32, corrected_runs: 2 })
-    expect saved().excluded == ["2"]
+    expect saved().excluded == ["2"] and saved().crowded_load == 50
   })
 }
 
@@ -360,7 +378,7 @@ test "however often it restarts, it saves what one reading of the feed gives" (s
       write_file("feed.csv", feed)
       scenarios.wait(1200ms)
       whole_feed = Bookmark { bytes: feed.size, sha256: codec.hex(sha256.sha256(feed)) }
-      expect saved() == Snapshot.new(model, whole_feed, skipped)
+      expect saved() == Snapshot.new(model, 50, whole_feed, skipped)
     }
 
     expect quit(process) == 0

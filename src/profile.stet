@@ -2,6 +2,8 @@
 import ./counts { Count, People, aboard, never_negative }
 import ./runs { Run, Stop }
 
+pub type CrowdedLoad = Int where it >= 1
+
 // `counts` and `loads` have an item for each stop.
 pub data Profile { counts: List<Count>, loads: List<People>, trips: List<Trip> }
 

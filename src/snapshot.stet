@@ -2,15 +2,17 @@
 import json { Json }
 import ./fleet { Fleet, Totals, Vehicle }
 import ./follower { Bookmark }
+import ./profile { CrowdedLoad }
 import ./runs { Percent, Stop }
 
-// Only `excluded`, `max_correction_percent` and `feed` are used at the next start. The rest is
-// worked out again from the feed.
+// Only `excluded`, `max_correction_percent`, `crowded_load` and `feed` are used at the next start.
+// The rest is worked out again from the feed.
 pub data Snapshot {
   totals: Totals,
   included: List<VehicleTotals>,
   excluded: List<Text>,
   max_correction_percent: Percent,
+  crowded_load: CrowdedLoad?,  // Earlier versions didn't save this.
   skipped_lines: Int,
   feed: Bookmark,
   rejected: List<RejectedRun>,
@@ -23,8 +25,13 @@ pub data RejectedRun { vehicle: Text, run: Int, stops: List<Stop> }
 
 pub Snapshot is Json { is_saved = true }
 
-pub fn Snapshot.new(buses: Fleet, take feed: Bookmark, skipped_lines: Int) -> Snapshot {
-  claim result.describes(buses)
+pub fn Snapshot.new(
+  buses: Fleet,
+  crowded_load: CrowdedLoad,
+  take feed: Bookmark,
+  skipped_lines: Int,
+) -> Snapshot {
+  claim result.describes(buses, crowded_load)
   claim result.feed == old feed and result.skipped_lines == skipped_lines
   claim result.included.sum(each => each.totals.riders) == result.totals.riders
 
@@ -42,6 +49,7 @@ pub fn Snapshot.new(buses: Fleet, take feed: Bookmark, skipped_lines: Int) -> Sn
     included,
     excluded,
     max_correction_percent: buses.max_correction,
+    crowded_load,
     skipped_lines,
     feed,
     rejected: rejected_runs(buses),
@@ -64,10 +72,11 @@ fn rejected_runs(buses: Fleet) -> List<RejectedRun> {
   rejected
 }
 
-pub spec fn Snapshot.describes(self, buses: Fleet) -> Bool {
+pub spec fn Snapshot.describes(self, buses: Fleet, crowded_load: CrowdedLoad) -> Bool {
   @has_totals_of(buses)
     and are_rejected_runs_of(@rejected, buses)
     and @max_correction_percent == buses.max_correction
+    and @crowded_load == crowded_load
 }
 
 // Each vehicle is listed once, either with its own totals or as excluded.

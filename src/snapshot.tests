@@ -4,7 +4,7 @@ import ./samples { fleet_from, two_buses }
 test "an excluded vehicle has no totals, but its rejected run's raw counts are kept" {
   var buses = fleet_from(two_buses)
   buses.set_excluded(1, true)
-  saved = Snapshot.new(buses, Bookmark { bytes: 0, sha256: "" }, 0)
+  saved = Snapshot.new(buses, 50, Bookmark { bytes: 0, sha256: "" }, 0)
 
   totals = Totals { riders: 67, corrected_runs: 1 }
   expect saved.totals == totals and saved.included == [VehicleTotals { vehicle: "7", totals }]
