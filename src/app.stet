@@ -37,7 +37,9 @@ pub type App {
 }
   // No other module ever sees totals or biases that are out of date.
   claim every method except [add_line] {
-    if are_current(old @totals, old @biases, old @fleet) { are_current(@totals, @biases, @fleet) }
+    if are_current(old @totals, old @biases, old @fleet, old @crowded_load) {
+      are_current(@totals, @biases, @fleet, @crowded_load)
+    }
   }
   // The same goes for the routes, while they are shown.
   claim every method except [add_line] {
@@ -53,7 +55,8 @@ pub type App {
   claim every method { @crowded_load == old @crowded_load }
 
 pub fn App.new(max_correction: Percent, crowded_load: CrowdedLoad) -> App {
-  claim are_current(result.totals, result.biases, result.fleet) and not result.shows_routes
+  claim are_current(result.totals, result.biases, result.fleet, crowded_load)
+    and not result.shows_routes
 
   var fresh = App { fleet: Fleet.new(max_correction), crowded_load }
   fresh.review()
@@ -79,13 +82,20 @@ fn App.add_line(edit self, line: [u8]) {
 }
 
 fn App.review(edit self) {
-  @totals = @fleet.totals()
+  @totals = @fleet.totals(@crowded_load)
   @biases = bias.find_all(@fleet)
   if @shows_routes { @browser.refresh(@fleet, @crowded_load) }
 }
 
-spec fn are_current(totals: Totals, biases: Map<Text, Bias>, buses: Fleet) -> Bool {
-  buses.has_totals(totals) and bias.are_found_in(biases, buses) and biases == bias.find_all(buses)
+spec fn are_current(
+  totals: Totals,
+  biases: Map<Text, Bias>,
+  buses: Fleet,
+  crowded_load: Int,
+) -> Bool {
+  buses.has_totals(totals, crowded_load)
+    and bias.are_found_in(biases, buses)
+    and biases == bias.find_all(buses)
 }
 
 // The selected vehicle's place in the fleet, which changes as others start to report.

@@ -1,6 +1,7 @@
 // Every vehicle that has reported, with its runs.
 import ./counts { People }
 import ./feed { Report }
+import ./profile { CrowdedLoad }
 import ./runs { Percent, Run, Stop }
 import ./trips { FinishedTrip }
 
@@ -29,7 +30,13 @@ pub type Fleet { pub readonly max_correction: Percent, pub readonly vehicles: Li
     }
   }
 
-pub data Totals { riders: People = 0, corrected_runs: Int = 0, rejected_runs: Int = 0 }
+// A crowded trip is a corrected one that left at least one of its stops crowded.
+pub data Totals {
+  riders: People = 0,
+  crowded_trips: Int = 0,
+  corrected_runs: Int = 0,
+  rejected_runs: Int = 0,
+}
 
 pub fn Fleet.new(max_correction: Percent) -> Fleet { Fleet { max_correction } }
 
@@ -116,14 +123,15 @@ pub spec fn Fleet.only_differs_by_exclusion(
     }
 }
 
-pub fn Fleet.totals(self) -> Totals {
-  claim @has_totals(result)
+pub fn Fleet.totals(self, crowded_load: CrowdedLoad) -> Totals {
+  claim @has_totals(result, crowded_load)
 
   var sum = Totals {}
   for vehicle in @vehicles {
     if vehicle.is_excluded { continue }
-    own = vehicle.totals()
+    own = vehicle.totals(crowded_load)
     sum.riders += own.riders
+    sum.crowded_trips += own.crowded_trips
     sum.corrected_runs += own.corrected_runs
     sum.rejected_runs += own.rejected_runs
   }
@@ -131,10 +139,10 @@ pub fn Fleet.totals(self) -> Totals {
   sum
 }
 
-pub fn Vehicle.totals(self) -> Totals {
-  claim @has_totals(result)
+pub fn Vehicle.totals(self, crowded_load: CrowdedLoad) -> Totals {
+  claim @has_totals(result, crowded_load)
 
-  var sum = Totals {}
+  var sum = Totals { crowded_trips: @trips.count(trip => trip.is_crowded(crowded_load)) }
   for run in @runs {
     sum.riders += run.riders()
     match run.status {
@@ -153,19 +161,25 @@ pub spec fn Fleet.included(self) -> [Vehicle] {
 
 pub spec fn Fleet.riders(self) -> Int { @included().sum(vehicle => vehicle.riders()) }
 
-pub spec fn Fleet.has_totals(self, totals: Totals) -> Bool {
+pub spec fn Fleet.has_totals(self, totals: Totals, crowded_load: Int) -> Bool {
   totals.riders == @riders()
+    and totals.crowded_trips == @included().sum(vehicle => vehicle.crowded_trips(crowded_load))
     and totals.corrected_runs == @included().sum(vehicle => vehicle.corrected_runs())
     and totals.rejected_runs == @included().sum(vehicle => vehicle.rejected_runs())
 }
 
-pub spec fn Vehicle.has_totals(self, totals: Totals) -> Bool {
+pub spec fn Vehicle.has_totals(self, totals: Totals, crowded_load: Int) -> Bool {
   totals.riders == @riders()
+    and totals.crowded_trips == @crowded_trips(crowded_load)
     and totals.corrected_runs == @corrected_runs()
     and totals.rejected_runs == @rejected_runs()
 }
 
 pub spec fn Vehicle.riders(self) -> Int { @runs.sum(run => corrected_boardings(run)) }
+
+spec fn Vehicle.crowded_trips(self, crowded_load: Int) -> Int {
+  @trips.count(trip => trip.peak_load >= crowded_load)
+}
 
 spec fn Vehicle.corrected_runs(self) -> Int { @runs.count(run => run.status is :corrected(_, _)) }
 

@@ -5,7 +5,8 @@ test "each vehicle's reports are gathered into runs" {
   buses = fleet_from(two_buses)
   expect buses.vehicles.map(vehicle => vehicle.id) == ["7", "12"]
   expect buses.vehicles.map(vehicle => vehicle.runs.map(run => run.stops.size)) == [[5], [2, 1]]
-  expect buses.totals() == Totals { riders: 67, corrected_runs: 1, rejected_runs: 1 }
+  expect buses.totals(50)
+    == Totals { riders: 67, crowded_trips: 1, corrected_runs: 1, rejected_runs: 1 }
   expect buses.find("12") == 1 and buses.find("8") is none
 }
 
@@ -16,10 +17,37 @@ test "an excluded vehicle is left out of the totals, and loses nothing meanwhile
     buses.record(Report { vehicle: "7", stop, ends_empty: at == 1 })
   }
 
-  expect buses.totals() == Totals { rejected_runs: 1 }
+  expect buses.totals(50) == Totals { rejected_runs: 1 }
 
   buses.set_excluded(0, false)
-  expect buses.totals() == Totals { riders: 71, corrected_runs: 2, rejected_runs: 1 }
+  expect buses.totals(50)
+    == Totals { riders: 71, crowded_trips: 1, corrected_runs: 2, rejected_runs: 1 }
+}
+
+fn crowded_trips_in(feed: Str) -> Int { fleet_from(feed).totals(50).crowded_trips }
+
+test "a crowded trip counts once, however many of its stops or stretches were crowded" {
+  expect crowded_trips_in(samples.crowded_at_two_stops) == 1
+  expect crowded_trips_in(samples.two_crowded_stretches) == 1
+}
+
+test "a trip that's made again under the same name counts again" {
+  expect crowded_trips_in(samples.two_crowded_stretches.repeat(2)) == 2
+}
+
+test "crowded trips go by corrected loads alone" {
+  expect crowded_trips_in(samples.crowded_once_corrected) == 1
+
+  buses = fleet_from(samples.crowded_but_uncorrected)
+  crowded_load = each(1, 50)
+  expect buses.totals(crowded_load) == Totals { rejected_runs: 1 }
+  expect buses.vehicles[0].totals(crowded_load) == Totals { rejected_runs: 1 }
+}
+
+test "linked trips are judged apart, each by the loads on leaving its own stops" {
+  expect fleet_from(samples.after_crowded_trip("B 0 2; C 0 50")).totals(50)
+    == Totals { riders: 52, crowded_trips: 2, corrected_runs: 1 }
+  expect crowded_trips_in(samples.after_crowded_trip("B 0 3; C 0 49")) == 1
 }
 
 type Bus = red | blue | green

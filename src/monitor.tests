@@ -193,9 +193,13 @@ fn expect_start_to_save(options: Str, limit: Int, totals: Totals) {
 // Bus 7's run needs a correction of 3.1%, and bus 12's needs one of 60%.
 test "each start judges every run again, by the limit in force" with scenarios {
   starts = [
-    ("", 10, Totals { riders: 67, corrected_runs: 1, rejected_runs: 1 }),
-    ("--max-correction 60", 60, Totals { riders: 87, corrected_runs: 2 }),
-    ("--max-correction 59", 59, Totals { riders: 67, corrected_runs: 1, rejected_runs: 1 }),
+    ("", 10, Totals { riders: 67, crowded_trips: 1, corrected_runs: 1, rejected_runs: 1 }),
+    ("--max-correction 60", 60, Totals { riders: 87, crowded_trips: 1, corrected_runs: 2 }),
+    (
+      "--max-correction 59",
+      59,
+      Totals { riders: 67, crowded_trips: 1, corrected_runs: 1, rejected_runs: 1 },
+    ),
     ("--max-correction 3", 3, Totals { rejected_runs: 2 }),
     ("", 3, Totals { rejected_runs: 2 }),
   ]
@@ -310,6 +314,7 @@ test "whatever fails during a start or a save, the next start loses nothing" wit
 }
 
 type Bus = Int where 0 <= it <= 1
+type SmallLoad = Int where 1 <= it <= 300
 type Ending = quit | signal | kill | power_loss
 type Mishap = removed | emptied | rolled_back
 
@@ -317,7 +322,7 @@ type Step =
   | call(Bus, on: u8, off: u8, ends_empty: Bool)
   | bad_line
   | toggle(Bus)
-  | restart(Ending, max_correction: Percent?)
+  | restart(Ending, max_correction: Percent?, crowded_load: SmallLoad?)
   | lose_totals(Mishap)
 
 type Steps = List<Step> where it.size <= 10
@@ -333,6 +338,10 @@ fn end(process: HostProcess, ending: Ending) {
   expect process.wait_for_exit(3s) is not none
 }
 
+fn option(name: Str, value: Int?) -> Text {
+  if value is some(given) { "{name} {given} " } else { "" }
+}
+
 test "however often it restarts, it saves what one reading of the feed gives" (steps: Steps)
     with scenarios {
   set_time_limit(120s)
@@ -341,6 +350,7 @@ test "however often it restarts, it saves what one reading of the feed gives" (s
     var feed: Text = two_buses
     var model = samples.fleet_from(two_buses)
     var skipped = 0
+    var crowded_load: SmallLoad = 50
     expect shows(process, "Riders: 67 ")
     scenarios.wait(1200ms)
     first_totals = read_file("out/totals.json") else panic("nothing was saved")
@@ -360,13 +370,11 @@ test "however often it restarts, it saves what one reading of the feed gives" (s
           process.type_text(if bus == 0 { "{up}x" } else { "{down}x" })
           model.set_excluded(bus, not model.vehicles[bus].is_excluded)
         }
-        :restart(ending, none) => {
+        :restart(ending, given_limit, given_load) => {
           end(process, ending)
-          process = start()
-        }
-        :restart(ending, some(limit)) => {
-          end(process, ending)
-          process = start("--max-correction {limit}")
+          process = start(option("--max-correction", given_limit) + option("--crowded", given_load))
+          crowded_load = given_load else crowded_load
+          limit = given_limit else model.max_correction
           before = replace(edit model, samples.fleet_from(feed.replace("nonsense\n", ""), limit))
           for bus, vehicle in before.vehicles { model.set_excluded(bus, vehicle.is_excluded) }
         }
@@ -378,7 +386,7 @@ test "however often it restarts, it saves what one reading of the feed gives" (s
       write_file("feed.csv", feed)
       scenarios.wait(1200ms)
       whole_feed = Bookmark { bytes: feed.size, sha256: codec.hex(sha256.sha256(feed)) }
-      expect saved() == Snapshot.new(model, 50, whole_feed, skipped)
+      expect saved() == Snapshot.new(model, crowded_load, whole_feed, skipped)
     }
 
     expect quit(process) == 0
@@ -568,5 +576,66 @@ test "whatever fails during w, each CSV file is the old one or the new one" with
     expect sheet("routes") == "old" or sheet("routes") == samples.crowded_routes_csv
     expect sheet("calls") == "old" or sheet("calls") == samples.crowded_calls_csv
     expect quit(start_on_crowded_route()) == 0 and has_crowded_sheets()
+  })
+}
+
+// The fleet's crowded trips, and then each included vehicle's. It reads the JSON itself, since a
+// Snapshot takes a missing figure for 0.
+fn saved_crowded_trips() -> List<Int> {
+  file = json.parse(read_file("out/totals.json") else panic("nothing was saved"))
+  var found: List<Int> = [file.at("totals").at("crowded_trips").int()]
+  for vehicle in file.at("included").items() {
+    found.push(vehicle.at("totals").at("crowded_trips").int())
+  }
+
+  found
+}
+
+fn crowded_column() -> List<Int> {
+  sheet("routes").lines().filter_map(line => line.split(',').last()?.to_int())
+}
+
+test "both files count crowded trips by the load in force" with scenarios {
+  (options, totals, column) = each(
+    ("", [1, 0, 1], [1, 1, 0]),
+    ("--crowded 30", [2, 1, 1], [2, 1, 0]),
+    ("--crowded 56", [0, 0, 0], [0, 0, 0]),
+  )
+  with_feed(() => {
+    write_file("feed.csv", samples.crowded_at_two_stops)
+    for given in [options, ""] {
+      process = start(given)
+      expect shows(process, "Riders: 105 ") and quit(process) == 0
+      expect saved_crowded_trips() == totals and crowded_column() == column
+    }
+  })
+}
+
+test "an excluded vehicle's crowded trips leave both files, and come back with it" with scenarios {
+  with_feed(() => {
+    write_file("feed.csv", samples.crowded_at_two_stops)
+    process = start()
+    expect shows(process, "Riders: 105 ")
+    process.type_text("{down}xw")
+    expect shows(process, "are written") and saved_crowded_trips() == [0, 0]
+    expect sheet("routes").lines()[1] == "7 out,1,A,1,30,0,30.0,30,0"
+
+    process.type_text("x")
+    expect quit(process) == 0
+    expect saved_crowded_trips() == [1, 0, 1] and crowded_column() == [1, 1, 0]
+  })
+}
+
+// This was saved before crowded trips were counted.
+const earlier_morning_totals: Str = embed "../test/earlier_morning_totals.json"
+
+test "an earlier version's folder gains its crowded trips" with scenarios {
+  with_feed(() => {
+    write_file("feed.csv", samples.morning)
+    write_file("out/totals.json", earlier_morning_totals)
+    expect quit(start()) == 0 and saved().totals.riders == 974
+    expect saved().included.map(each => each.vehicle) == ["101", "102", "205", "206"]
+    expect saved_crowded_trips() == [6, 2, 2, 2, 0] and crowded_column().sum() == 18
+    expect sheet("routes").lines().has("7 out,6,Station,4,37,37,57.0,67,3")
   })
 }

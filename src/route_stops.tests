@@ -1,4 +1,4 @@
-import ./samples { MadeUpDay, fleet_from, trip_lines }
+import ./samples { Few, MadeUpDay, fleet_from, trip_lines }
 
 fn stops_of(lines: Str, route: Size = 0) -> List<RouteStop> {
   buses = fleet_from(lines)
@@ -114,5 +114,19 @@ test "routes and their stops agree with a slow model" (day: MadeUpDay) {
     stops = List.filled_by(ids.size, at => model_stop(own, ids[at], at + 1))
     expect find_all(buses, route, 3) == stops
     expect route.peak_load == (stops.map(stop => stop.peak_load).max() else 0)
+  }
+}
+
+test "the totals' crowded trips agree with the slow model" (day: MadeUpDay, most_uncrowded: Few) {
+  buses = day.fleet()
+  crowded_load = most_uncrowded + 1
+  crowded = model_trips(buses)
+    .filter(trip => not trip.is_rejected and trip.calls.any(call => call.load >= crowded_load))
+  expect buses.totals(crowded_load).crowded_trips == crowded.size
+
+  for at, vehicle in buses.vehicles {
+    if vehicle.is_excluded { continue }
+    expect vehicle.totals(crowded_load).crowded_trips
+      == crowded.count(trip => trip.calls[0].call.vehicle == at)
   }
 }

@@ -43,5 +43,5 @@ test "the example morning has four routes" {
   buses = fleet_from(samples.morning)
   expect figures(buses).map(route => (route.0, route.1))
     == [("7 out", 344), ("12 back", 242), ("12 out", 236), ("7 back", 152)]
-  expect figures(buses)[1] == ("12 back", 242, 5, 1, 51) and buses.totals().riders == 974
+  expect figures(buses)[1] == ("12 back", 242, 5, 1, 51) and buses.totals(50).riders == 974
 }

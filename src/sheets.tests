@@ -103,8 +103,8 @@ test "the example morning's files have its 974 riders" {
 
 test "each file's on column adds up to the fleet's riders" (day: MadeUpDay) {
   buses = day.fleet()
-  expect sum_of_on(routes_csv(buses, 50)) == buses.totals().riders
-  expect sum_of_on(calls_csv(buses)) == buses.totals().riders
+  expect sum_of_on(routes_csv(buses, 50)) == buses.totals(50).riders
+  expect sum_of_on(calls_csv(buses)) == buses.totals(50).riders
 }
 
 test "the files are as if an excluded vehicle had never reported" (day: MadeUpDay) {

@@ -40,12 +40,12 @@ pub fn Snapshot.new(
     if vehicle.is_excluded {
       excluded.push(vehicle.id)
     } else {
-      included.push(VehicleTotals { vehicle: vehicle.id, totals: vehicle.totals() })
+      included.push(VehicleTotals { vehicle: vehicle.id, totals: vehicle.totals(crowded_load) })
     }
   }
 
   Snapshot {
-    totals: buses.totals(),
+    totals: buses.totals(crowded_load),
     included,
     excluded,
     max_correction_percent: buses.max_correction,
@@ -73,20 +73,20 @@ fn rejected_runs(buses: Fleet) -> List<RejectedRun> {
 }
 
 pub spec fn Snapshot.describes(self, buses: Fleet, crowded_load: CrowdedLoad) -> Bool {
-  @has_totals_of(buses)
+  @has_totals_of(buses, crowded_load)
     and are_rejected_runs_of(@rejected, buses)
     and @max_correction_percent == buses.max_correction
     and @crowded_load == crowded_load
 }
 
 // Each vehicle is listed once, either with its own totals or as excluded.
-spec fn Snapshot.has_totals_of(self, buses: Fleet) -> Bool {
-  buses.has_totals(@totals)
+spec fn Snapshot.has_totals_of(self, buses: Fleet, crowded_load: Int) -> Bool {
+  buses.has_totals(@totals, crowded_load)
     and @excluded
       == buses.vehicles.filter(vehicle => vehicle.is_excluded).map(vehicle => vehicle.id)
     and @included.size == buses.included().size
     and every at, vehicle in buses.included() {
-      @included[at].vehicle == vehicle.id and vehicle.has_totals(@included[at].totals)
+      @included[at].vehicle == vehicle.id and vehicle.has_totals(@included[at].totals, crowded_load)
     }
 }
 

@@ -6,7 +6,7 @@ test "an excluded vehicle has no totals, but its rejected run's raw counts are k
   buses.set_excluded(1, true)
   saved = Snapshot.new(buses, 50, Bookmark { bytes: 0, sha256: "" }, 0)
 
-  totals = Totals { riders: 67, corrected_runs: 1 }
+  totals = Totals { riders: 67, crowded_trips: 1, corrected_runs: 1 }
   expect saved.totals == totals and saved.included == [VehicleTotals { vehicle: "7", totals }]
   expect saved.excluded == ["12"]
 

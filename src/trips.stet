@@ -1,6 +1,6 @@
 // The trips of a finished run, and the route that each is on.
 import ./counts { People, aboard, boardings }
-import ./profile
+import ./profile { CrowdedLoad }
 import ./runs { Run }
 
 // The calls in `first..end` of one of a vehicle's runs. A rejected trip has no people.
@@ -37,6 +37,10 @@ pub fn of_run(made: Run, run: Size) -> List<FinishedTrip> {
     peak_load = known.loads[first..end].max() else panic("a trip has a stop")
     FinishedTrip { ..found, riders: boarded, stayed_aboard, peak_load }
   })
+}
+
+pub fn FinishedTrip.is_crowded(self, crowded_load: CrowdedLoad) -> Bool {
+  profile.is_crowded(@peak_load, crowded_load)
 }
 
 // A trip's name without its closing time, as `7 out 06:00` is on `7 out`.
