@@ -127,7 +127,9 @@ pub fn Fleet.totals(self, crowded_load: CrowdedLoad) -> Totals {
   claim @has_totals(result, crowded_load)
 
   var sum = Totals {}
-  for vehicle in @vehicles {
+  for at, vehicle in @vehicles {
+    invariant are_totals_of(sum, @vehicles[..at].filter(each => not each.is_excluded), crowded_load)
+
     if vehicle.is_excluded { continue }
     own = vehicle.totals(crowded_load)
     sum.riders += own.riders
@@ -162,10 +164,14 @@ pub spec fn Fleet.included(self) -> [Vehicle] {
 pub spec fn Fleet.riders(self) -> Int { @included().sum(vehicle => vehicle.riders()) }
 
 pub spec fn Fleet.has_totals(self, totals: Totals, crowded_load: Int) -> Bool {
-  totals.riders == @riders()
-    and totals.crowded_trips == @included().sum(vehicle => vehicle.crowded_trips(crowded_load))
-    and totals.corrected_runs == @included().sum(vehicle => vehicle.corrected_runs())
-    and totals.rejected_runs == @included().sum(vehicle => vehicle.rejected_runs())
+  are_totals_of(totals, @included(), crowded_load)
+}
+
+spec fn are_totals_of(totals: Totals, vehicles: [Vehicle], crowded_load: Int) -> Bool {
+  totals.riders == vehicles.sum(vehicle => vehicle.riders())
+    and totals.crowded_trips == vehicles.sum(vehicle => vehicle.crowded_trips(crowded_load))
+    and totals.corrected_runs == vehicles.sum(vehicle => vehicle.corrected_runs())
+    and totals.rejected_runs == vehicles.sum(vehicle => vehicle.rejected_runs())
 }
 
 pub spec fn Vehicle.has_totals(self, totals: Totals, crowded_load: Int) -> Bool {

@@ -28,9 +28,11 @@ pub data RouteStop {
 
 pub fn find_all(buses: Fleet, route: Route, crowded_load: People) -> List<RouteStop> {
   claim if route.is_made_from(buses) { result.sum(stop => stop.on) == route.riders }
+  claim is_crowding_within_trips(result)
 
   var stops = List<RouteStop>(), taken = Paths.new()
   for done, place in route.trips {
+    invariant is_crowding_within_trips(stops)
     invariant if route.is_made_from(buses) {
       stops.sum(stop => stop.on)
         == route.trips[..done].sum(each => routes.counted_trip(buses, each)?.riders else 0)
@@ -49,6 +51,7 @@ fn add_trip(
   place: TripPlace,
   crowded_load: People,
 ) {
+  claim if is_crowding_within_trips(old stops) { is_crowding_within_trips(stops) }
   claim if routes.counted_trip(buses, place) is some(counted) {
     stops.sum(stop => stop.on) == (old stops).sum(stop => stop.on) + counted.riders
   }
@@ -61,6 +64,7 @@ fn add_trip(
   var load = trip.stayed_aboard
   taken.start_trip()
   for at in trip.first..trip.end {
+    invariant if is_crowding_within_trips(old stops) { is_crowding_within_trips(stops) }
     invariant stops.sum(stop => stop.on)
       == (old stops).sum(stop => stop.on) + counts.boardings(fixed[trip.first..at])
 
@@ -78,6 +82,7 @@ fn add_trip(
 
 fn in_order(take stops: List<RouteStop>, numbers: [Size]) -> List<RouteStop> {
   claim result.sum(stop => stop.on) == (old stops).sum(stop => stop.on)
+  claim if is_crowding_within_trips(old stops) { is_crowding_within_trips(result) }
 
   for at, number in numbers { stops[number].order = at + 1 }
   stops.sort_by_int(stop => stop.order)
@@ -101,4 +106,8 @@ pub fn RouteStop.mean_load(self) -> MeanLoad {
   }
 
   MeanLoad.units(@load_sum.mul_div(10, @trips, :half_up) else panic("a stop has a trip"))
+}
+
+spec fn is_crowding_within_trips(stops: [RouteStop]) -> Bool {
+  every stop in stops { 0 <= stop.crowded_trips <= stop.trips }
 }

@@ -47,6 +47,7 @@ pub fn calls_csv(buses: Fleet) -> Text { to_csv(call_rows(buses)) }
 
 fn route_rows(buses: Fleet, crowded_load: People) -> List<RouteRow> {
   claim result.sum(row => row.on) == buses.riders()
+  claim every row in result { 0 <= row.crowded_trips <= row.trips }
 
   found = routes.find_all(buses)
   var rows = List<RouteRow>()

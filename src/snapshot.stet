@@ -34,6 +34,7 @@ pub fn Snapshot.new(
   claim result.describes(buses, crowded_load)
   claim result.feed == old feed and result.skipped_lines == skipped_lines
   claim result.included.sum(each => each.totals.riders) == result.totals.riders
+  claim result.included.sum(each => each.totals.crowded_trips) == result.totals.crowded_trips
 
   var included = List<VehicleTotals>(), excluded = List<Text>()
   for vehicle in buses.vehicles {
