@@ -2,6 +2,7 @@
 import ./counts { People }
 import ./feed { Report }
 import ./profile { CrowdedLoad }
+import ./proofs/crowded_trips
 import ./runs { Percent, Run, Stop }
 import ./trips { FinishedTrip }
 
@@ -17,6 +18,9 @@ pub type Vehicle {
   claim every at in 0..@runs.size - 1 { @runs[at].status is not :under_way }
   claim @trips.sum(trip => trip.riders) == @runs.sum(run => corrected_boardings(run))
   claim every trip in @trips { trip.run < @runs.size and trip.is_part_of(@runs[trip.run]) }
+  claim every load: Int {
+    @trips.count(trip => trip.peak_load >= load) == crowded_trips_in(@runs, load)
+  }
 
 pub type Fleet { pub readonly max_correction: Percent, pub readonly vehicles: List<Vehicle> = [] }
   // The vehicles are in the order of their ids, so none is listed twice.
@@ -169,22 +173,27 @@ pub spec fn Fleet.has_totals(self, totals: Totals, crowded_load: Int) -> Bool {
 
 spec fn are_totals_of(totals: Totals, vehicles: [Vehicle], crowded_load: Int) -> Bool {
   totals.riders == vehicles.sum(vehicle => vehicle.riders())
-    and totals.crowded_trips == vehicles.sum(vehicle => vehicle.crowded_trips(crowded_load))
+    and totals.crowded_trips
+      == vehicles.sum(vehicle => crowded_trips_in(vehicle.runs, crowded_load))
     and totals.corrected_runs == vehicles.sum(vehicle => vehicle.corrected_runs())
     and totals.rejected_runs == vehicles.sum(vehicle => vehicle.rejected_runs())
 }
 
 pub spec fn Vehicle.has_totals(self, totals: Totals, crowded_load: Int) -> Bool {
   totals.riders == @riders()
-    and totals.crowded_trips == @crowded_trips(crowded_load)
+    and totals.crowded_trips == crowded_trips_in(@runs, crowded_load)
     and totals.corrected_runs == @corrected_runs()
     and totals.rejected_runs == @rejected_runs()
 }
 
 pub spec fn Vehicle.riders(self) -> Int { @runs.sum(run => corrected_boardings(run)) }
 
-spec fn Vehicle.crowded_trips(self, crowded_load: Int) -> Int {
-  @trips.count(trip => trip.peak_load >= crowded_load)
+spec fn crowded_trips_in(made: [Run], crowded_load: Int) -> Int {
+  made.sum(run => if run.status is :under_way {
+    0
+  } else {
+    crowded_trips.count_in(run, crowded_load)
+  })
 }
 
 spec fn Vehicle.corrected_runs(self) -> Int { @runs.count(run => run.status is :corrected(_, _)) }

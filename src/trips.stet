@@ -1,6 +1,7 @@
 // The trips of a finished run, and the route that each is on.
 import ./counts { People, aboard, boardings }
 import ./profile { CrowdedLoad }
+import ./proofs/crowded_trips
 import ./runs { Run }
 
 // The calls in `first..end` of one of a vehicle's runs. A rejected trip has no people.
@@ -20,9 +21,12 @@ pub fn of_run(made: Run, run: Size) -> List<FinishedTrip> {
   claim result.sum(trip => trip.riders)
     == if made.status is :corrected(fixed, _) { boardings(fixed) } else { 0 }
   claim every trip in result { trip.run == run and trip.is_part_of(made) }
+  claim every load: Int {
+    result.count(trip => trip.peak_load >= load) == crowded_trips.count_in(made, load)
+  }
 
   known = profile.best_known(made)
-  known.trips.map(trip => {
+  finished = known.trips.map(trip => {
     profile.Trip { name, first, end, stayed_aboard, boarded } = trip
     found = FinishedTrip {
       route: route_of(name),
@@ -37,6 +41,19 @@ pub fn of_run(made: Run, run: Size) -> List<FinishedTrip> {
     peak_load = known.loads[first..end].max() else panic("a trip has a stop")
     FinishedTrip { ..found, riders: boarded, stayed_aboard, peak_load }
   })
+
+  prove every trip in finished { crowded_trips.has_its_peak(trip, made) } by {
+    crowded_trips.highest_load_is_peak(trip, made, known.loads)
+  }
+
+  prove crowded_trips.are_first_trips_of(finished, made)
+  prove every load: Int {
+    finished.count(trip => trip.peak_load >= load) == crowded_trips.count_in(made, load)
+  } by {
+    crowded_trips.peaks_give_count(finished, made, load)
+  }
+
+  finished
 }
 
 pub fn FinishedTrip.is_crowded(self, crowded_load: CrowdedLoad) -> Bool {
