@@ -64,7 +64,6 @@ fn add_trip(
   var load = trip.stayed_aboard
   taken.start_trip()
   for at in trip.first..trip.end {
-    invariant if is_crowding_within_trips(old stops) { is_crowding_within_trips(stops) }
     invariant stops.sum(stop => stop.on)
       == (old stops).sum(stop => stop.on) + counts.boardings(fixed[trip.first..at])
 

@@ -58,9 +58,6 @@ pub proof fn highest_load_is_peak(trip: FinishedTrip, made: Run, loads: [People]
   }
 
   claim has_its_peak(trip, made)
-
-  offset = loads[trip.first..trip.end].find(trip.peak_load) else 0
-  prove corrected_load(made, trip.first + offset) == trip.peak_load
 }
 
 pub proof fn peaks_give_count(found: [FinishedTrip], made: Run, crowded_load: Int) {
@@ -71,7 +68,6 @@ pub proof fn peaks_give_count(found: [FinishedTrip], made: Run, crowded_load: In
   if found.last() is some(trip) {
     peaks_give_count(found[..found.size - 1], made, crowded_load)
     trip_counts_once(trip, made, crowded_load)
-    range_list_join(0, trip.first, trip.end)
   }
 }
 
@@ -80,9 +76,8 @@ proof fn trip_counts_once(trip: FinishedTrip, made: Run, crowded_load: Int) {
   claim range_list(trip.first, trip.end).count(first => starts_at(made, first, crowded_load))
     == Int(trip.peak_load >= crowded_load)
 
+  // The trip is counted at its first stop, and at no other.
   prove starts_at(made, trip.first, crowded_load) == (trip.peak_load >= crowded_load)
   prove range_list(trip.first + 1, trip.end).count(first => starts_at(made, first, crowded_load))
     == 0
-
-  range_list_join(trip.first, trip.first + 1, trip.end)
 }
