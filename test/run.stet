@@ -16,15 +16,15 @@ fn wait_for(terminal: net.Conn, edit screen: tui.Pane, text: Str) {
   }
 }
 
-// 1,000 buses make 20 runs of 30 stops, on 100 routes. Each run counts 31 on and 29 off, so it has
-// 31 riders.
+// 1,000 buses make 20 runs of 30 stops, on 100 routes. Each run counts 78 on and 76 off, so it has
+// 78 riders, and it leaves its first stop crowded.
 fn city_day() -> Text {
   var feed = ""
   for run in 0..20 {
     for stop in 0..30 {
       counts = match stop {
-        0 => "3,0,"
-        29 => "0,1,yes"
+        0 => "50,0,"
+        29 => "0,48,yes"
         else => "1,1,"
       }
 
@@ -86,13 +86,14 @@ fn main() {
     wait_for(terminal, edit screen, "Riders: 21")
     terminal.add("x".bytes)
     io.append_lines("feed.csv", city_day())
-    wait_for(terminal, edit screen, "Riders: 620,000")
+    wait_for(terminal, edit screen, "Riders: 1,560,000")
     check_key_speed(terminal, edit screen)
-    wait_for(terminal, edit screen, "Riders: 620,020")
+    wait_for(terminal, edit screen, "Riders: 1,560,020")
   })
 
   saved = io.read_text("out/totals.json")
-  if not saved.contains(`"riders": 620020,`) { panic("it didn't save") }
+  if not saved.contains(`"riders": 1560020,`) { panic("it didn't save") }
+  if not saved.contains(`"crowded_trips": 20000,`) { panic("the crowded trips are wrong") }
   if rows_in("out/routes.csv") != 3000 { panic("routes.csv doesn't have every stop") }
   if rows_in("out/calls.csv") != 600_020 { panic("calls.csv doesn't have every call") }
 
