@@ -72,20 +72,24 @@ calls.csv has a row for each call of an included vehicle's finished runs:
 - Names go into the CSV files unaltered, so a spreadsheet may take one that starts with `=` for a formula.
 
 ## What's proved, and what's tested
-The proofs start from a line that has been parsed. They stop at the profiles and routes that are handed to the screen, and the totals and rows that are handed to the JSON and CSV writers.
+The proofs cover the working out of the figures. What comes before and after that is only tested:
+- reading the options, following and parsing the feed, taking each line once, and counting those that are skipped
+- the keys, all that's drawn on the screen, and speed
+- the text of the JSON and CSV files, reading totals.json back, when each file is written, that it's replaced whole, and that a failure shows on the screen and in the exit code
 
 | | Proved | Only tested |
 |-|-|-|
-| Runs | Each line is added once, to its own vehicle's current run, which ends just if the line says that the bus is empty. Finished runs, other vehicles and exclusions stay as they were. A stop's count is the sum of its doors'. | Following the feed, parsing it, passing on each line once, and counting those that are skipped |
-| Correction | Boardings equal exits, and the load on leaving a stop is never below zero. No other counts that add up are closer to the raw ones, so those that already add up are unchanged. No boarding or exit is put at a stop where none was counted. The two kinds of count named above are dropped, and no other is lowered. Unless the corrected bus is empty somewhere on the way, each count is within one person of its raw share of the new total. | That the new total is the larger side's, the spread in a run that's empty on the way or has counts dropped, and that a long run is quick to correct |
-| Rejection | A finished run is rejected exactly when even the smallest correction is over the limit and, unless that is 0, over two people. Finishing a run never alters its raw counts. A start uses the limit that it's given, or else the saved one, or else 10. | Reading `--max-correction` from the command line |
-| Profile | A corrected run's loads come from its corrected counts and end at zero, and any other run's come from its raw counts. A linked trip starts with the load that the one before left, and counts only its own boardings. | Drawing it, its colors and marks, and the keys |
-| Crowding | The crowded stretches cover just the stops that the bus left with the crowded load or more, and each has the right peak. A start uses the crowded load that it's given, or else the saved one, or else 50, and a save records it. | Reading `--crowded` from the command line, and that the screen and routes.csv go by that load |
-| Bias | A vehicle is flagged exactly when it is biased or has a dead door, by the rules in NOTES.md. If any door is dead, the frontmost is named, with the right number of runs. | Highlighting it. For a shortfall, whether a door is named, which door and side are blamed, and the numbers of runs. The tests use made-up counts, not real ones |
-| Totals | The riders are the corrected boardings of the vehicles that aren't excluded, and the numbers of corrected and rejected runs are theirs too. So are the crowded trips: a corrected trip counts once if it left any of its own stops with a corrected load of the crowded load or more, and no other trip counts. The fleet's crowded trips are the sum of its included vehicles'. The totals and biases that the screen is given are never out of date. | Showing them |
-| Routes | The routes' riders add up to the fleet's, and a route's stops' boardings add up to its riders. Its riders and those who stayed aboard come only from included vehicles' corrected trips. The list of routes is never out of date while it's shown. A mean is rounded to the nearest tenth, with halves up. | Which route a trip is on, the order of routes and stops, rejected trips, and each stop's figures, all against a slow model. Drawing them, the keys and their speed |
-| CSV files | Each file's `on` column adds up to the fleet's riders. A stop's `crowded_trips` is never more than its `trips`. calls.csv has as many rows as the included vehicles' finished runs have calls, and none for an excluded vehicle. The files are only written once the same totals are taken to be saved, and that only succeeds if both writes do. | The number in `crowded_trips`, the other cells, their order and quoting, that an excluded vehicle leaves no other trace in routes.csv, that each file is replaced whole, and showing a failure |
-| Exclusion | Switching the selected vehicle's exclusion changes none of its runs, and no other vehicle. A start only succeeds if totals.json is missing, or if it was read and its exclusions are back in force, with no other added. | The keys that select a vehicle and switch it |
-| Saving | A save lists each vehicle once, with its own totals or as excluded, and just the rejected runs, each with its raw counts. A save only reports totals as saved once a write of them has succeeded. | The JSON and its file, passing totals to the task that saves them every second and its report back, noticing that the file was removed or changed, when it's saved, and that a restart counts nothing twice, loses nothing and, with no options or new lines, changes nothing, even after a kill, a power cut or a failing disk |
+| Runs | A line's stop is added once, to its own vehicle's current run, and nothing else changes. The run ends exactly when a line says that the bus is empty. A stop's count is the sum of its doors'. | |
+| Correction | Boardings equal exits, and the load on leaving a stop is never below zero. The change is the smallest possible, so counts that already add up are left alone. No boarding or exit is put at a stop where none was counted. Exits before the first boarding and boardings after the last exit are dropped, and no other count is lowered. The change is spread in proportion to the counts, to within one person, unless the corrected bus is empty before its last stop. | The spread if it is empty before then, or if counts were dropped. That the smaller side is brought up to the larger |
+| Rejection | A finished run is rejected exactly when the smallest correction is over the limit, as a share of its raw boardings and exits together. A change of one or two people is allowed anyway, unless the limit is 0. Either way, its raw counts are kept. | |
+| Options | A start uses the limit and the crowded load that it's given, or else the saved ones, or else 10 and 50. A save records both. | That the screen and routes.csv go by that crowded load |
+| Loads | A corrected run's loads come from its corrected counts, and end at zero. Any other run's come from its raw counts. A linked trip starts with the load that the one before left, and counts only its own boardings. | |
+| Crowding | The crowded stretches cover exactly the stops that the bus left with the crowded load or more, and each has the right peak. A corrected trip counts as one crowded trip if it left any of its own stops that way, and no other trip counts. Linked trips in a row with the same name count as one trip. | A route's `!`, and each stop's number of crowded trips |
+| Doors | A vehicle is flagged exactly when it's biased or has a dead door, as NOTES.md defines them. Those rules skip runs that counted nobody, so a bus whose counters all die isn't flagged for that. If any door is dead, the frontmost is named, with the right number of runs. The flags are never out of date. | For a biased vehicle, whether a door is named, which door and side, and the numbers of runs. The tests use made-up counts, not real ones |
+| Totals | The fleet's riders, crowded trips, and corrected and rejected runs are the sums of its included vehicles'. Riders are corrected boardings. The totals are never out of date. | |
+| Routes | The routes' riders add up to the fleet's, and the boardings at a route's stops add up to its riders. Its riders, and those who stayed aboard, come only from included vehicles' corrected trips. The list of routes is never out of date while it's shown. A mean is rounded to the nearest tenth, with halves up. | Which route a trip is on, the order of routes and stops, a route's numbers of trips and of those who stayed aboard, and each stop's figures. That the stops on the screen are the chosen route's, and are up to date |
+| CSV files | Each file's `on` column adds up to the fleet's riders. A stop's `crowded_trips` is never more than its `trips`. calls.csv has as many rows as the included vehicles' finished runs have calls, and none for an excluded vehicle. The files are written only after the same totals count as saved, and that step fails unless both writes succeed. | All the other cells, and the order of the rows. That an excluded vehicle leaves no other trace in routes.csv |
+| Exclusion | Excluding a vehicle, or including it again, changes none of its runs, and no other vehicle. If there's a totals.json, the program only starts with exactly the exclusions that it read there. | |
+| Saving | A save lists each vehicle once, with its own totals or as excluded. It lists exactly the rejected runs, with their raw counts. It only reports success after a write has succeeded. | Handing totals to the save that runs every second, and acting on its report. Noticing that totals.json was removed or changed. That a restart counts nothing twice and loses nothing that was saved, even after a kill, a power cut or a failing disk. That a restart with no options or new lines changes nothing |
 
-Counts and loads, provisional ones included, have a type that holds only whole numbers from zero up. That range, and overflow, are checked at run time. The proofs are about calls that return, and don't show that the program never stops at such a check.
+It isn't proved that the program never crashes. It checks as it runs that no count or load, even a provisional one, is negative or too large to hold, and it would stop if one were.
