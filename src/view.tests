@@ -2,6 +2,7 @@
 import extra/tui { Frame, Style }
 import ./bias
 import ./samples { run_lines, two_buses }
+import ./sheets
 
 const up = "\x1b[A"
 const down = "\x1b[B"
@@ -476,4 +477,52 @@ test "long lists scroll, and long names hide no figure" {
 
   [stop, route] = ui.highlighted_text(screen.frame()).lines() else panic("two rows are chosen")
   expect stop.ends_with("39") and route.contains("39 40,000")
+}
+
+fn run_on_7(vehicle: Str, ons: Str, offs: Str) -> Text {
+  "{vehicle},7,A,{ons},0 0,\n{vehicle},7,B,0 0,{offs},yes\n"
+}
+
+fn Screen.first_route_row(self) -> Text { sheets.routes_csv(@app.fleet, 50).lines()[1] }
+
+test "a silent bus is highlighted from its third run, and counts until it's excluded" {
+  nobody = run_on_7("2", "0 0", "0 0")
+  var screen = Screen.new(run_on_7("1", "40 15", "20 35").repeat(10) + nobody.repeat(2))
+  _ = screen.press(down)
+  expect screen.warnings().is_empty()
+
+  screen.receive(nobody)
+  expect screen.warnings() == ["silent", "Counted nobody in the last 3 runs"]
+
+  screen.receive(nobody.repeat(9))
+  expect screen.warnings() == ["silent", "Counted nobody in the last 10 runs"]
+  expect screen.first_route_row() == "7,1,A,22,550,0,25.0,55,10"
+
+  _ = screen.press("x")
+  expect screen.warnings() == ["excluded", "Counted nobody in the last 10 runs"]
+  expect screen.first_route_row() == "7,1,A,10,550,0,55.0,55,10"
+}
+
+test "silence replaces the word on a door, until a finished run counts someone" {
+  var screen = Screen.new(run_lines("1", "20 0", "20 0").repeat(3))
+  expect screen.selected_row() == "1 0 door 2"
+
+  silent: List<Text> = ["silent", "Counted nobody in the last 3 runs"]
+  screen.receive(run_lines("1", "0 0", "0 0").repeat(3))
+  expect screen.warnings() == silent
+
+  screen.receive("1,out,Depot,20 0,0 0,")
+  expect screen.warnings() == silent
+
+  screen.receive("1,out,Quay,0 0,20 0,yes")
+  expect screen.warnings() == ["door 2", "Door 2 counted nobody in the last 4 runs"]
+}
+
+test "a silent bus isn't one to compare with" {
+  var screen =
+    Screen.new(run_lines("1", "30 10", "10 0").repeat(3) + run_lines("2", "30 10", "10 30"))
+  expect screen.press("").contains("Door 2 likely misses exits")
+
+  screen.receive(run_lines("2", "0 0", "0 0").repeat(3))
+  expect screen.press("").contains("Some door misses exits")
 }
