@@ -44,6 +44,11 @@ fn Evidence.is_sound(self) -> Bool { @dead_door is none and @shortfall is none }
 pub fn find_all(buses: Fleet) -> Map<Text, Bias> {
   claim are_found_in(result, buses)
 
+  // Whatever it counted before, a bus can't go on counting nobody without a warning.
+  claim every vehicle in buses.vehicles {
+    if is_silent(vehicle) { result.has(vehicle.id) }
+  }
+
   evidence = buses.vehicles.map(vehicle => gather(vehicle))
   usual = typical_of_sound(buses.vehicles, evidence)
 
@@ -244,6 +249,18 @@ spec fn is_bias_of(found: Bias?, vehicle: Vehicle) -> Bool {
     some(:short(_, _)) => is_dead_door_of(none, vehicle) and is_biased(vehicle)
     none => is_dead_door_of(none, vehicle) and not is_biased(vehicle)
   }
+}
+
+spec fn is_silent(vehicle: Vehicle) -> Bool { runs_of_nobody(vehicle.runs) >= 3 }
+
+// How many finished runs in a row, back from the latest, counted nobody.
+spec fn runs_of_nobody(made: [Run]) -> Int {
+  claim result >= 0
+
+  latest = made.last() else return 0
+  earlier = runs_of_nobody(made[..made.size - 1])
+  if latest.status is :under_way { return earlier }
+  if seen_on(latest).on + seen_on(latest).off == 0 { earlier + 1 } else { 0 }
 }
 
 spec fn is_dead_door_of(found: DeadDoor?, vehicle: Vehicle) -> Bool {

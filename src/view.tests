@@ -1,7 +1,7 @@
 // A Session runs the view with no terminal.
 import extra/tui { Frame, Style }
 import ./bias
-import ./samples { run_lines, two_buses }
+import ./samples { Few, run_lines, two_buses }
 import ./sheets
 
 const up = "\x1b[A"
@@ -525,4 +525,46 @@ test "a silent bus isn't one to compare with" {
 
   screen.receive(run_lines("2", "0 0", "0 0").repeat(3))
   expect screen.press("").contains("Some door misses exits")
+}
+
+// What the two doors count on, and then off. Each run may be repeated, as a fault would be.
+type Habit = (Few, Few, Few, Few, Few)
+type Habits = List<Habit> where it.size <= 5
+type Silence = Int where 0 <= it <= 12
+
+test "a bus is highlighted as silent just if its last three finished runs counted nobody" (
+  habits: Habits,
+  silence: Silence,
+  under_way: Few?,
+  has_long_id: Bool,
+  is_excluded: Bool,
+) {
+  id = if has_long_id { "MTA NYCT_7101" } else { "1" }
+  var lines = run_lines(id, "0 1", "0 0"), in_a_row = 0
+  for (front_on, rear_on, front_off, rear_off, repeats) in habits {
+    run = run_lines(id, "{front_on * 20} {rear_on}", "{front_off * 20} {rear_off}")
+    lines += run.repeat(repeats + 1)
+    in_a_row = if front_on + rear_on + front_off + rear_off > 0 {
+      0
+    } else {
+      in_a_row + repeats + 1
+    }
+  }
+
+  lines += run_lines(id, "0 0", "0 0").repeat(silence)
+  in_a_row += silence
+  if under_way is some(on) { lines += "{id},out,Depot,{on} 0,0 0," }
+
+  var screen = Screen.new(lines)
+  if is_excluded { _ = screen.press("x") }
+  if in_a_row < 3 {
+    expect not screen.warnings().any(text => text.starts_with("si") or text.starts_with("Counted"))
+    return
+  }
+
+  mark = if is_excluded { "excluded" } else { "silent" }
+  expect screen.warnings() == [
+    if has_long_id { copy mark[..2] } else { copy mark },
+    "Counted nobody in the last {min(in_a_row, 10)} runs",
+  ]
 }
