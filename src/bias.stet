@@ -8,7 +8,7 @@ import ./runs { Run }
 const recent_runs = 10
 const min_short_runs = 3
 const min_shortfall_percent = 5
-const min_silent_runs = 3
+const min_idle_runs = 3
 const min_counted_elsewhere = 100
 
 // Runs are scaled to this many riders, so that busy and quiet ones can be compared.
@@ -122,18 +122,18 @@ fn find_dead_door(recent: [Doors], run_totals: [Count]) -> DeadDoor? {
       }
     }
 
-    silent = recent.find_where(doors => doors.get(door) != Count {}) else recent.size
-    counted = counts.total(run_totals[..silent])
+    idle = recent.find_where(doors => doors.get(door) != Count {}) else recent.size
+    counted = counts.total(run_totals[..idle])
     prove every made: List<Run> {
       if are_sums_of(recent, run_totals, made) {
-        silent == silent_runs(made, door) and counted.on + counted.off == counted_in(made[..silent])
+        idle == idle_runs(made, door) and counted.on + counted.off == counted_in(made[..idle])
       }
     } by {
-      sums_show_silence(recent, run_totals, made, door, silent)
+      sums_show_idle_runs(recent, run_totals, made, door, idle)
     }
 
-    if silent >= min_silent_runs and counted.on + counted.off >= min_counted_elsewhere {
-      return DeadDoor { door, runs: silent }
+    if idle >= min_idle_runs and counted.on + counted.off >= min_counted_elsewhere {
+      return DeadDoor { door, runs: idle }
     }
   }
 
@@ -202,7 +202,7 @@ fn furthest_below(doors: [Count], peers: [Count], side: Side) -> Size {
 fn door_totals(run: Run) -> Doors {
   claim result.sum(door => door.on) == seen_on(run).on
   claim result.sum(door => door.off) == seen_on(run).off
-  claim has_same_silence(result, run)
+  claim has_same_idle_doors(result, run)
 
   var by_door = List<Count>()
   for at, stop in run.stops {
@@ -272,25 +272,25 @@ spec fn is_dead_door_of(found: DeadDoor?, vehicle: Vehicle) -> Bool {
 spec fn is_frontmost_dead(found: DeadDoor?, recent: [Run]) -> Bool {
   match found {
     some(DeadDoor { door, runs }) => is_dead(recent, door)
-      and runs == silent_runs(recent, door)
+      and runs == idle_runs(recent, door)
       and every earlier in 0..door { not is_dead(recent, earlier) }
     none => every door: Size { not is_dead(recent, door) }
   }
 }
 
 spec fn is_dead(recent: [Run], door: Int) -> Bool {
-  silent = silent_runs(recent, door)
-  silent >= 3 and counted_in(recent[..silent]) >= 100
+  idle = idle_runs(recent, door)
+  idle >= 3 and counted_in(recent[..idle]) >= 100
 }
 
 spec fn counted_in(made: [Run]) -> Int { made.sum(run => seen_on(run).on + seen_on(run).off) }
 
 // For how many of these runs in a row, from the first, the door was there and counted nobody.
-spec fn silent_runs(recent: [Run], door: Int) -> Int {
-  recent.find_where(run => not is_silent_on(run, door)) else recent.size
+spec fn idle_runs(recent: [Run], door: Int) -> Int {
+  recent.find_where(run => not is_idle_on(run, door)) else recent.size
 }
 
-spec fn is_silent_on(run: Run, door: Int) -> Bool {
+spec fn is_idle_on(run: Run, door: Int) -> Bool {
   run.stops.any(stop => 0 <= door < stop.doors.size)
     and run.stops.all(stop => counted_nobody(stop.doors, door))
 }
@@ -302,12 +302,12 @@ spec fn counted_nobody(doors: [Count], door: Int) -> Bool {
 spec fn are_sums_of(recent: [Doors], run_totals: [Count], made: [Run]) -> Bool {
   as_seen(run_totals) == made.map(run => seen_on(run))
     and recent.size == made.size
-    and every at, doors in recent { has_same_silence(doors, made[at]) }
+    and every at, doors in recent { has_same_idle_doors(doors, made[at]) }
 }
 
-spec fn has_same_silence(doors: [Count], run: Run) -> Bool {
+spec fn has_same_idle_doors(doors: [Count], run: Run) -> Bool {
   every door: Size {
-    (door < doors.size and counted_nobody(doors, door)) == is_silent_on(run, door)
+    (door < doors.size and counted_nobody(doors, door)) == is_idle_on(run, door)
   }
 }
 
@@ -353,20 +353,18 @@ proof fn older_runs_are_ignored(made: [Run], at: Int, limit: Int) {
   if at > 0 { older_runs_are_ignored(made[1..], at - 1, limit) }
 }
 
-proof fn sums_show_silence(
+proof fn sums_show_idle_runs(
   recent: [Doors],
   run_totals: [Count],
   made: [Run],
   door: Size,
-  silent: Int,
+  idle: Int,
 ) {
   require are_sums_of(recent, run_totals, made)
-  require silent == (recent.find_where(doors => doors.get(door) != Count {}) else recent.size)
-  claim silent == silent_runs(made, door)
-  claim counted_in(made[..silent])
-    == counts.boardings(run_totals[..silent]) + counts.exits(run_totals[..silent])
+  require idle == (recent.find_where(doors => doors.get(door) != Count {}) else recent.size)
+  claim idle == idle_runs(made, door)
+  claim counted_in(made[..idle])
+    == counts.boardings(run_totals[..idle]) + counts.exits(run_totals[..idle])
 
-  prove every at, doors in recent {
-    (doors.get(door) == Count {}) == is_silent_on(made[at], door)
-  }
+  prove every at, doors in recent { (doors.get(door) == Count {}) == is_idle_on(made[at], door) }
 }

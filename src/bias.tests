@@ -67,7 +67,7 @@ test "a door is blamed from its third bad run, and cleared once it's mended" {
   expect find_all(buses).is_empty()
 }
 
-test "with no other vehicle to compare with, a silent door is only named once it's dead" {
+test "with no other vehicle to compare with, an idle door is only named once it's dead" {
   run = run_lines("1", "20 0", "4 0")
   expect bias_of_bus_1(run.repeat(3)) is some(:short(none, _))
   expect bias_of_bus_1(run.repeat(5)) == :dead(DeadDoor { door: 1, runs: 5 })
@@ -219,7 +219,7 @@ test "a door that's dead on most runs is the one to blame, whatever the other ru
   }
 }
 
-// Each letter is a run, oldest first. The rear door is silent while the front one counts 40 or 10
+// Each letter is a run, oldest first. The rear door is idle while the front one counts 40 or 10
 // or 9, or it counts someone, or isn't there, or the run is empty or under way.
 fn dead_runs_among(history: Str) -> Size? {
   lines = history.bytes.map(letter => match letter {
@@ -261,10 +261,10 @@ test "two runs don't make a door dead, however busy they are" {
 }
 
 test "the frontmost dead door is named, even if another has been dead for longer" {
-  rear_silent = run_lines("1", "10 10 0", "10 10 0").repeat(3)
-  both_silent = run_lines("1", "0 20 0", "0 20 0")
-  expect bias_of_bus_1(rear_silent + both_silent.repeat(2)) == :dead(DeadDoor { door: 2, runs: 5 })
-  expect bias_of_bus_1(rear_silent + both_silent.repeat(3)) == :dead(DeadDoor { door: 0, runs: 3 })
+  rear_idle = run_lines("1", "10 10 0", "10 10 0").repeat(3)
+  both_idle = run_lines("1", "0 20 0", "0 20 0")
+  expect bias_of_bus_1(rear_idle + both_idle.repeat(2)) == :dead(DeadDoor { door: 2, runs: 5 })
+  expect bias_of_bus_1(rear_idle + both_idle.repeat(3)) == :dead(DeadDoor { door: 0, runs: 3 })
 }
 
 test "a dead door takes the place of the blame for a shortfall" {

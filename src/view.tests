@@ -103,16 +103,16 @@ test "a door isn't dead until the others have counted 100" {
 
 type Door = Int where 0 <= it <= 2
 type Busy = Int where 17 <= it <= 255
-type SilentRuns = List<(Busy, u8)> where 3 <= it.size <= 12
+type IdleRuns = List<(Busy, u8)> where 3 <= it.size <= 12
 
 test "a dead door is highlighted, whatever the other doors and buses count" (
   dead: Door,
-  silent: SilentRuns,
+  idle: IdleRuns,
   has_peer: Bool,
   is_excluded: Bool,
 ) {
   var lines = run_lines("1", "9 9 9", "9 9 9")
-  for (on, off) in silent {
+  for (on, off) in idle {
     ons = List.filled_by(3, door => if door == dead { "0" } else { "{on}" })
     offs = List.filled_by(3, door => if door == dead { "0" } else { "{off}" })
     lines += run_lines("1", ons.join(" "), offs.join(" "))
@@ -123,7 +123,7 @@ test "a dead door is highlighted, whatever the other doors and buses count" (
   if is_excluded { _ = screen.press("x") }
   expect screen.warnings() == [
     if is_excluded { "excluded" } else { "door {dead + 1}" },
-    "Door {dead + 1} counted nobody in the last {min(silent.size, 10)} runs",
+    "Door {dead + 1} counted nobody in the last {min(idle.size, 10)} runs",
   ]
 }
 
