@@ -12,7 +12,7 @@
 6. An excluded vehicle adds nothing to the saved totals, and including it again loses nothing.
 7. Stopping and starting again never counts a stop twice, or forgets a saved exclusion.
 8. A correction never lowers a count, apart from dropping exits at stops before the run's first counted boarding, and boardings at stops after its last counted exit.
-9. A vehicle with a dead door is always highlighted.
+9. A silent vehicle, or one with a dead door, is always highlighted.
 10. Starting again on the same feed, with no options, never changes totals saved under these rules.
 11. The routes' riders add up to exactly the fleet's riders, and so does the `on` column of routes.csv and of calls.csv.
 12. An excluded vehicle adds nothing to any route, or to either of those files.
@@ -27,8 +27,9 @@
 - Counts that are dropped are part of a run's change. So a run of 2 on and none off is corrected to no riders.
 - A vehicle is biased if its boardings, or its exits, fell short of the other by 5% or more in at least three, and at least two thirds, of its last ten finished runs that counted anyone. Rejected runs count.
 - Of those same ten runs, go back from the latest for as long as a door is there, on any of the run's lines, and counted nobody. If that's three runs or more, and the other doors' raw boardings and exits in them come to 100 or more, the door is dead. The frontmost dead door is named, in place of any other blame.
-- An excluded vehicle is listed as `excluded`, and only its panel names a door. If a door is dead, that word has the color of a warning.
-- A vehicle is sound if it isn't biased and has no dead door.
+- A vehicle is silent if its last three finished runs counted nobody. It's listed as `silent`, and its panel gives the number of such runs in a row, up to 10, in place of any word on its doors. Its runs count until it's excluded.
+- An excluded vehicle is listed as `excluded`, and only its panel names a fault. If it's silent or a door is dead, that word has the color of a warning.
+- A vehicle is sound if it isn't silent or biased, and has no dead door.
 - The door that's blamed for a shortfall is the one whose median share of that side, over those runs, is furthest below that on sound, included vehicles with as many doors. This is an estimate, it names one door for a vehicle, and it doesn't affect the correction.
 - With no such vehicle, only the side is named, and the list says `door ?`, unless the bus has just one door.
 - In that comparison, a vehicle's number of doors is the median over those runs, or the larger of the middle two.
@@ -43,7 +44,7 @@
 - Each start judges every run again, by today's rules and the limit and crowded load in force, even in a folder that an earlier version saved.
 - The crowded load is saved in totals.json as `crowded_load`. A start without `--crowded` uses that, or 50 if there's none, as in a folder that an earlier version saved.
 - If a run is too long for its numbers to fit, the chart shows only bars, and then scrolls.
-- A name that's too long for its line loses its middle. Beside long ids, `door 2` is shortened to `d2`, `door ?` to `d?`, and `excluded` to `ex`.
+- A name that's too long for its line loses its middle. Beside long ids, `door 2` is shortened to `d2`, `door ?` to `d?`, `silent` to `si`, and `excluded` to `ex`.
 - A trip's name loses only its last closing time, which needn't be a real time of day. So `R 6:00 99:99` is on `R 6:00`.
 - The first route is chosen when the route view first has one to show. Choosing another route, or losing the chosen one, starts again at the first stop.
 - A route or a stop that disappears and comes back while the bus view is showing stays chosen.

@@ -1,6 +1,6 @@
 // Finds doors that keep missing people. A vehicle's runs show whether its boardings or its exits
 // keep falling short, but not at which door, so that comes from comparing it with other vehicles.
-// Only a dead door, which counts nobody at all, shows in the vehicle's own runs.
+// Only a dead door, or a silent vehicle, which count nobody at all, show in the vehicle's own runs.
 import ./counts { Count, People }
 import ./fleet { Fleet, Vehicle }
 import ./runs { Run }
@@ -10,6 +10,7 @@ const min_short_runs = 3
 const min_shortfall_percent = 5
 const min_idle_runs = 3
 const min_counted_elsewhere = 100
+const min_silent_runs = 3
 
 // Runs are scaled to this many riders, so that busy and quiet ones can be compared.
 const standard_riders = 1_000_000
@@ -22,11 +23,13 @@ pub data Shortfall { side: Side, short_runs: Size, runs: Size }
 // This door counted nobody in the vehicle's last `runs`. Doors are counted from 0 at the front.
 pub data DeadDoor { door: Size, runs: Size }
 
-// A shortfall's `door` is its likeliest cause, or none if there's no way to tell.
-pub type Bias = dead(DeadDoor) | short(door: Size?, shortfall: Shortfall)
+// A silent vehicle counted nobody in its last `runs`. A shortfall's `door` is its likeliest cause,
+// or none if there's no way to tell.
+pub type Bias = silent(runs: Size) | dead(DeadDoor) | short(door: Size?, shortfall: Shortfall)
 
 pub fn Bias.door(self) -> Size? {
   match self {
+    :silent(_) => none
     :dead(dead) => dead.door
     :short(door, _) => door
   }
@@ -36,9 +39,16 @@ pub fn Bias.door(self) -> Size? {
 type Doors = List<Count>
 
 // `recent` has an item for each of the vehicle's recent runs, newest first.
-data Evidence { recent: List<Doors>, dead_door: DeadDoor?, shortfall: Shortfall? }
+data Evidence {
+  recent: List<Doors>,
+  silent_runs: Size?,
+  dead_door: DeadDoor?,
+  shortfall: Shortfall?,
+}
 
-fn Evidence.is_sound(self) -> Bool { @dead_door is none and @shortfall is none }
+fn Evidence.is_sound(self) -> Bool {
+  @silent_runs is none and @dead_door is none and @shortfall is none
+}
 
 // The result is by vehicle id.
 pub fn find_all(buses: Fleet) -> Map<Text, Bias> {
@@ -65,6 +75,7 @@ pub fn find_all(buses: Fleet) -> Map<Text, Bias> {
 }
 
 fn blame(own: Evidence, usual: Map<Size, Doors>) -> Bias? {
+  if own.silent_runs is some(runs) { return :silent(runs) }
   if own.dead_door is some(dead) { return :dead(dead) }
 
   shortfall = try own.shortfall
@@ -84,6 +95,7 @@ fn typical_of_sound(vehicles: [Vehicle], evidence: [Evidence]) -> Map<Size, Door
 
 // Rejected runs count too, since the worst doors get every run rejected.
 fn gather(vehicle: Vehicle) -> Evidence {
+  claim is_silence_of(result.silent_runs, vehicle)
   claim is_dead_door_of(result.dead_door, vehicle)
   claim (result.shortfall is not none) == is_biased(vehicle)
 
@@ -105,8 +117,25 @@ fn gather(vehicle: Vehicle) -> Evidence {
     run_totals.push(counted)
   }
 
+  silent_runs = find_silence(vehicle)
   dead_door = find_dead_door(recent, run_totals)
-  Evidence { recent, dead_door, shortfall: persistent_shortfall(run_totals) }
+  Evidence { recent, silent_runs, dead_door, shortfall: persistent_shortfall(run_totals) }
+}
+
+fn find_silence(vehicle: Vehicle) -> Size? {
+  claim is_silence_of(result, vehicle)
+
+  var in_a_row: Size = 0
+  for at, run in reverse vehicle.runs {
+    invariant in_a_row <= 10
+    invariant runs_of_nobody(vehicle.runs) == runs_of_nobody(vehicle.runs[..at]) + in_a_row
+
+    if run.status is :under_way { continue }
+    if in_a_row == recent_runs or counts.total(door_totals(run)) != Count {} { break }
+    in_a_row += 1
+  }
+
+  if in_a_row >= min_silent_runs { in_a_row } else { none }
 }
 
 fn find_dead_door(recent: [Doors], run_totals: [Count]) -> DeadDoor? {
@@ -245,9 +274,18 @@ pub spec fn are_found_in(biases: Map<Text, Bias>, buses: Fleet) -> Bool {
 // Which door is blamed for a shortfall is only tested.
 spec fn is_bias_of(found: Bias?, vehicle: Vehicle) -> Bool {
   match found {
+    some(:silent(runs)) => is_silence_of(runs, vehicle)
+    _ if is_silent(vehicle) => false
     some(:dead(dead)) => is_dead_door_of(dead, vehicle)
     some(:short(_, _)) => is_dead_door_of(none, vehicle) and is_biased(vehicle)
     none => is_dead_door_of(none, vehicle) and not is_biased(vehicle)
+  }
+}
+
+spec fn is_silence_of(found: Size?, vehicle: Vehicle) -> Bool {
+  match found {
+    some(runs) => is_silent(vehicle) and runs == min(runs_of_nobody(vehicle.runs), 10)
+    none => not is_silent(vehicle)
   }
 }
 

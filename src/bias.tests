@@ -78,8 +78,10 @@ test "errors that go both ways aren't a bias" {
   expect find_all(samples.fleet_from(both_ways.repeat(5))).is_empty()
 }
 
-test "runs with no passengers are no evidence" {
-  expect find_all(samples.fleet_from("1,a,Depot,0,0,yes\n".repeat(5))).is_empty()
+test "runs with no passengers are no evidence against a door" {
+  nobody = "1,a,Depot,0,0,yes\n".repeat(5)
+  expect bias_of_bus_1(nobody) == :silent(5)
+  expect bias_of_bus_1(nobody + run_lines("1", "1", "1")) is none
 }
 
 fn bias_of_bus_1(lines: Str) -> Bias? { find_all(samples.fleet_from(lines)).get("1") }
@@ -124,7 +126,8 @@ test short_runs_among {
   "sssgg"         => none
   "ssssgg"        => (4, 6)
   "sssssggg"      => none
-  "ssseeeeeeeeee" => (3, 3)
+  "sssee"         => (3, 3)
+  "sseeeeeeeeees" => (3, 3)
   "gsssssssggg"   => (7, 10)
   "sssssssgggg"   => none
 }
@@ -208,8 +211,11 @@ test "a door that's dead on most runs is the one to blame, whatever the other ru
     lines += run_lines("2", "40 40 40", "40 40 40").repeat(8) + wild_lines("3", wild)
   }
 
-  match bias_of_bus_1(lines) else panic("the bus isn't flagged") {
+  bias = bias_of_bus_1(lines) else panic("the bus isn't flagged")
+  expect (bias is :silent(_)) == (own.count(doors => doors.all(door => door == (0, 0))) == 3)
+  match bias {
     :short(door, _) => expect door == of_peer.map(_ => dead)
+    :silent(_) => {}
     :dead(found) => {
       // Three wild runs can have a dead door of their own.
       with_people = own.filter(doors => doors.any(door => door != (0, 0)))
@@ -244,7 +250,8 @@ test dead_runs_among {
   "sss"           => 3
   "sssu"          => 3
   "sesese"        => 3
-  "ssseeeeeeeeee" => 3
+  "sssee"         => 3
+  "sseeeeeeeeees" => 3
   "sssc"          => none
   "ssscss"        => none
   "sscsss"        => 3

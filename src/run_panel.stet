@@ -153,6 +153,7 @@ fn stretch_details(run: Run, stretch: Stretch, columns: Int) -> Text {
 
 fn describe(found: Bias) -> Text {
   match found {
+    :silent(runs) => "Counted nobody in the last {runs} runs"
     :dead(dead) => "Door {dead.door + 1} counted nobody in the last {dead.runs} runs"
     :short(door, shortfall) => {
       blame = if door is some(likeliest) { "Door {likeliest + 1} likely" } else { "Some door" }

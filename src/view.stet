@@ -128,8 +128,11 @@ fn vehicle_cell(app: App, vehicle: Vehicle, column: Size) {
 
 fn status_cell(vehicle: Vehicle, found: Bias?) {
   if vehicle.is_excluded {
-    // A dead door is always highlighted.
-    note_cell("excluded", "ex", if found is some(:dead(_)) { styles.warning } else { styles.muted })
+    // A silent vehicle, or one with a dead door, is always highlighted.
+    style = if found is some(:silent(_) | :dead(_)) { styles.warning } else { styles.muted }
+    note_cell("excluded", "ex", style)
+  } else if found is some(:silent(_)) {
+    note_cell("silent", "si", styles.warning)
   } else if found is some(blamed) {
     number = if blamed.door() is some(door) { "{door + 1}" } else { "?" }
     note_cell("door {number}", "d{number}", styles.warning)
