@@ -114,3 +114,28 @@ test "the files are as if an excluded vehicle had never reported" (day: MadeUpDa
   others = MadeUpDay { trips, excluded: none }.fleet()
   expect routes_csv(buses, 50) == routes_csv(others, 50) and calls_csv(buses) == calls_csv(others)
 }
+
+const whole_loop = trip_lines("1", "L", "A 60 0; B 0 0; C 0 0; A 0 60")
+
+test "a short trip on a loop ends at the loop's last stop" {
+  expect route_lines(whole_loop + trip_lines("2", "L", "B 20 0; C 0 0; A 0 20")) == [
+    "L,1,A,1,60,0,60.0,60,1",
+    "L,2,B,2,20,0,40.0,60,1",
+    "L,3,C,2,0,0,40.0,60,1",
+    "L,4,A,2,0,80,0.0,0,0",
+  ]
+}
+
+test "short trips may go past a loop's end, add a stop, or start at its first" {
+  feed = whole_loop
+    + trip_lines("2", "L", "C 10 0; A 0 4; B 0 6")
+    + trip_lines("3", "L", "C 5 0; X 0 2; A 0 3")
+    + trip_lines("4", "L", "A 8 0; B 0 8")
+  expect route_lines(feed) == [
+    "L,1,A,2,68,0,34.0,60,1",
+    "L,2,B,3,0,14,20.0,60,1",
+    "L,3,C,3,15,0,25.0,60,1",
+    "L,4,X,1,0,2,3.0,3,0",
+    "L,5,A,3,0,67,2.0,6,0",
+  ]
+}
