@@ -65,30 +65,45 @@ fn model_trips(buses: Fleet) -> List<ModelTrip> {
   trips
 }
 
-fn model_order(trips: [ModelTrip]) -> List<StopId> {
-  var listed = List<StopId>()
+// The route's stops in order, each with the calls that it's given.
+data ModelStop { id: StopId, calls: List<ModelCall> }
+
+fn model_stops(trips: [ModelTrip]) -> List<ModelStop> {
+  var listed = List<ModelStop>()
   for trip in trips.sorted_by(each => -each.calls.size) {
+    var taken = List<Size?>()
+    for call in trip.calls {
+      unused = List
+        .filled_by(listed.size, at => at)
+        .filter(at => listed[at].id.name == call.id.name and not taken.has(at))
+      latest = taken.filter_map(at => at).last()
+      choice =
+        unused.filter(at => latest is some(before) and at > before).first() else unused.first()
+      if choice is some(at) { listed[at].calls.push(call) }
+      taken.push(choice)
+    }
+
+    ids = taken.map(choice => choice.map(at => copy listed[at].id))
     for at, call in trip.calls {
-      if listed.has(call.id) { continue }
-      places = trip.calls[at..].filter_map(later => listed.find(later.id))
-      listed.insert(places.first() else listed.size, call.id)
+      if taken[at] is not none { continue }
+      places = ids[at..].filter_map(later => listed.find_where(stop => stop.id == later))
+      listed.insert(places.first() else listed.size, ModelStop { id: call.id, calls: [call] })
     }
   }
 
   listed
 }
 
-fn model_stop(trips: [ModelTrip], id: StopId, order: Size) -> RouteStop {
-  calls = trips.flat_map(trip => trip.calls.filter(call => call.id == id))
-  peak = calls.sorted_by(each => (-each.load, each.call.vehicle, each.call.run, each.call.stop))[0]
+fn ModelStop.figures(self, order: Size) -> RouteStop {
+  peak = @calls.sorted_by(each => (-each.load, each.call.vehicle, each.call.run, each.call.stop))[0]
   RouteStop {
-    id,
+    id: @id,
     order,
-    trips: calls.size,
-    crowded_trips: calls.count(call => call.load >= 3),
-    on: calls.sum(call => call.on),
-    off: calls.sum(call => call.off),
-    load_sum: calls.sum(call => call.load),
+    trips: @calls.size,
+    crowded_trips: @calls.count(call => call.load >= 3),
+    on: @calls.sum(call => call.on),
+    off: @calls.sum(call => call.off),
+    load_sum: @calls.sum(call => call.load),
     peak_load: peak.load,
     peak_call: peak.call,
   }
@@ -110,8 +125,8 @@ test "routes and their stops agree with a slow model" (day: MadeUpDay) {
     expect route.riders == own.sum(trip => trip.calls.sum(call => call.on))
     expect route.stayed_aboard == own.sum(trip => trip.stayed_aboard)
 
-    ids = model_order(own)
-    stops = List.filled_by(ids.size, at => model_stop(own, ids[at], at + 1))
+    listed = model_stops(own)
+    stops = List.filled_by(listed.size, at => listed[at].figures(at + 1))
     expect find_all(buses, route, 3) == stops
     expect route.peak_load == (stops.map(stop => stop.peak_load).max() else 0)
   }
@@ -129,4 +144,31 @@ test "the totals' crowded trips agree with the slow model" (day: MadeUpDay, most
     expect vehicle.totals(crowded_load).crowded_trips
       == crowded.count(trip => trip.calls[0].call.vehicle == at)
   }
+}
+
+type LongPath = List<Few> where 1 <= it.size <= 40
+type LongPaths = List<LongPath> where 1 <= it.size <= 8
+
+fn path_lines(path: [Few]) -> Text {
+  trip_lines("1", "P", path.map(stop => "S{stop} 1 1").join("; "))
+}
+
+test "long trips that keep coming back to a name agree with the slow model" (paths: LongPaths) {
+  lines = paths.map(path => path_lines(path)).join("")
+  listed = model_stops(model_trips(fleet_from(lines)))
+  expect stops_of(lines) == List.filled_by(listed.size, at => listed[at].figures(at + 1))
+}
+
+test "a trip that joins a route late is counted at the stops that it called at" (
+  whole: LongPath,
+  joins_after: Few,
+) {
+  // No other stop has the name of the one where it joins, so its place isn't a guess.
+  before = whole.first_items(joins_after).map(stop => "S{stop} 0 0; ").join("")
+  rest = "Join 1 1; " + whole.map(stop => "S{stop} 1 1").join("; ")
+  stops = stops_of(trip_lines("1", "P", before + rest) + trip_lines("2", "P", rest))
+  expect stops.all(
+    stop => (stop.trips, stop.on)
+      == if stop.order <= min(joins_after, whole.size) { (1, 0) } else { (2, 2) }
+  )
 }
