@@ -18,6 +18,7 @@
 12. An excluded vehicle adds nothing to any route, or to either of those files.
 13. The fleet's crowded trips are exactly the sum of its included vehicles'.
 14. A stop's `crowded_trips` is never more than its `trips`.
+15. No trip counts twice at one stop of a route.
 
 ## Other rules
 - A bus is taken to be empty before its first line. A run that's still under way adds nothing to the totals.
@@ -46,6 +47,7 @@
 - If a run is too long for its numbers to fit, the chart shows only bars, and then scrolls.
 - A name that's too long for its line loses its middle. Beside long ids, `door 2` is shortened to `d2`, `door ?` to `d?`, `silent` to `si`, and `excluded` to `ex`.
 - A trip's name loses only its last closing time, which needn't be a real time of day. So `R 6:00 99:99` is on `R 6:00`.
+- A route's trips with the same number of calls are taken in the order of the fleet's list, and then of the feed.
 - The first route is chosen when the route view first has one to show. Choosing another route, or losing the chosen one, starts again at the first stop.
 - A route or a stop that disappears and comes back while the bus view is showing stays chosen.
 - Enter leaves `r` as it was, so the bus view may open on the raw counts.

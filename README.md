@@ -46,7 +46,9 @@ Its `crowded_trips` are the corrected trips that left at least one stop with the
 ## Routes
 A trip's route is its name without a closing time, so `7 out 06:00` is on `7 out`. Only the included vehicles' finished runs count, and a rejected run adds only to its routes' rejected trips. A route's riders are its corrected boardings. Those who stayed aboard from a linked trip are in its loads, and are summed apart.
 
-Each stop has the trips that called, their boardings and exits, their mean and peak load on leaving, and how many left it crowded. If any did, the bar of its mean load is red, and the route has a `!` in the list. A trip's second call at a name is another stop. The trip with the most calls sets the order, and another trip's new stop goes just before its next one that's listed, or else at the end.
+Each stop has the trips that called, their boardings and exits, their mean and peak load on leaving, and how many left it crowded. If any did, the bar of its mean load is red, and the route has a `!` in the list.
+
+The trips with the most calls are taken first, and set the order of the stops. A loop may list a name more than once. Of the listed stops with a call's name that its trip hasn't used, the call takes the first after the one that the trip last took, or else the first of them all. If there are none, it's a new stop. Once the trip's other calls have theirs, that goes just before the trip's next stop that's listed, or else at the end.
 
 `w` and every way out write two files beside totals.json. routes.csv has a row for each stop of each route, in the screen's order:
 

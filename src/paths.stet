@@ -1,60 +1,115 @@
-// The paths that a route's trips take, and the one order of stops that's made from them. Stops are
-// numbered from 0 as they're first called at.
+// The one list of stops that's made from a route's trips, and the path that each takes through it.
+// Stops are numbered from 0 as they're made.
+import ./runs { Stop }
+import ./stop_order { StopOrder }
 
-// The stops that share a name, of which `latest_trip` has called at the first `calls`.
-data Namesakes { numbers: List<Size> = [], latest_trip: Size = 0, calls: Size = 0 }
+// The trip that made this stop had already called at its name `earlier_calls` times.
+pub data StopId { name: Text, earlier_calls: Size }
 
-pub type Paths {
-  trips: List<List<Size>> = [],
+// `paths` has a stop's number for each call of each trip.
+pub data Merged { stops: List<StopId>, order: StopOrder, paths: List<List<Size>> }
+
+// `listed` is in the route's order. `made` also counts those that the current trip has made.
+data Namesakes { listed: List<Size> = [], made: Size = 0 }
+
+// The latest trip to use a stop. That trip has also used the stop's later namesakes, up to the one
+// at `skip_to` among them.
+data Visit { trip: Size, skip_to: Size = 0 }
+
+// `stops` and `visits` go by a stop's number.
+type Merger {
+  stops: List<StopId> = [],
+  visits: List<Visit> = [],
+  order: StopOrder = StopOrder.new(),
   by_name: Map<Text, Namesakes> = Map(),
-  stops: Size = 0,
 }
 
-pub fn Paths.new() -> Paths { Paths {} }
+// The trips with the most calls are taken first.
+pub fn merge(trips: [[Stop]]) -> Merged {
+  claim every path in result.paths { has_no_repeat(path) }
 
-pub fn Paths.start_trip(edit self) { @trips.push([]) }
+  var longest_first = List.filled_by(trips.size, trip => trip)
+  longest_first.sort_by_int(trip => -trips[trip].size)
 
-// Returns the stop's number, and how often this trip has already called at its name.
-pub fn Paths.add_call(edit self, name: Str) -> (Size, Size) {
-  trip = Size.of(@trips.size - 1) else panic("a trip has been started")
-  edit named = @by_name.get_or_insert_by(name, () => Namesakes {})
-  earlier_calls = if named.latest_trip == trip { named.calls } else { 0 }
-  (named.latest_trip, named.calls) = (trip, earlier_calls + 1)
-  if earlier_calls == named.numbers.size {
-    named.numbers.push(@stops)
-    @stops += 1
+  var merger = Merger {}, paths = List.filled(trips.size, List<Size>())
+  for trip in longest_first { paths[trip] = merger.add_trip(trip, trips[trip]) }
+  Merged { stops: take merger.stops, order: take merger.order, paths }
+}
+
+fn Merger.add_trip(edit self, trip: Size, calls: [Stop]) -> List<Size> {
+  claim has_no_repeat(result)
+
+  first_new = @stops.size
+  var path = List<Size>(), last_taken: Size? = none
+  for call in calls {
+    invariant has_no_repeat(path)
+    invariant every stop in path { stop < @visits.size and @visits[stop].trip == trip }
+
+    taken = @take_listed(call.name, trip, last_taken)
+    last_taken = taken else last_taken
+    path.push(taken else @make_stop(call.name, trip))
   }
 
-  number = named.numbers[earlier_calls]
-  @trips[trip].push(number)
-  (number, earlier_calls)
+  @list_new_stops(path, first_new)
+  path
 }
 
-// Every stop's number, in the route's order. The trips with the most calls are taken first, and
-// each new stop goes just before its trip's next stop that's already listed, or else at the end.
-pub fn Paths.merged(self) -> List<Size> {
-  // The list is linked backward from `end`, so that a long route doesn't take quadratic time.
-  end = @stops
-  var previous = List.filled(end + 1, end), is_listed = List.filled(end, false)
-  var longest_first = List.filled_by(@trips.size, trip => trip)
-  longest_first.sort_by_int(trip => -@trips[trip].size)
-  for trip in longest_first {
-    var next = end
-    for stop in reverse @trips[trip] {
-      if not is_listed[stop] {
-        previous[stop] = replace(edit previous[next], stop)
-        is_listed[stop] = true
-      }
+// Of the listed stops with this name that the trip hasn't used, it takes the first after
+// `last_taken`, or else the first of them all.
+fn Merger.take_listed(edit self, name: Str, trip: Size, last_taken: Size?) -> Size? {
+  listed = (try @by_name.get(name)).listed
+  start = if last_taken is some(last) {
+    listed.partition_point(stop => @order.rank(stop) <= @order.rank(last))
+  } else {
+    0
+  }
 
-      next = stop
+  at = try (find_unused(edit @visits, listed, trip, start)
+    else find_unused(edit @visits, listed, trip, 0))
+  @visits[listed[at]] = Visit { trip, skip_to: at + 1 }
+  listed[at]
+}
+
+// It leaves shortcuts over the used ones, so that a long trip doesn't take quadratic time.
+fn find_unused(edit visits: [Visit], namesakes: [Size], trip: Size, start: Size) -> Size? {
+  var found = start
+  while found < namesakes.size and visits[namesakes[found]].trip == trip {
+    found = visits[namesakes[found]].skip_to
+  }
+
+  var passed = start
+  while passed < found {
+    passed = replace(edit visits[namesakes[passed]].skip_to, found)
+  }
+
+  if found < namesakes.size { found } else { none }
+}
+
+fn Merger.make_stop(edit self, name: Str, trip: Size) -> Size {
+  edit namesakes = @by_name.get_or_insert(name, Namesakes {})
+  @stops.push(StopId { name, earlier_calls: namesakes.made })
+  namesakes.made += 1
+  @visits.push(Visit { trip })
+  @visits.size - 1
+}
+
+// Each new stop goes just before its trip's next stop that's already listed, or else at the end.
+fn Merger.list_new_stops(edit self, path: [Size], first_new: Size) {
+  for at, stop in reverse path {
+    if stop >= first_new { @order.place(stop, path.get(at + 1)) }
+  }
+
+  for stop in first_new..@stops.size {
+    edit namesakes = @by_name[@stops[stop].name]
+    namesakes.listed.push(stop)
+    if namesakes.listed.size == namesakes.made {
+      namesakes.listed.sort_by_int(each => @order.rank(each))
     }
   }
+}
 
-  var backward = List<Size>(), stop = previous[end]
-  while stop != end {
-    backward.push(stop)
-    stop = previous[stop]
+pub spec fn has_no_repeat(path: [Size]) -> Bool {
+  every later in 0..path.size {
+    every at in 0..later { path[at] != path[later] }
   }
-
-  backward.reversed()
 }

@@ -1,17 +1,16 @@
 // A route's load profile: its stops in order, and what its corrected trips did at each.
 import ./counts { Count, People }
 import ./fleet { Fleet }
-import ./paths { Paths }
+import ./paths { StopId }
 import ./profile
 import ./routes { Route, TripPlace }
+import ./runs { Stop }
+import ./stop_order { StopOrder }
 
 pub type MeanLoad = Decimal(1)
 
 // One call at a stop. `vehicle` is a place in the fleet's list.
 pub data Call { vehicle: Size, run: Size, stop: Size }
-
-// A trip's second call at a name is another stop, with one earlier call, and so on.
-pub data StopId { name: Text, earlier_calls: Size }
 
 // `order` counts the route's stops from 1. Loads are taken on leaving.
 pub data RouteStop {
@@ -23,34 +22,48 @@ pub data RouteStop {
   off: People = 0,
   load_sum: People = 0,
   peak_load: People = 0,
-  peak_call: Call,
+  peak_call: Call? = none,
 }
 
 pub fn find_all(buses: Fleet, route: Route, crowded_load: People) -> List<RouteStop> {
   claim if route.is_made_from(buses) { result.sum(stop => stop.on) == route.riders }
   claim is_crowding_within_trips(result)
+  claim every stop in result { stop.trips <= route.trips.size }
 
-  var stops = List<RouteStop>(), taken = Paths.new()
+  merged = paths.merge(route.trips.map(place => calls_of(buses, place)))
+  var stops = merged.stops.map(id => RouteStop { id })
   for done, place in route.trips {
+    invariant every stop in stops { stop.trips <= done }
     invariant is_crowding_within_trips(stops)
     invariant if route.is_made_from(buses) {
       stops.sum(stop => stop.on)
         == route.trips[..done].sum(each => routes.counted_trip(buses, each)?.riders else 0)
     }
 
-    add_trip(edit stops, edit taken, buses, place, crowded_load)
+    add_trip(edit stops, merged.paths[done], buses, place, crowded_load)
   }
 
-  in_order(stops, taken.merged())
+  in_order(stops, merged.order)
+}
+
+fn calls_of(buses: Fleet, place: TripPlace) -> [Stop] {
+  vehicle = buses.vehicles[place.vehicle]
+  trip = vehicle.trips[place.trip]
+  vehicle.runs[trip.run].stops[trip.first..trip.end]
 }
 
 fn add_trip(
   edit stops: List<RouteStop>,
-  edit taken: Paths,
+  path: [Size],
   buses: Fleet,
   place: TripPlace,
   crowded_load: People,
 ) {
+  proved require paths.has_no_repeat(path)
+
+  // No trip counts twice at one stop.
+  claim stops.size == (old stops).size
+  claim every at, stop in stops { stop.trips <= (old stops)[at].trips + 1 }
   claim if is_crowding_within_trips(old stops) { is_crowding_within_trips(stops) }
   claim if routes.counted_trip(buses, place) is some(counted) {
     stops.sum(stop => stop.on) == (old stops).sum(stop => stop.on) + counted.riders
@@ -58,31 +71,29 @@ fn add_trip(
 
   vehicle = buses.vehicles[place.vehicle]
   trip = vehicle.trips[place.trip]
-  run = vehicle.runs[trip.run]
-  :corrected(fixed, _) = run.status else panic("a route's trips are corrected")
+  :corrected(fixed, _) = vehicle.runs[trip.run].status else panic("a route's trips are corrected")
 
   var load = trip.stayed_aboard
-  taken.start_trip()
   for at in trip.first..trip.end {
     invariant stops.sum(stop => stop.on)
       == (old stops).sum(stop => stop.on) + counts.boardings(fixed[trip.first..at])
-
-    call = Call { vehicle: place.vehicle, run: trip.run, stop: at }
-    name = run.stops[at].name
-    (number, earlier_calls) = taken.add_call(name)
-    if number == stops.size {
-      stops.push(RouteStop { id: StopId { name, earlier_calls }, peak_call: call })
+    invariant every number, stop in stops {
+      stop.trips
+        == (old stops)[number].trips + if path[..at - trip.first].has(number) { 1 } else { 0 }
     }
 
+    call = Call { vehicle: place.vehicle, run: trip.run, stop: at }
     load = load + fixed[at].on - fixed[at].off
-    stops[number].add(call, fixed[at], load, crowded_load)
+    stops[path[at - trip.first]].add(call, fixed[at], load, crowded_load)
   }
 }
 
-fn in_order(take stops: List<RouteStop>, numbers: [Size]) -> List<RouteStop> {
+fn in_order(take stops: List<RouteStop>, order: StopOrder) -> List<RouteStop> {
   claim result.sum(stop => stop.on) == (old stops).sum(stop => stop.on)
   claim if is_crowding_within_trips(old stops) { is_crowding_within_trips(result) }
 
+  var numbers = List.filled_by(stops.size, number => number)
+  numbers.sort_by_int(number => order.rank(number))
   for at, number in numbers { stops[number].order = at + 1 }
   stops.sort_by_int(stop => stop.order)
   stops
@@ -95,7 +106,7 @@ fn RouteStop.add(edit self, call: Call, count: Count, load: People, crowded_load
   @off += count.off
   @load_sum += load
   if profile.is_crowded(load, crowded_load) { @crowded_trips += 1 }
-  if load > @peak_load { (@peak_load, @peak_call) = (load, call) }
+  if @peak_call is none or load > @peak_load { (@peak_load, @peak_call) = (load, call) }
 }
 
 pub fn RouteStop.mean_load(self) -> MeanLoad {

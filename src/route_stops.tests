@@ -8,7 +8,7 @@ fn stops_of(lines: Str, route: Size = 0) -> List<RouteStop> {
 test "a stop counts the trips that left it crowded, and knows the call that had its peak" {
   stops = stops_of(samples.crowded_route)
   expect stops.map(stop => stop.crowded_trips) == [1, 0, 0]
-  expect stops.map(stop => stop.peak_call.vehicle) == [1, 0, 0]
+  expect stops.map(stop => stop.peak_call?.vehicle) == [1, 0, 0]
 }
 
 test "those who stay aboard are in the loads" {
