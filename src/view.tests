@@ -568,3 +568,27 @@ test "a bus is highlighted as silent just if its last three finished runs counte
     "Counted nobody in the last {min(in_a_row, 10)} runs",
   ]
 }
+
+// The panel's line on crowding.
+fn Screen.crowding_after(edit self, keys: Str) -> Text {
+  line = @press(keys).lines().first_where(each => each.contains("│Crowded")).map(each => copy each)
+  (line else panic("nothing is crowded")).split_text("│").list()[3].trim()
+}
+
+test "stretches that don't fit together are shown one at a time, by the chosen stop" {
+  to_second_run = "{down}{down}[[[]"
+  var screen = Screen.new(samples.morning)
+  expect screen.press(to_second_run).contains("Bus 205, run 2 of")
+  for stop in 0..screen.app.fleet.vehicles[2].runs[1].stops.size {
+    expect screen.crowding_after(if stop == 0 { "" } else { right })
+      == if stop < 4 {
+        "Crowded 1 of 2: College to Town Hall (63)"
+      } else {
+        "Crowded 2 of 2: Town Hall to Orchard (61)"
+      }
+  }
+
+  var wide = Screen.new(samples.morning, (120, 24))
+  expect wide.crowding_after(to_second_run)
+    == "Crowded: College to Town Hall (63), Town Hall to Orchard (61)"
+}
