@@ -592,3 +592,51 @@ test "stretches that don't fit together are shown one at a time, by the chosen s
   expect wide.crowding_after(to_second_run)
     == "Crowded: College to Town Hall (63), Town Hall to Orchard (61)"
 }
+
+// Each stop's name has this many letters before its number, and the bus leaves with 48 to 51.
+type Ride = List<(NameSize, Few)> where 1 <= it.size <= 12
+type Columns = Int where 40 <= it <= 160
+
+test "at any width, the crowded stretch at the chosen stop or the next one shows its peak" (
+  ride: Ride,
+  columns: Columns,
+  is_wide: Bool,
+) {
+  letter = if is_wide { "駅" } else { "n" }
+  stops = List.filled_by(ride.size, at => "{letter.repeat(ride[at].0 / 3)}{at}")
+  var screen = Screen.new("", (columns, 24)), load = 0
+  for at, name in stops {
+    screen.receive("7,out,{name},{48 + ride[at].1},{load},")
+    load = 48 + ride[at].1
+  }
+
+  stretches = profile.provisional(screen.app.fleet.vehicles[0].runs[0]).crowded_stretches(50)
+  if stretches.is_empty() { return }
+
+  whole = stretches.map(stretch => {
+    until = if stops.get(stretch.end) is some(name) { "to {name}" } else { "onward" }
+    "{stops[stretch.first]} {until} ({stretch.peak})"
+  })
+
+  fits = tui.display_width("Crowded: " + whole.join(", ")) <= columns - 25
+  for stop in reverse 0..stops.size {
+    line = screen.crowding_after(if stop == stops.size - 1 { "" } else { left })
+    at = min(stretches.count(stretch => stretch.end <= stop), stretches.size - 1)
+    heading = if stretches.size == 1 {
+      "Crowded: "
+    } else {
+      "Crowded {at + 1} of {stretches.size}: "
+    }
+
+    if fits {
+      expect line == "Crowded: " + whole.join(", ")
+    } else if tui.display_width(heading + whole[at]) <= columns - 25 {
+      expect line == heading + whole[at]
+    } else {
+      expect line.ends_with(" ({stretches[at].peak})")
+      if columns >= 64 {
+        expect line.starts_with(heading) and line.contains("{stretches[at].first} ")
+      }
+    }
+  }
+}
