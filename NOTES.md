@@ -46,6 +46,7 @@
 - The crowded load is saved in totals.json as `crowded_load`. A start without `--crowded` uses that, or 50 if there's none, as in a folder that an earlier version saved.
 - If a run is too long for its numbers to fit, the chart shows only bars, and then scrolls.
 - A name that's too long for its line loses its middle. Beside long ids, `door 2` is shortened to `d2`, `door ?` to `d?`, `silent` to `si`, and `excluded` to `ex`.
+- If a run's crowded stretches don't all fit with whole names, one is shown, as `Crowded 2 of 2:`. It's the first with a crowded stop at or after the chosen stop, or else the last. Its peak is never cut off. A run's only stretch isn't numbered.
 - A trip's name loses only its last closing time, which needn't be a real time of day. So `R 6:00 99:99` is on `R 6:00`.
 - A route's trips with the same number of calls are taken in the order of the fleet's list, and then of the feed.
 - The first route is chosen when the route view first has one to show. Choosing another route, or losing the chosen one, starts again at the first stop.

@@ -44,7 +44,7 @@ pub fn show(app: App, vehicle: Vehicle, columns: Size) {
     ui.canvas((edit frame) => chart.draw(edit frame))
     ui.label(stop_details(run, shown, raw.counts[cursor.stop], cursor.stop, inside))
     ui.label(trip_details(shown, cursor.stop, inside))
-    crowding(run, shown, app.crowded_load, inside)
+    crowding(run, shown.crowded_stretches(app.crowded_load), cursor.stop, inside)
     if app.biases.get(vehicle.id) is some(found) {
       ui.label(describe(found), style: styles.warning)
     }
@@ -124,32 +124,38 @@ fn trip_details(shown: Profile, stop: Size, columns: Int) -> Text {
   names.in_line("Trip ", trip.name, ": {trip.boarded} boarded{stayed}", columns)
 }
 
-fn crowding(run: Run, shown: Profile, crowded_load: People, columns: Int) {
-  stretches = shown.crowded_stretches(crowded_load)
+fn crowding(run: Run, stretches: [Stretch], stop: Size, columns: Int) {
   if stretches.is_empty() { return ui.label("Not crowded", style: styles.muted) }
 
-  in_full = list_stretches(run, stretches, Int.max_value())
-  fits = tui.display_width(in_full) <= columns
-  text = if fits { in_full } else { list_stretches(run, stretches, columns) }
-  ui.label(text, style: styles.crowded)
-}
+  in_full = stretches.map(each => stretch_ends(run, each, Int.max_value()) + peak_note(each))
+  listed = "Crowded: " + in_full.join(", ")
+  if tui.display_width(listed) <= columns { return ui.label(listed, style: styles.crowded) }
 
-fn list_stretches(run: Run, stretches: [Stretch], columns: Int) -> Text {
-  heading = "Crowded: "
-  share = (columns - heading.size) / stretches.size - ", ".size
-  heading + stretches.map(stretch => stretch_details(run, stretch, share)).join(", ")
+  at = stretches.find_where(stretch => stop < stretch.end) else stretches.size - 1
+  heading = if stretches.size == 1 { "Crowded: " } else { "Crowded {at + 1} of {stretches.size}: " }
+  peak = peak_note(stretches[at])
+  room = max(columns - peak.size, 0)
+
+  // The peak has a label of its own, so it stays even if the shortest names don't fit.
+  ui.row(() => {
+    ends = stretch_ends(run, stretches[at], room - heading.size)
+    ui.label(heading + ends, style: styles.crowded, width: :at_most(room))
+    ui.label(peak, style: styles.crowded)
+  })
 }
 
 // A stretch lasts until the stop after the last one that the bus left crowded.
-fn stretch_details(run: Run, stretch: Stretch, columns: Int) -> Text {
-  peak = " ({stretch.peak})"
-  until = match run.stops.get(stretch.end) {
-    some(stop) => names.in_line(" to ", stop.name, "", (columns - peak.size + " to ".size) / 2)
-    none => " onward"
-  }
+fn stretch_ends(run: Run, stretch: Stretch, columns: Int) -> Text {
+  from = run.stops[stretch.first].name
+  until = run.stops.get(stretch.end) else return names.in_line("", from, " onward", columns)
 
-  names.in_line("", run.stops[stretch.first].name, until + peak, columns)
+  // Each name has half of the room, and what the other leaves.
+  room = columns - " to ".size
+  to = names.shorten(until.name, max(room / 2, room - tui.display_width(from)))
+  names.in_line("", from, " to {to}", columns)
 }
+
+fn peak_note(stretch: Stretch) -> Text { " ({stretch.peak})" }
 
 fn describe(found: Bias) -> Text {
   match found {
