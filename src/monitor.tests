@@ -639,3 +639,29 @@ test "an earlier version's folder gains its crowded trips" with scenarios {
     expect sheet("routes").lines().has("7 out,6,Station,4,37,37,57.0,67,3")
   })
 }
+
+fn unread_after(line: Int) -> Text {
+  "busload: the totals stop at line {line}, and the rest of the feed is unread\n"
+}
+
+test "quitting before the feed's end says where the totals stop" with scenarios {
+  run = samples.trip_lines("1", "5 07:00", "A 30 0; B 0 30")
+  with_feed(() => {
+    write_file("feed.csv", run.trim())
+    cut_short = start()
+    expect shows(cut_short, "line 1") and quit(cut_short) == 0
+    expect saved().totals.riders == 0 and cut_short.stderr() == unread_after(1)
+
+    write_file("feed.csv", run)
+    whole = start()
+    expect shows(whole, "line 2") and quit(whole) == 0
+    expect saved().totals.riders == 30 and whole.stderr() == ""
+
+    paused = start()
+    paused.type_text(" ")
+    expect shows(paused, "Paused")
+    write_file("feed.csv", run + run)
+    expect quit(paused) == 0
+    expect saved().totals.riders == 30 and paused.stderr() == unread_after(2)
+  })
+}
