@@ -665,3 +665,53 @@ test "quitting before the feed's end says where the totals stop" with scenarios 
     expect saved().totals.riders == 30 and paused.stderr() == unread_after(2)
   })
 }
+
+type WayOut = key | control_c | term | hup | int
+
+fn leave(process: HostProcess, way_out: WayOut) -> Int? {
+  match way_out {
+    :key => process.type_text("q")
+    :control_c => process.type_text("\x03")
+    :term => process.signal(:term)
+    :hup => process.signal(:hup)
+    :int => process.signal(:int)
+  }
+
+  process.wait_for_exit(3s)
+}
+
+test "every way out warns just if the saved totals leave out some of the feed" (
+  way_out: WayOut,
+  is_replay: Bool,
+  tenths: u8,
+  cut: u8?,
+  grows: Bool,
+  is_sheet_blocked: Bool,
+) with scenarios {
+  set_time_limit(120s)
+  whole = "vehicle,trip,stop,on,off,empty\n\nnonsense\n{two_buses}"
+  early = whole.first_bytes(cut.map(bytes => Int(bytes)) else whole.size)
+  feed = if grows { whole } else { copy early }
+  with_feed(() => {
+    write_file("feed.csv", early)
+    if is_sheet_blocked { write_file("out/routes.csv/notes", "") }
+    process = start(if is_replay { "--replay" } else { "" })
+    expect shows(process, "Riders: ")
+    scenarios.wait(100ms * (tenths % 40))
+    write_file("feed.csv", feed)
+
+    usual_code = match way_out {
+      :key => 0
+      :control_c | :int => 130
+      :term => 143
+      :hup => 129
+    }
+
+    expect leave(process, way_out) == if is_sheet_blocked { 1 } else { usual_code }
+
+    covered = feed[..saved().feed.bytes]
+    warnings = process.stderr().lines().filter(line => not line.contains("can't write routes.csv"))
+    expect warnings.map(line => "{line}\n").join("")
+      == if covered == feed { "" } else { unread_after(covered.count("\n")) }
+  })
+}
