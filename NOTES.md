@@ -42,6 +42,7 @@
 - Changes are saved every second and on the way out, and so is a totals.json that was removed or changed meanwhile. A failed save is shown and tried again, and if the last one fails, the exit code is 1, even after a signal.
 - If the folder is moved while the program runs, the totals are still saved in it. If it's deleted, saves fail until the next start.
 - The totals cover the lines read so far, so quitting before the feed's end saves part of it. The next start reads the rest, as if the feed had grown.
+- If the feed is longer than what was read, a way out that saves totals.json says on standard error at which line the totals stop. That doesn't change the exit code. A feed that has gone is taken to be as it was last seen.
 - Each start judges every run again, by today's rules and the limit and crowded load in force, even in a folder that an earlier version saved.
 - The crowded load is saved in totals.json as `crowded_load`. A start without `--crowded` uses that, or 50 if there's none, as in a folder that an earlier version saved.
 - If a run is too long for its numbers to fit, the chart shows only bars, and then scrolls.

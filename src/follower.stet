@@ -55,6 +55,12 @@ pub fn Follower.is_in_mid_line(self) -> Bool {
   @used < @buffer.size and not @buffer[@used..].has('\n')
 }
 
+// If the file can't be looked at, this goes by what it last held.
+pub fn Follower.has_unread(self) -> Bool {
+  size = open_plain_file(@path).size() catch _ { return @used < @buffer.size }
+  size > @position
+}
+
 // The file is opened each time, so that a writer may replace it with a longer copy.
 fn Follower.refill(edit self) {
   file = open_plain_file(@path)

@@ -36,3 +36,12 @@ test "a file that's truncated or rewritten isn't read from the middle" {
   io.save("feed", each("", "uno\ndos\n"))
   expect reader.next_line() fails Rewritten {}
 }
+
+test "a file that has gone has unread lines just if it had when it was last read" {
+  lines = each(1, 2)
+  io.save("feed", "one\ntwo\n")
+  var reader = Follower.new("feed")
+  for _ in 0..lines { _ = reader.next_line() }
+  io.remove("feed")
+  expect reader.has_unread() == (lines == 1)
+}

@@ -72,6 +72,25 @@ fn run_with_saver(edit state: Monitor, folder: io.Folder, is_replay: Bool) -> Ex
   }
 }
 
+type LastSave = complete | no_totals(io.Error) | no_sheet(monitor.Unwritten)
+
+fn save_all(edit state: Monitor) -> LastSave {
+  state.save() catch e { return :no_totals(e) }
+  state.write_sheets() catch e { return :no_sheet(e) }
+  :complete
+}
+
+fn report(state: Monitor, last_save: LastSave) {
+  if last_save is :no_totals(e) { fail error.other("can't save the totals: {e}") }
+
+  if state.has_unread_feed() {
+    line = state.app.lines_read
+    Log.line("busload: the totals stop at line {line}, and the rest of the feed is unread")
+  }
+
+  if last_save is :no_sheet(e) { fail error.other("can't write {e}") }
+}
+
 fn run(options: Options) -> ui.Ending {
   // A mistyped name is refused here, before anything is created.
   _ = follower.open_plain_file(options.feed.path())
@@ -86,8 +105,8 @@ fn run(options: Options) -> ui.Ending {
     fail error.other("can't use the terminal: {e}")
   }
 
-  state.save() catch e { fail error.other("can't save the totals: {e}") }
-  state.write_sheets() catch e { fail error.other("can't write {e}") }
+  last_save = save_all(edit state)
+  report(state, last_save)
 
   // If a signal stopped the program and all is saved, it exits by that signal once main returns.
   if received is some(signal) { Signals.exit_with_signal(signal) }

@@ -145,6 +145,8 @@ pub fn Monitor.read_feed(edit self, max_lines: Size) {
   @app.add_lines(lines)
 }
 
+pub fn Monitor.has_unread_feed(self) -> Bool { @feed.has_unread() }
+
 pub fn Monitor.save(edit self) {
   claim before write_totals(_, written) {
     written.describes((old self).app.fleet, (old self).app.crowded_load)
