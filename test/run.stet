@@ -4,17 +4,9 @@
 import exec
 import io
 import net
-import settings
 import tasks
 import extra/tui
-
-// Plays the program's output on `screen`, which is a terminal emulator, until that shows `text`.
-fn wait_for(terminal: net.Conn, edit screen: tui.Pane, text: Str) {
-  while not screen.frame(0).text().contains(text) {
-    output = tasks.limit_waits(10s, () => terminal.next()) catch _ { none }
-    _ = screen.push(output else panic("it didn't show {text}, but {screen.frame(0).text()}"))
-  }
-}
+import ./driver { wait_for }
 
 // 1,000 buses make 20 runs of 30 stops, on 100 routes. Each run counts 78 on and 76 off, so it has
 // 78 riders, and it leaves its first stop crowded.
@@ -39,16 +31,7 @@ fn city_day() -> Text {
 
 // Starts the program, lets `use` drive it, and then quits it.
 fn with_program<E>(use: fn(net.Conn, edit tui.Pane) fails E) {
-  program = settings.program("PROGRAM") else panic("PROGRAM isn't set")
-  options = exec.Start {
-    input: :terminal,
-    output: :terminal,
-    rows: 24,
-    columns: 80,
-    input_permit: exec.any_input(),
-  }
-
-  :started(child) = exec.start("{program} feed.csv out", options) else panic("it didn't start")
+  child = driver.start("out")
   terminal = Exec.stream(child, :input) else panic("it has no terminal")
   var screen = tui.Pane.new(80, 24, 0)
   use(terminal, edit screen)

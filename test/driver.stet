@@ -1,0 +1,30 @@
+// Runs the built program, PROGRAM, on a terminal of its own.
+import exec
+import net
+import settings
+import tasks
+import extra/tui
+
+pub fn start(folder: Str) -> exec.Child {
+  program = settings.program("PROGRAM") else panic("PROGRAM isn't set")
+  options = exec.Start {
+    input: :terminal,
+    output: :terminal,
+    error: :terminal,
+    rows: 24,
+    columns: 80,
+    input_permit: exec.any_input(),
+  }
+
+  :started(child) = exec.start("{program} feed.csv {exec.any_argument(folder)}", options)
+    else panic("it didn't start")
+  child
+}
+
+// Plays the program's output on `screen`, which is a terminal emulator, until that shows `text`.
+pub fn wait_for(terminal: net.Conn, edit screen: tui.Pane, text: Str) {
+  while not screen.frame(0).text().contains(text) {
+    output = tasks.limit_waits(10s, () => terminal.next()) catch _ { none }
+    _ = screen.push(output else panic("it didn't show {text}, but {screen.frame(0).text()}"))
+  }
+}
