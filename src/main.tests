@@ -1,6 +1,9 @@
 // These tests run the real main on a fake terminal. Time is simulated, so waiting takes no time.
+import csv
+import json
 import sockets { FakeSignals }
-import system { FakeDisk, FakeEnv, FakeLog, FakeStdin, FakeStdout }
+import system { FakeDisk, FakeEnv, FakeLog, FakeStdin, FakeStdout, Stdout }
+import tasks
 import unix { FakeTerminal }
 import ./samples { two_buses }
 
@@ -67,4 +70,67 @@ test "a feed that isn't a plain file is refused, and nothing is created" {
   io.make_folders("feed.csv")
   expect main() == 1 and not io.exists("out")
   expect Log.lines.any(line => line.contains("folder"))
+}
+
+// A terminal that takes no output from `time` on.
+type Freezing { time: MonotonicTime }
+
+Freezing is Stdout {
+  fn write(self, data: [u8]) {
+    if Clock.monotonic() >= @time { panic("this would block, and no signal could interrupt it") }
+    Stdout.write(data)
+  }
+
+  fn write_unbuffered(self, data: [u8], more_ms: Int) -> Stdout.write_unbuffered {
+    if Clock.monotonic() < @time { return Stdout.write_unbuffered(data, more_ms) }
+    if tasks.sleep(forever) is :timed_out { :timed_out } else { :canceled }
+  }
+
+  forward flush
+}
+
+fn sum_of_on(sheet: Path) -> Int {
+  rows = csv.rows(io.read_text(sheet), ',')
+  on = rows[0].find("on") else panic("there's no such column")
+  rows[1..].filter_map(row => row[on].to_int()).sum()
+}
+
+table Key   | bytes: Str {
+  write     | "w"
+  exclude   | "x"
+  pause     | " "
+  quit      | "q"
+  control_c | "\x03"
+  control_z | "\x1a"
+}
+
+table Stop | kind: unix.SignalKind {
+  term     | :term
+  hup      | :hup
+  int      | :int
+}
+
+type Tenths = Int where 0 <= it <= 30
+type Keys = List<(Tenths, Key)> where it.size <= 5
+
+test "after a signal the three files agree, whenever the terminal froze" (
+  frozen_at: Tenths,
+  keys: Keys,
+  signal: Stop,
+  signal_at: Tenths,
+  is_replay: Bool,
+) {
+  run_as_written()
+  if is_replay { Env.arguments = ["--replay", "feed.csv", "out"] }
+  for (at, key) in keys { Stdin.after(100ms * at, key.bytes) }
+
+  // The keys come between the other events, since a terminal might freeze in the midst of Ctrl-Z.
+  start = Clock.monotonic()
+  Signals.after(100ms * signal_at + 20ms, signal.kind)
+  with Stdout = Freezing { time: start + 100ms * frozen_at - 50ms } { _ = main() }
+  expect Clock.monotonic() - start < 100ms * signal_at + 10s and Terminal.mode is :normal
+
+  saved = json.decode<Snapshot>(io.read("out/totals.json"))
+  expect sum_of_on("out/routes.csv") == saved.totals.riders == sum_of_on("out/calls.csv")
+  expect saved.excluded.all(id => not io.read_text("out/calls.csv").contains("\n{id},"))
 }
