@@ -19,6 +19,7 @@
 13. The fleet's crowded trips are exactly the sum of its included vehicles'.
 14. A stop's `crowded_trips` is never more than its `trips`.
 15. No trip counts twice at one stop of a route.
+16. After a signal, the three files agree, unless a write failed.
 
 ## Other rules
 - A bus is taken to be empty before its first line. A run that's still under way adds nothing to the totals.
@@ -40,6 +41,8 @@
 - The feed has to be a plain file, not a pipe, and may only grow. If the last line read is no longer in its place, reading stops with a warning until it is.
 - The program won't start if totals.json is damaged or was made from other counts (an edited feed too), or if another monitor is using the folder.
 - Changes are saved every second and on the way out, and so is a totals.json that was removed or changed meanwhile. A failed save is shown and tried again, and if the last one fails, the exit code is 1, even after a signal.
+- TERM, HUP, INT and QUIT write all three files, however long that takes, and whether or not the terminal takes output. It has 5 seconds to close the screen. After that the program ends without it, and prints nothing there.
+- A signal ends the program at once, and changes no file, while a start is still reading the feed up to the saved totals. A second INT also ends it at once, as a kill would, if it's still busy with a `w`.
 - If the folder is moved while the program runs, the totals are still saved in it. If it's deleted, saves fail until the next start.
 - The totals cover the lines read so far, so quitting before the feed's end saves part of it. The next start reads the rest, as if the feed had grown.
 - If the feed is longer than what was read, a way out that saves totals.json says on standard error at which line the totals stop. That doesn't change the exit code. A feed that has gone is taken to be as it was last seen.

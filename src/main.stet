@@ -5,10 +5,10 @@ import cli
 import error
 import io
 import queue
-import screen_io { ScreenIo }
-import terminal
-import unix
+import sockets { SignalQueue }
+import tasks
 import extra/term_ui as ui
+import ./display
 import ./follower
 import ./monitor { Monitor }
 import ./profile { CrowdedLoad }
@@ -44,31 +44,27 @@ const read_interval = 100ms
 const replay_interval = 250ms
 const save_interval = 1s
 
-// How long the program has to finish after a signal such as SIGTERM.
-const time_to_stop = 5s
-
-// How the screen ended, and the signal that ended it, if one did.
-type Exit = (ui.Ending, unix.SignalKind?)
-
-fn run_on_screen(edit state: Monitor, is_replay: Bool) -> Exit {
+fn run_on_screen(edit state: Monitor, is_replay: Bool, signals: SignalQueue) -> display.Ended {
   interval = if is_replay { replay_interval } else { read_interval }
   lines = if is_replay { 1 } else { monitor.batch_lines }
-  terminal.full_screen(time_to_stop, screen => with ScreenIo = screen.io() {
-    // `ui.run` would copy the whole fleet's counts at every key.
-    ui.run_without_undo((edit provider) => with ui.View = edit provider {
-      if not state.app.is_paused and ui.every("read", interval) { state.read_feed(lines) }
-      if state.is_autosaving and ui.every("saving", read_interval) { state.check_autosave() }
-      if ui.every("save", save_interval) { state.autosave() }
-      if ui.is_pressed(:char('w')) { state.write_on_request() }
-      view.show(edit state.app)
-    })
+  display.show(signals, (edit provider) => with ui.View = edit provider {
+    if not state.app.is_paused and ui.every("read", interval) { state.read_feed(lines) }
+    if state.is_autosaving and ui.every("saving", read_interval) { state.check_autosave() }
+    if ui.every("save", save_interval) { state.autosave() }
+    if ui.is_pressed(:char('w')) { state.write_on_request() }
+    view.show(edit state.app)
   })
 }
 
-fn run_with_saver(edit state: Monitor, folder: io.Folder, is_replay: Bool) -> Exit {
+fn run_with_saver(
+  edit state: Monitor,
+  folder: io.Folder,
+  is_replay: Bool,
+  signals: SignalQueue,
+) -> display.Ended {
   with saver.Jobs = queue.Queue<Snapshot>.new(1),
       saver.Outcomes = queue.Queue<saver.Outcome>.new(1) {
-    saver.beside(folder, () => run_on_screen(edit state, is_replay))
+    saver.beside(folder, () => run_on_screen(edit state, is_replay, signals))
   }
 }
 
@@ -81,17 +77,34 @@ fn save_all(edit state: Monitor) -> LastSave {
 }
 
 fn report(state: Monitor, last_save: LastSave) {
-  if last_save is :no_totals(e) { fail error.other("can't save the totals: {e}") }
+  if last_save is :no_totals(e) { return Log.line("busload: can't save the totals: {e}") }
 
   if state.has_unread_feed() {
     line = state.app.lines_read
     Log.line("busload: the totals stop at line {line}, and the rest of the feed is unread")
   }
 
-  if last_save is :no_sheet(e) { fail error.other("can't write {e}") }
+  if last_save is :no_sheet(e) { Log.line("busload: can't write {e}") }
 }
 
-fn run(options: Options) -> ui.Ending {
+// Returns the exit code.
+fn finish(edit state: Monitor, ended: display.Ended, signals: SignalQueue) -> u8 {
+  (last_save, closed) = tasks.all(() => save_all(edit state), () => ended.close(signals))
+  if closed.can_log() { report(state, last_save) }
+  if last_save is not :complete { return 1 }
+
+  // If a signal came and all is saved, the program exits by that signal once main returns.
+  if (closed.signal else signals.next(wait: 0s)) is some(signal) {
+    Signals.exit_with_signal(signal)
+  }
+
+  match ended.ending {
+    :quit => 0
+    :interrupted => 130  // as a shell reports Ctrl-C
+  }
+}
+
+fn run(options: Options) -> u8 {
   // A mistyped name is refused here, before anything is created.
   _ = follower.open_plain_file(options.feed.path())
 
@@ -101,23 +114,18 @@ fn run(options: Options) -> ui.Ending {
   }
 
   var state = Monitor.open(options.feed.path(), folder, options.max_correction, options.crowded)
-  (ending, received) = run_with_saver(edit state, folder, options.replay) catch e {
-    fail error.other("can't use the terminal: {e}")
-  }
 
-  last_save = save_all(edit state)
-  report(state, last_save)
+  // From here on, no signal ends the program before all three files are written.
+  sockets.receive_signals(display.stop_signals, signals => {
+    ended = run_with_saver(edit state, folder, options.replay, signals) catch e {
+      fail error.other("can't use the terminal: {e}")
+    }
 
-  // If a signal stopped the program and all is saved, it exits by that signal once main returns.
-  if received is some(signal) { Signals.exit_with_signal(signal) }
-  ending
+    finish(edit state, ended, signals)
+  })
 }
 
 fn main() -> u8 {
   options = cli.read<Options>("busload") catch e { return cli.report(e) }
-  ending = run(options) catch e { return io.report(1, "busload: {e}") }
-  match ending {
-    :quit => 0
-    :interrupted => 130  // as a shell reports Ctrl-C
-  }
+  run(options) catch e { io.report(1, "busload: {e}") }
 }

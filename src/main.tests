@@ -4,7 +4,7 @@ import json
 import sockets { FakeSignals }
 import system { FakeDisk, FakeEnv, FakeLog, FakeStdin, FakeStdout, Stdout }
 import tasks
-import unix { FakeTerminal }
+import unix { FakeTerminal, Terminal }
 import ./samples { two_buses }
 
 fn disk_with_feed() -> FakeDisk {
@@ -40,6 +40,30 @@ test "the terminal is put back after SIGTERM" {
   Signals.after(1s, :term)
   _ = main()
   expect Terminal.mode is :normal and Signals.exit_signal == :term
+}
+
+// An h for each time that the screen has opened, and an l for each time that it has closed.
+fn switches() -> Text {
+  Stdout.out.utf8_lossy().split_text("\x1b[?1049").list()[1..].map(rest => copy rest[..1]).join("")
+}
+
+type Shell {}
+
+Shell is Terminal {
+  fn set_input_mode(self, mode: unix.InputMode) -> Terminal.set_input_mode {
+    if mode is :stopped and switches() != "hl" { panic("it stopped with the screen open") }
+    Terminal.set_input_mode(mode)
+  }
+
+  forward is_terminal, size, set_exit_sequence, redirect_output, restore_output
+}
+
+test "Ctrl-Z closes the screen before the program stops, and resuming opens it again" {
+  run_as_written()
+  Stdin.after(1s, "\x1a")
+  Stdin.after(2s, "q")
+  with Terminal = Shell {} { expect main() == 0 }
+  expect switches() == "hlhl"
 }
 
 test "it says so if there's no terminal" {
@@ -120,6 +144,7 @@ test "after a signal the three files agree, whenever the terminal froze" (
   signal_at: Tenths,
   is_replay: Bool,
 ) {
+  set_time_limit(120s)
   run_as_written()
   if is_replay { Env.arguments = ["--replay", "feed.csv", "out"] }
   for (at, key) in keys { Stdin.after(100ms * at, key.bytes) }
@@ -133,4 +158,33 @@ test "after a signal the three files agree, whenever the terminal froze" (
   saved = json.decode<Snapshot>(io.read("out/totals.json"))
   expect sum_of_on("out/routes.csv") == saved.totals.riders == sum_of_on("out/calls.csv")
   expect saved.excluded.all(id => not io.read_text("out/calls.csv").contains("\n{id},"))
+}
+
+test "if a file can't be written, a signal on a frozen terminal exits with 1" {
+  run_as_written()
+  io.make_folders("out/routes.csv")
+  Signals.after(2s, :term)
+  with Stdout = Freezing { time: Clock.monotonic() + 1s } { expect main() == 1 }
+  expect Signals.exit_signal is none and sum_of_on("out/calls.csv") == 67
+}
+
+// A terminal that takes the first 100 bytes of a write, and then no more.
+type Clogged {}
+
+Clogged is Stdout {
+  fn write_unbuffered(self, data: [u8], more_ms: Int) -> Stdout.write_unbuffered {
+    if data.size <= 100 { return :done }
+    _ = tasks.sleep(forever)
+    if more_ms > 2000 { panic("this would go on waiting after the signal") }
+    :torn(100)
+  }
+
+  forward write, flush
+}
+
+test "a signal cuts short a frame that the terminal has only taken part of" {
+  run_as_written()
+  Signals.after(1s, :term)
+  with Stdout = Clogged {} { _ = main() }
+  expect Signals.exit_signal == :term and sum_of_on("out/calls.csv") == sum_of_on("out/routes.csv")
 }

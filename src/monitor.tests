@@ -1,6 +1,7 @@
 // These tests run the whole program, often more than once, on a simulated machine.
 import codec
 import sha256
+import unix
 import extra/tui
 import server/scenarios { HostProcess, becomes_true, read_file, start_command, write_file }
 import ./counts { Count }
@@ -547,6 +548,20 @@ test "keys are answered during a slow autosave, which never undoes a later save"
 
     if key == "w" { process.type_text("q") }
     expect process.wait_for_exit(3s) == 0
+  })
+}
+
+test "a signal during the last save doesn't come between the files" with scenarios {
+  signal: unix.SignalKind = each(:term, :hup, :int)
+  delay = 500ms * each(1..8)
+  with_feed(() => {
+    process = start_on_crowded_route()
+    scenarios.set_disk_fault(:slow(1s))
+    process.type_text("q")
+    scenarios.wait(delay)
+    process.signal(signal)
+    expect process.wait_for_exit(2m) == signal.exit_code()
+    expect saved().totals.riders == 105 and has_crowded_sheets()
   })
 }
 

@@ -20,7 +20,7 @@ fn outcomes(take request: queue.Request<Outcome>) -> queue.Response<Outcome> {
 }
 
 // Runs `work`, which may start saves. None is under way once this returns.
-pub fn beside<R: Plain, E>(folder: io.Folder, work: fn() -> R fails E) -> R {
+pub fn beside<R: Owned, E>(folder: io.Folder, work: fn() -> R fails E) -> R {
   (answer, _) = tasks.all(
     () => {
       done = work()
