@@ -29,9 +29,20 @@ fn city_day() -> Text {
   feed
 }
 
+// One loop whose short trips each add a stop, and one whose second trip keeps passing namesakes
+// that it has used. Merging either in quadratic time would take far longer than a quit is given.
+fn long_routes() -> Text {
+  var feed = "1,L,A,1,1,\n1,L,B,1,1,\n1,L,A,1,1,yes\n"
+  for trip in 0..100_000 { feed.add("1,L,B,1,1,\n1,L,X{trip},1,1,\n1,L,A,1,1,yes\n") }
+  for stop in 0..100_000 { feed.add("2,M,X{stop},1,1,\n") }
+  feed.add("2,M,A,1,1,\n".repeat(100_000) + "2,M,End,1,1,yes\n")
+  for stop in 0..100_000 { feed.add("3,M,X{stop},1,1,\n3,M,A,1,1,\n") }
+  feed + "3,M,End,1,1,yes\n"
+}
+
 // Starts the program, lets `use` drive it, and then quits it.
-fn with_program<E>(use: fn(net.Conn, edit tui.Pane) fails E) {
-  child = driver.start("out")
+fn with_program<E>(folder: Str, use: fn(net.Conn, edit tui.Pane) fails E) {
+  child = driver.start(folder)
   terminal = Exec.stream(child, :input) else panic("it has no terminal")
   var screen = tui.Pane.new(80, 24, 0)
   use(terminal, edit screen)
@@ -63,7 +74,7 @@ fn rows_in(sheet: Path) -> Int { io.read_text(sheet).count("\n") - 1 }
 
 fn main() {
   io.save("feed.csv", "7,out,Depot,21,0,\n")
-  with_program((terminal, edit screen) => {
+  with_program("out", (terminal, edit screen) => {
     wait_for(terminal, edit screen, "line 1")
     io.append_lines("feed.csv", "7,out,Quay,0,19,yes\n")
     wait_for(terminal, edit screen, "Riders: 21")
@@ -81,6 +92,10 @@ fn main() {
   if rows_in("out/calls.csv") != 600_020 { panic("calls.csv doesn't have every call") }
 
   // A feed this long is read again in many batches.
-  with_program((terminal, edit screen) => wait_for(terminal, edit screen, "line 600022"))
+  with_program("out", (terminal, edit screen) => wait_for(terminal, edit screen, "line 600022"))
   if io.read_text("out/totals.json") != saved { panic("a restart changed the totals") }
+
+  io.save("feed.csv", long_routes())
+  with_program("long", (terminal, edit screen) => wait_for(terminal, edit screen, "line 700005"))
+  if rows_in("long/routes.csv") != 300_004 { panic("the long routes have the wrong stops") }
 }
