@@ -1,7 +1,7 @@
 # Notes
 
 ## Open questions
-- Is it right that a folder remembers `--crowded`, for the screen too? The ticket on crowded trips doesn't ask for that, but the saved totals depend on the crowded load, so going back to 50 at a start with no options would break rule 10.
+- Are two exceptions to rule 16 acceptable? While a start is still reading the feed up to the saved totals, a signal ends it at once and changes no file, so files that an earlier kill left disagreeing stay so. And a second INT, 0.2 seconds or more after the first, acts as a kill if the program is still busy with a `w`.
 
 ## Rules that must always hold
 1. A bus is never shown with fewer than zero passengers.
@@ -32,7 +32,7 @@
 - A vehicle is silent if its last three finished runs counted nobody. It's listed as `silent`, and its panel gives the number of such runs in a row, up to 10, in place of any word on its doors. Its runs count until it's excluded.
 - An excluded vehicle is listed as `excluded`, and only its panel names a fault. If it's silent or a door is dead, that word has the color of a warning.
 - A vehicle is sound if it isn't silent or biased, and has no dead door.
-- The door that's blamed for a shortfall is the one whose median share of that side, over those runs, is furthest below that on sound, included vehicles with as many doors. This is an estimate, it names one door for a vehicle, and it doesn't affect the correction.
+- The door that's blamed for a shortfall is the one that misses the most people. Each of those runs is scaled to the same number of riders, going by the larger of its boardings and exits. The door's median count on the short side is then the furthest below that on sound, included vehicles with as many doors. This is an estimate, it names one door for a vehicle, and it doesn't affect the correction.
 - With no such vehicle, only the side is named, and the list says `door ?`, unless the bus has just one door.
 - In that comparison, a vehicle's number of doors is the median over those runs, or the larger of the middle two.
 - An exclusion covers all of a vehicle's runs, past and future.
@@ -42,12 +42,11 @@
 - The program won't start if totals.json is damaged or was made from other counts (an edited feed too), or if another monitor is using the folder.
 - Changes are saved every second and on the way out, and so is a totals.json that was removed or changed meanwhile. A failed save is shown and tried again, and if the last one fails, the exit code is 1, even after a signal.
 - TERM, HUP, INT and QUIT write all three files, however long that takes, and whether or not the terminal takes output. It has 5 seconds to close the screen. After that the program ends without it, and prints nothing there.
-- A signal ends the program at once, and changes no file, while a start is still reading the feed up to the saved totals. A second INT also ends it at once, as a kill would, if it's still busy with a `w`.
 - If the folder is moved while the program runs, the totals are still saved in it. If it's deleted, saves fail until the next start.
 - The totals cover the lines read so far, so quitting before the feed's end saves part of it. The next start reads the rest, as if the feed had grown.
 - If the feed is longer than what was read, a way out that saves totals.json says on standard error at which line the totals stop. That doesn't change the exit code. A feed that has gone is taken to be as it was last seen.
 - Each start judges every run again, by today's rules and the limit and crowded load in force, even in a folder that an earlier version saved.
-- The crowded load is saved in totals.json as `crowded_load`. A start without `--crowded` uses that, or 50 if there's none, as in a folder that an earlier version saved.
+- The crowded load is saved in totals.json as `crowded_load`. A start without `--crowded` uses that, for the screen too, or 50 if there's none, as in a folder that an earlier version saved.
 - If a run is too long for its numbers to fit, the chart shows only bars, and then scrolls.
 - A name that's too long for its line loses its middle. Beside long ids, `door 2` is shortened to `d2`, `door ?` to `d?`, `silent` to `si`, and `excluded` to `ex`.
 - If a run's crowded stretches don't all fit with whole names, one is shown, as `Crowded 2 of 2:`. It's the first with a crowded stop at or after the chosen stop, or else the last. Its peak is never cut off. A run's only stretch isn't numbered.

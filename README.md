@@ -1,6 +1,6 @@
 # Bus Load Live Profile
 
-A terminal monitor that turns imperfect door counts into passenger loads. It draws a provisional load at each stop, corrects the run once the bus is empty, and highlights crowded stretches and doors that keep missing people or count nobody. It also adds the trips up by route and stop, on the screen and for a spreadsheet.
+A terminal monitor that turns imperfect door counts into passenger loads. It draws a provisional load at each stop, corrects the run once the bus is empty, and highlights crowded stretches, doors that keep missing people or count nobody, and buses that have gone silent. It also adds the trips up by route and stop, on the screen and for a spreadsheet.
 
     stet build
     tmp/main --replay examples/morning.csv tmp/morning
@@ -23,7 +23,11 @@ Without `--replay`, it reads the whole feed and then follows it as it grows. `--
 | Space | Pause or resume the feed | The same |
 | q | Quit, which also writes them | The same |
 
-Bars are cyan while provisional, green once corrected, magenta if rejected, and red where crowded. Counts that were changed are underlined, and `!` marks a stop where more got off than were counted aboard.
+Bars are cyan while provisional, green once corrected, magenta if rejected, and red where crowded. Counts that were changed are underlined, and `!` marks a stop where more got off than were counted aboard. If a run's crowded stretches don't fit on their line, ← and → go through them.
+
+A bus is `silent` if its last three finished runs counted nobody. Those runs lower its route's mean loads until you exclude it.
+
+TERM, HUP and INT write the files as q does, even if the terminal is frozen. If some of the feed is unread on the way out, the program says at which line the totals stop.
 
 ## The feed
 It's a CSV file, with a line for each call at a stop. The header is optional.
@@ -65,8 +69,11 @@ calls.csv has a row for each call of an included vehicle's finished runs:
 
 ## Limits
 - Counters are taken never to overcount. A door that keeps adding boardings is reported as a door that misses exits.
-- A door that's never used looks dead.
+- A door that's never used looks dead, and a bus that's really empty looks silent.
 - A door that misses only some people, equally both ways, isn't found.
+- A missed count or a skipped line can make later stops look crowded.
+- Lines that are sent again count twice.
+- A short trip's place on a loop is a guess.
 - An unreadable `yes` line joins two runs, which are then judged as one.
 - Loads are taken on leaving a stop, so more may get off there than arrived, if others get on.
 - The feed's last line needs its line break. Until then it waits, with a warning.
@@ -78,6 +85,7 @@ The proofs cover the working out of the figures. What comes before and after tha
 - reading the options, following and parsing the feed, taking each line once, and counting those that are skipped
 - the keys, all that's drawn on the screen, and speed
 - the text of the JSON and CSV files, reading totals.json back, when each file is written, that it's replaced whole, and that a failure shows on the screen and in the exit code
+- signals, frozen terminals, and the warning that some of the feed is unread
 
 | | Proved | Only tested |
 |-|-|-|
@@ -87,9 +95,9 @@ The proofs cover the working out of the figures. What comes before and after tha
 | Options | A start uses the limit and the crowded load that it's given, or else the saved ones, or else 10 and 50. A save records both. | That the screen and routes.csv go by that crowded load |
 | Loads | A corrected run's loads come from its corrected counts, and end at zero. Any other run's come from its raw counts. A linked trip starts with the load that the one before left, and counts only its own boardings. | |
 | Crowding | The crowded stretches cover exactly the stops that the bus left with the crowded load or more, and each has the right peak. A corrected trip counts as one crowded trip if it left any of its own stops that way, and no other trip counts. Linked trips in a row with the same name count as one trip. | A route's `!`, and each stop's number of crowded trips |
-| Doors | A vehicle is flagged exactly when it's biased or has a dead door, as NOTES.md defines them. Those rules skip runs that counted nobody, so a bus whose counters all die isn't flagged for that. If any door is dead, the frontmost is named, with the right number of runs. The flags are never out of date. | For a biased vehicle, whether a door is named, which door and side, and the numbers of runs. The tests use made-up counts, not real ones |
+| Doors | A vehicle is flagged exactly when it's silent, is biased or has a dead door, as NOTES.md defines them. A silent one is flagged as that, with the right number of runs. Otherwise, if any door is dead, the frontmost is named, with the right number of runs. The flags are never out of date. | For a biased vehicle, whether a door is named, which door and side, which buses it's compared with, and the numbers of runs. The tests use made-up counts, not real ones |
 | Totals | The fleet's riders, crowded trips, and corrected and rejected runs are the sums of its included vehicles'. Riders are corrected boardings. The totals are never out of date. | |
-| Routes | The routes' riders add up to the fleet's, and the boardings at a route's stops add up to its riders. Its riders, and those who stayed aboard, come only from included vehicles' corrected trips. The list of routes is never out of date while it's shown. A mean is rounded to the nearest tenth, with halves up. | Which route a trip is on, the order of routes and stops, a route's numbers of trips and of those who stayed aboard, and each stop's figures. That the stops on the screen are the chosen route's, and are up to date |
+| Routes | The routes' riders add up to the fleet's, and the boardings at a route's stops add up to its riders. Its riders, and those who stayed aboard, come only from included vehicles' corrected trips. The list of routes is never out of date while it's shown. No trip counts twice at one stop. A mean is rounded to the nearest tenth, with halves up. | Which route a trip is on, the order of routes and stops, which stop a call counts at, a route's numbers of trips and of those who stayed aboard, and the rest of each stop's figures. That the stops on the screen are the chosen route's, and are up to date |
 | CSV files | Each file's `on` column adds up to the fleet's riders. A stop's `crowded_trips` is never more than its `trips`. calls.csv has as many rows as the included vehicles' finished runs have calls, and none for an excluded vehicle. The files are written only after the same totals count as saved, and that step fails unless both writes succeed. | All the other cells, and the order of the rows. That an excluded vehicle leaves no other trace in routes.csv |
 | Exclusion | Excluding a vehicle, or including it again, changes none of its runs, and no other vehicle. If there's a totals.json, the program only starts with exactly the exclusions that it read there. | |
 | Saving | A save lists each vehicle once, with its own totals or as excluded. It lists exactly the rejected runs, with their raw counts. It only reports success after a write has succeeded. | Handing totals to the save that runs every second, and acting on its report. Noticing that totals.json was removed or changed. That a restart counts nothing twice and loses nothing that was saved, even after a kill, a power cut or a failing disk. That a restart with no options or new lines changes nothing |

@@ -143,6 +143,11 @@ test "the door that's blamed is the one furthest below its peers" {
   expect bias_of_bus_1(short_of_exits + front_peer)?.door() == 0
 }
 
+test "that's the door that misses the most people, even if another's share has fallen further" {
+  lines = run_lines("1", "100 0", "10 65").repeat(3) + run_lines("2", "100 0", "20 80")
+  expect bias_of_bus_1(lines)?.door() == 1
+}
+
 test "an excluded vehicle is no peer, but its own bias is still found" {
   var buses = samples.fleet_from(short_of_exits + even_peer + front_peer)
   expect find_all(buses).get("1")?.door() == 0
