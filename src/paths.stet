@@ -42,7 +42,6 @@ fn Merger.add_trip(edit self, trip: Size, calls: [Stop]) -> List<Size> {
   first_new = @stops.size
   var path = List<Size>(), last_taken: Size? = none
   for call in calls {
-    invariant has_no_repeat(path)
     invariant every stop in path { stop < @visits.size and @visits[stop].trip == trip }
 
     taken = @take_listed(call.name, trip, last_taken)

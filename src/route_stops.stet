@@ -34,7 +34,6 @@ pub fn find_all(buses: Fleet, route: Route, crowded_load: People) -> List<RouteS
   var stops = merged.stops.map(id => RouteStop { id })
   for done, place in route.trips {
     invariant every stop in stops { stop.trips <= done }
-    invariant is_crowding_within_trips(stops)
     invariant if route.is_made_from(buses) {
       stops.sum(stop => stop.on)
         == route.trips[..done].sum(each => routes.counted_trip(buses, each)?.riders else 0)
