@@ -115,7 +115,8 @@ fn run(options: Options) -> u8 {
 
   var state = Monitor.open(options.feed.path(), folder, options.max_correction, options.crowded)
 
-  // From here on, no signal ends the program before all three files are written.
+  // Until here, a signal ends the program at once and changes no file. From here on it waits for
+  // all three files, except that a second INT during a long `w` acts as a kill.
   sockets.receive_signals(display.stop_signals, signals => {
     ended = run_with_saver(edit state, folder, options.replay, signals) catch e {
       fail error.other("can't use the terminal: {e}")
