@@ -188,3 +188,14 @@ test "a signal cuts short a frame that the terminal has only taken part of" {
   with Stdout = Clogged {} { _ = main() }
   expect Signals.exit_signal == :term and sum_of_on("out/calls.csv") == sum_of_on("out/routes.csv")
 }
+
+test "QUIT writes all three files, and then ends the program" {
+  run_as_written()
+  io.save("feed.csv", samples.morning)
+  Stdin.after(300ms, "x")
+  Signals.after(400ms, :quit)
+  _ = main()
+  expect Signals.exit_signal == :quit
+  expect json.decode<Snapshot>(io.read("out/totals.json")).totals.riders == 710
+  expect sum_of_on("out/routes.csv") == 710 and sum_of_on("out/calls.csv") == 710
+}

@@ -20,16 +20,30 @@ fn with_feed(scene: fn()) {
     program.main,
     autostart: false,
     files: [("feed.csv", two_buses)],
-    other_programs: mv,
+    other_programs: fake_shell,
     scene,
   )
 }
 
-// Stands for `mv out earlier`.
-fn mv(_name: Str) -> u8 {
-  io.rename("out", "earlier") catch _ { return 1 }
+// Stands for a shell that knows three commands.
+fn fake_shell(_name: Str) -> u8 {
+  {
+    match Env.args().map(word => copy word[..]) {
+      ["mv", "out", "earlier"] => io.rename("out", "earlier")
+      ["rm", "-r", "out"] => io.remove_tree("out")
+      ["rm", "-r", "out/routes.csv"] => io.remove_tree("out/routes.csv")
+      ["test", "-e", "out"] => return if io.exists("out") { 0 } else { 1 }
+      else => panic("the shell doesn't know that command")
+    }
+  } catch _ {
+    return 2
+  }
+
   0
 }
+
+// Returns the command's exit code.
+fn shell(command: Str) -> Int? { start_command(command, program: "sh").wait_for_exit(3s) }
 
 fn start(options: Str = "") -> HostProcess {
   start_command("{options} feed.csv out", has_terminal: true)
@@ -432,7 +446,7 @@ test "a monitor whose folder was moved leaves the new one's totals alone" with s
   with_feed(() => {
     first = start()
     scenarios.wait(1200ms)
-    expect start_command("", program: "mv").wait_for_exit(3s) == 0
+    expect shell("mv out earlier") == 0
 
     second = start()
     expect shows(second, "Riders: 67 ")
@@ -728,5 +742,58 @@ test "every way out warns just if the saved totals leave out some of the feed" (
     warnings = process.stderr().lines().filter(line => not line.contains("can't write routes.csv"))
     expect warnings.map(line => "{line}\n").join("")
       == if covered == feed { "" } else { unread_after(covered.count("\n")) }
+  })
+}
+
+test "linked trips with the same name are one trip in both files" with scenarios {
+  feed = samples.trip_lines("1", "Loop", "A 55 0; B 0 50", ends_empty: false)
+    + samples.trip_lines("1", "Loop", "A 50 0; B 0 55")
+  with_feed(() => {
+    write_file("feed.csv", feed)
+    process = start()
+    expect shows(process, "Riders: 105 ") and quit(process) == 0
+    expect saved().totals.riders == 105 and saved_crowded_trips() == [1, 1]
+    expect sheet("routes").lines()[1..] == [
+      "Loop,1,A,1,55,0,55.0,55,1",
+      "Loop,2,B,1,0,50,5.0,5,0",
+      "Loop,3,A,1,50,0,55.0,55,1",
+      "Loop,4,B,1,0,55,0.0,0,0",
+    ]
+  })
+}
+
+test "a deleted folder isn't made again, and quitting reports only the failed save" with scenarios {
+  with_feed(() => {
+    write_file("feed.csv", samples.trip_lines("1", "5", "A 30 0; B 0 30") + "1,5,A,4,0,")
+    process = start()
+    expect shows(process, "Riders: 30 ")
+    scenarios.wait(1200ms)
+    expect shell("rm -r out") == 0 and shows(process, "Not saved")
+
+    expect quit(process) == 1 and process.stderr().lines().size == 1
+    expect process.stderr().starts_with("busload: can't save the totals")
+    expect shell("test -e out") == 1
+  })
+}
+
+test "a failure to write stays on the screen until the next w" with scenarios {
+  with_feed(() => {
+    write_file("feed.csv", samples.trip_lines("1", "5", "A 30 0; B 0 30"))
+    write_file("out/routes.csv/notes", "")
+    process = start()
+    expect shows(process, "Riders: 30 ")
+    process.type_text("w")
+    expect shows(process, "Can't write routes.csv")
+
+    expect shell("rm -r out/routes.csv") == 0
+    for riders in [0, 30] {
+      process.type_text("x")
+      scenarios.wait(1200ms)
+      expect shows(process, "Riders: {riders} ") and shows(process, "Can't write routes.csv")
+    }
+
+    process.type_text("w")
+    expect shows(process, "totals.json, routes.csv and calls.csv are written, up to line 2.")
+    expect not screen_of(process).contains("Can't write") and quit(process) == 0
   })
 }

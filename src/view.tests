@@ -640,3 +640,31 @@ test "at any width, the crowded stretch at the chosen stop or the next one shows
     }
   }
 }
+
+test "Enter opens the bus view on the raw counts if r had chosen them" {
+  var screen = Screen.new(samples.trip_lines("1", "7 06:00", "A 30 0; B 20 21; C 0 21"))
+  raw = screen.press("r\t{right}\r")
+  expect raw.contains("Raw counts (r shows the correction)")
+  expect raw.contains("▲ B: 20 on, 21 off, 29 aboard")
+  expect screen.press("r").contains("▲ B: 20 on, 21→25 off, 25 aboard")
+}
+
+test "a route and a stop that go and come back while the buses are shown stay chosen" {
+  var screen = Screen.new(
+    samples.trip_lines("1", "P", "A 9 0; B 0 9") + samples.trip_lines("2", "Q", "C 4 0; D 0 4")
+  )
+  expect screen.chosen_after("\t{down}{right}") == "Q 4 D"
+
+  back = screen.press("\t{down}xx\t")
+  expect back.contains("Route Q ") and back.contains("Stop 2 of 2: D")
+
+  gone = screen.press("\tx\t")
+  expect gone.contains("Route P ") and gone.contains("Stop 1 of 2: A")
+}
+
+test "a door that's never used is named in place of the exits that the others miss" {
+  var screen = Screen.new(run_lines("1", "0 30 10", "0 10 5").repeat(3))
+  text = screen.press("")
+  expect text.contains("Runs: 0 corrected, 3 rejected") and not text.contains("misses")
+  expect screen.warnings() == ["door 1", "Door 1 counted nobody in the last 3 runs"]
+}
