@@ -3,6 +3,9 @@ import codec
 import io
 import sha256 { Sha256 }
 
+// A long feed is read in batches, so that keys are answered meanwhile.
+pub const batch_lines = 20_000
+
 // Identifies the part of a file that has been read.
 pub data Bookmark { bytes: Size, sha256: Text }
 

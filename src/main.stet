@@ -46,7 +46,7 @@ const save_interval = 1s
 
 fn run_on_screen(edit state: Monitor, is_replay: Bool, signals: SignalQueue) -> display.Ended {
   interval = if is_replay { replay_interval } else { read_interval }
-  lines = if is_replay { 1 } else { monitor.batch_lines }
+  lines = if is_replay { 1 } else { follower.batch_lines }
   display.show(signals, (edit provider) => with ui.View = edit provider {
     if not state.app.is_paused and ui.every("read", interval) { state.read_feed(lines) }
     if state.is_autosaving and ui.every("saving", read_interval) { state.check_autosave() }

@@ -1,21 +1,14 @@
 // Connects the app to its files.
-import error
 import io
-import json
 import system
 import ./app { App }
-import ./follower { Bookmark, Follower }
+import ./follower { Follower }
 import ./profile { CrowdedLoad }
+import ./restore
 import ./runs { Percent }
 import ./saver { stat_of_totals, totals_name, write_totals }
 import ./sheets
 import ./snapshot { Snapshot }
-
-// A long feed is read in batches, so that keys are answered meanwhile.
-pub const batch_lines = 20_000
-
-const default_max_correction = 10
-const default_crowded_load = 50
 
 pub type SheetProblem = is_feed | refused(system.FsError)
 
@@ -48,81 +41,11 @@ pub fn Monitor.open(
   max_correction: Percent?,
   crowded_load: CrowdedLoad?,
 ) -> Monitor {
-  // It only starts afresh if there are no totals, and never because they couldn't be read.
-  claim if succeeds {
-    io.Folder.read failed io.Error { reason: :missing, .. }
-      or json.decode_saved<Snapshot> returned _
-  }
+  claim if succeeds { restore.from_folder returned result.app }
 
-  // It only starts if every exclusion that it read is back in force, and it adds no other.
-  claim if succeeds {
-    every json.decode_saved<Snapshot>(_) returned kept {
-      every id: Text { result.app.fleet.excludes(id) == kept.excluded.has(id) }
-    }
-  }
-
-  // A limit that's given wins. Otherwise it's the saved one, or 10 if there are no totals.
-  claim if succeeds {
-    every json.decode_saved<Snapshot>(_) returned kept {
-      result.app.fleet.max_correction == (max_correction else kept.max_correction_percent)
-    }
-  }
-
-  claim if succeeds and json.decode_saved<Snapshot> never called {
-    result.app.fleet.max_correction == (max_correction else 10)
-  }
-
-  // So does a crowded load. Otherwise it's the one that the totals were counted by, or else 50.
-  claim if succeeds {
-    every json.decode_saved<Snapshot>(_) returned kept {
-      result.app.crowded_load == (crowded_load else kept.crowded_load else 50)
-    }
-  }
-
-  claim if succeeds and json.decode_saved<Snapshot> never called {
-    result.app.crowded_load == (crowded_load else 50)
-  }
-
-  found = read_totals(folder)
-  limit = max_correction else found?.max_correction_percent else default_max_correction
-  crowded = crowded_load else found?.crowded_load else default_crowded_load
-  var opened = Monitor { app: App.new(limit, crowded), feed: Follower.new(feed_path), folder }
-  earlier = found else return opened
-
-  opened.catch_up(earlier.feed)
-  for done, id in earlier.excluded {
-    invariant every each: Text {
-      opened.app.fleet.excludes(each) == earlier.excluded[..done].has(each)
-    }
-
-    at = opened.app.fleet.find(id)
-      else fail error.other("totals.json excludes {id}, which isn't in the feed")
-    opened.app.set_excluded(at, true)
-  }
-
-  opened
-}
-
-fn read_totals(folder: io.Folder) -> Snapshot? {
-  bytes = folder.read(totals_name) catch io.Error { reason: :missing, .. } { return none }
-  json.decode_saved<Snapshot>(bytes) catch e { fail error.other("totals.json is damaged: {e}") }
-}
-
-// Totals that came from other counts can't be worked out again, so they mustn't be overwritten.
-fn Monitor.catch_up(edit self, bookmark: Bookmark) {
-  claim every id: Text { @app.fleet.excludes(id) == (old self).app.fleet.excludes(id) }
-
-  var lines = List<List<u8>>()
-  while @feed.position < bookmark.bytes {
-    lines.push(@feed.next_line() else break)
-    if lines.size == batch_lines { @app.add_lines(replace(edit lines, [])) }
-  }
-
-  if @feed.bookmark() != bookmark {
-    fail error.other("totals.json was made from a different feed, so choose another folder")
-  }
-
-  @app.add_lines(lines)
+  var feed = Follower.new(feed_path)
+  app = restore.from_folder(folder, edit feed, max_correction, crowded_load)
+  Monitor { app, feed, folder }
 }
 
 // A failure is shown on the screen, and the next call tries again.

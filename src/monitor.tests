@@ -1,5 +1,6 @@
 // These tests run the whole program, often more than once, on a simulated machine.
 import codec
+import json
 import sha256
 import unix
 import extra/tui
@@ -7,6 +8,7 @@ import server/scenarios { HostProcess, becomes_true, read_file, start_command, w
 import ./counts { Count }
 import ./feed { Report }
 import ./fleet { Totals }
+import ./follower { Bookmark }
 import ./main as program
 import ./runs { Percent, Stop }
 import ./samples { run_lines, two_buses }
