@@ -1,10 +1,12 @@
 // What the analyst is looking at, and what they can do to it. There are no ports here.
+import io
 import ./bias { Bias }
 import ./feed
 import ./fleet { Fleet, Totals, Vehicle }
 import ./profile { CrowdedLoad }
 import ./route_browser { RouteBrowser }
 import ./runs { Percent }
+import ./sheet_files { Unwritten }
 
 // How many of the feed's lines couldn't be read, and the latest of them.
 pub data Skipped { lines: Int, latest_line: Int, problem: feed.Problem }
@@ -12,8 +14,8 @@ pub data Skipped { lines: Int, latest_line: Int, problem: feed.Problem }
 // A stop in one of the selected vehicle's runs.
 pub data Cursor { run: Size, stop: Size }
 
-// What came of pressing w.
-pub type WriteOutcome = written(lines_read: Int) | failed(Text)
+// What came of writing the three files, for w or on the way out.
+pub type WriteOutcome = written(lines_read: Int) | no_totals(io.Error) | no_sheet(Unwritten)
 
 // `totals` and `biases` are as of the last `review`, since they take a look at the whole fleet.
 pub type App {

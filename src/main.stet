@@ -8,22 +8,25 @@ import queue
 import sockets { SignalQueue }
 import tasks
 import extra/term_ui as ui
+import ./app { WriteOutcome }
 import ./display
 import ./follower
 import ./monitor { Monitor }
 import ./profile { CrowdedLoad }
 import ./runs { Percent }
 import ./saver
+import ./sheet_files
 import ./snapshot { Snapshot }
+import ./totals_file { TotalsFile }
 import ./view
 
 // Nothing is written by its path, which may have come to name a folder that isn't locked.
 claim never uses files except [files.read, io.Folder.open_or_create, io.Folder.lock, io.Folder.save]
 
 // Nothing else writes a file, so the claims on these functions cover all that's saved.
-claim never uses io.Folder.save except [saver.write_totals, Monitor.write_sheets]
-claim never uses saver.write_totals except [Monitor.save, saver.attempt]
-claim never uses saver.start except [Monitor.autosave]
+claim never uses io.Folder.save except [saver.write_totals, sheet_files.write_beside]
+claim never uses saver.write_totals except [TotalsFile.save, saver.attempt]
+claim never uses saver.start except [TotalsFile.autosave]
 
 // Shows bus loads from the door counts in FEED, and saves totals and CSV files in FOLDER.
 data Options {
@@ -49,7 +52,7 @@ fn run_on_screen(edit state: Monitor, is_replay: Bool, signals: SignalQueue) -> 
   lines = if is_replay { 1 } else { follower.batch_lines }
   display.show(signals, (edit provider) => with ui.View = edit provider {
     if not state.app.is_paused and ui.every("read", interval) { state.read_feed(lines) }
-    if state.is_autosaving and ui.every("saving", read_interval) { state.check_autosave() }
+    if state.is_autosaving() and ui.every("saving", read_interval) { state.check_autosave() }
     if ui.every("save", save_interval) { state.autosave() }
     if ui.is_pressed(:char('w')) { state.write_on_request() }
     view.show(edit state.app)
@@ -68,30 +71,22 @@ fn run_with_saver(
   }
 }
 
-type LastSave = complete | no_totals(io.Error) | no_sheet(monitor.Unwritten)
-
-fn save_all(edit state: Monitor) -> LastSave {
-  state.save() catch e { return :no_totals(e) }
-  state.write_sheets() catch e { return :no_sheet(e) }
-  :complete
-}
-
-fn report(state: Monitor, last_save: LastSave) {
-  if last_save is :no_totals(e) { return Log.line("busload: can't save the totals: {e}") }
+fn report(state: Monitor, outcome: WriteOutcome) {
+  if outcome is :no_totals(e) { return Log.line("busload: can't save the totals: {e}") }
 
   if state.has_unread_feed() {
     line = state.app.lines_read
     Log.line("busload: the totals stop at line {line}, and the rest of the feed is unread")
   }
 
-  if last_save is :no_sheet(e) { Log.line("busload: can't write {e}") }
+  if outcome is :no_sheet(e) { Log.line("busload: can't write {e}") }
 }
 
 // Returns the exit code.
 fn finish(edit state: Monitor, ended: display.Ended, signals: SignalQueue) -> u8 {
-  (last_save, closed) = tasks.all(() => save_all(edit state), () => ended.close(signals))
-  if closed.can_log() { report(state, last_save) }
-  if last_save is not :complete { return 1 }
+  (outcome, closed) = tasks.all(() => state.write_all(), () => ended.close(signals))
+  if closed.can_log() { report(state, outcome) }
+  if outcome is not :written(_) { return 1 }
 
   // If a signal came and all is saved, the program exits by that signal once main returns.
   if (closed.signal else signals.next(wait: 0s)) is some(signal) {

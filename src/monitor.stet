@@ -1,38 +1,14 @@
 // Connects the app to its files.
 import io
-import system
-import ./app { App }
+import ./app { App, WriteOutcome }
 import ./follower { Follower }
 import ./profile { CrowdedLoad }
 import ./restore
 import ./runs { Percent }
-import ./saver { stat_of_totals, totals_name, write_totals }
-import ./sheets
-import ./snapshot { Snapshot }
+import ./sheet_files
+import ./totals_file { TotalsFile }
 
-pub type SheetProblem = is_feed | refused(system.FsError)
-
-pub data Unwritten { name: Text, problem: SheetProblem }
-
-pub Unwritten is Shown {
-  fn text(self) -> LogLine {
-    name = system.unquoted_line(@name)
-    match @problem {
-      :is_feed => "{name}: it's the feed, so choose another folder"
-      :refused(reason) => "{name}: {reason}"
-    }
-  }
-}
-
-// The file in `folder` holds `saved` for as long as it still has `saved_stat`.
-pub type Monitor {
-  pub app: App,
-  feed: Follower,
-  folder: read io.Folder,
-  pub readonly is_autosaving: Bool = false,
-  saved: Snapshot? = none,
-  saved_stat: io.Stat? = none,
-}
+pub type Monitor { pub app: App, feed: Follower, totals: TotalsFile }
 
 // Carries on from the totals in `folder`, if it has any.
 pub fn Monitor.open(
@@ -45,7 +21,7 @@ pub fn Monitor.open(
 
   var feed = Follower.new(feed_path)
   app = restore.from_folder(folder, edit feed, max_correction, crowded_load)
-  Monitor { app, feed, folder }
+  Monitor { app, feed, totals: TotalsFile.new(folder) }
 }
 
 // A failure is shown on the screen, and the next call tries again.
@@ -70,109 +46,30 @@ pub fn Monitor.read_feed(edit self, max_lines: Size) {
 
 pub fn Monitor.has_unread_feed(self) -> Bool { @feed.has_unread() }
 
-pub fn Monitor.save(edit self) {
-  claim before write_totals(_, written) {
-    written.describes((old self).app.fleet, (old self).app.crowded_load)
-  }
+pub fn Monitor.autosave(edit self) { @totals.autosave(@app, @feed) }
 
-  claim if succeeds {
-    @saved is some(kept) and kept.describes(@app.fleet, @app.crowded_load)
-  }
+pub fn Monitor.is_autosaving(self) -> Bool { @totals.is_autosaving }
 
-  claim if fails { io.Folder.save failed _ }
-
-  // Totals are only taken to be saved once they've been written.
-  claim if @saved is some(kept) {
-    if write_totals called { write_totals(totals: kept) returned _ } else { old @saved == kept }
-  }
-
-  // It only leaves the file alone if it has just found it as it was written.
-  claim if succeeds and write_totals never called {
-    any stat_of_totals(_) returned seen { seen is not none and seen == old @saved_stat }
-  }
-
-  current = @unsaved_totals() else return
-  write_totals(@folder, current)
-  (@saved, @saved_stat) = (current, stat_of_totals(@folder))
-}
-
-// Returns none if the file already holds them.
-fn Monitor.unsaved_totals(edit self) -> Snapshot? {
-  current =
-    Snapshot.new(@app.fleet, @app.crowded_load, @feed.bookmark(), @app.skipped?.lines else 0)
-  found = stat_of_totals(@folder)
-  if current == @saved and found is not none and found == @saved_stat { return none }
-
-  // A save that fails may still have replaced the file.
-  @saved = none
-  current
-}
-
-// Starts to save in the background. A failure is shown on the screen, and the next call tries
-// again.
-pub fn Monitor.autosave(edit self) {
-  claim before saver.start(totals) {
-    totals.describes((old self).app.fleet, (old self).app.crowded_load)
-  }
-
-  if @is_autosaving { return }
-  if take @unsaved_totals() is some(current) {
-    saver.start(current)
-    @is_autosaving = true
-  } else {
-    @app.save_warning = none
-  }
-}
-
-pub fn Monitor.check_autosave(edit self) { @end_autosave(saver.outcome() else return) }
-
-fn Monitor.end_autosave(edit self, take outcome: saver.Outcome) {
-  @is_autosaving = false
-  @app.save_warning = none
-  match take outcome {
-    :saved(totals, stat) => (@saved, @saved_stat) = (totals, stat)
-    :failed(e) => @app.save_warning = "Not saved: {e}"
-  }
-}
-
-pub fn Monitor.write_sheets(self) {
-  // All three files come from the same counts.
-  proved require @saved is some(kept) and kept.describes(@app.fleet, @app.crowded_load)
-  claim if succeeds {
-    io.Folder.save.calls.size == 2 and io.Folder.save never failed
-  }
-
-  var failure: Unwritten? = none
-  @write_sheet("calls.csv", sheets.calls_csv(@app.fleet)) catch e { failure = e }
-  @write_sheet("routes.csv", sheets.routes_csv(@app.fleet, @app.crowded_load))
-  if failure is some(e) { fail e }
-}
-
-fn Monitor.write_sheet(self, name: Str, text: Str) {
-  {
-    if @is_feed(name) { fail Unwritten { name, problem: :is_feed } }
-    @folder.save(name, text)
-  } catch io.Error(e) {
-    fail Unwritten { name, problem: :refused(e.reason) }
-  }
-}
-
-fn Monitor.is_feed(self, name: Str) -> Bool {
-  found = @folder.stat(name) else return false
-  io.stat(@feed.path) is some(feed) and feed.is_same_file(found)
+pub fn Monitor.check_autosave(edit self) {
+  @totals.check_autosave()
+  @show_autosave_failure()
 }
 
 // Writes all three files, and says on the screen how that went.
 pub fn Monitor.write_on_request(edit self) {
-  // Otherwise the autosave could replace these totals with its older ones.
-  if @is_autosaving { @end_autosave(saver.wait_for_outcome() else return) }
+  if not @totals.wait_for_autosave() { return }
+  @app.last_write = @write_all()
+  @show_autosave_failure()
+}
 
-  @save() catch e {
-    @app.last_write = :failed("{totals_name}: {e.reason}")
-    return
-  }
+// The totals come first, and the CSV files are left alone if they can't be saved. No autosave may
+// be under way.
+pub fn Monitor.write_all(edit self) -> WriteOutcome {
+  @totals.save(@app, @feed) catch e { return :no_totals(e) }
+  sheet_files.write_beside(@totals, @app, @feed.path) catch e { return :no_sheet(e) }
+  :written(@app.lines_read)
+}
 
-  @app.save_warning = none
-  @app.last_write = :written(@app.lines_read)
-  @write_sheets() catch e { @app.last_write = :failed("{e}") }
+fn Monitor.show_autosave_failure(edit self) {
+  @app.save_warning = @totals.autosave_failure.map(e => "Not saved: {e}")
 }

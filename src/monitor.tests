@@ -12,6 +12,7 @@ import ./follower { Bookmark }
 import ./main as program
 import ./runs { Percent, Stop }
 import ./samples { run_lines, two_buses }
+import ./snapshot { Snapshot }
 
 const up = "\x1b[A"
 const down = "\x1b[B"

@@ -176,6 +176,7 @@ fn write_outcome(outcome: WriteOutcome) {
   match outcome {
     :written(line) =>
       ui.label("totals.json, routes.csv and calls.csv are written, up to line {line}.")
-    :failed(problem) => ui.label("Can't write {problem}", style: styles.warning)
+    :no_totals(e) => ui.label("Can't write totals.json: {e.reason}", style: styles.warning)
+    :no_sheet(e) => ui.label("Can't write {e}", style: styles.warning)
   }
 }
