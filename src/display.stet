@@ -11,11 +11,6 @@ import terminal
 import unix { SignalKind, Terminal }
 import extra/term_ui as ui
 
-pub const stop_signals: List<SignalKind> = [:term, :int, :hup, :quit]
-
-// How long the terminal has to close the screen after a signal.
-const time_to_close = 5s
-
 type Unsent { bytes: List<u8> = [] }
 
 fn Unsent.add(edit self, more: [u8]) { @bytes.extend(more) }
@@ -39,9 +34,10 @@ fn send_backlog() -> Bool {
   true
 }
 
-type Deferring {}
+// A plain write to a frozen terminal would block the whole program, so it goes into the backlog.
+type NoBlockingWrite {}
 
-Deferring is Stdout {
+NoBlockingWrite is Stdout {
   fn write(self, data: [u8]) { Backlog.add(data) }
 
   fn flush(self) -> Stdout.flush { :done }
@@ -54,10 +50,11 @@ Deferring is Stdout {
   }
 }
 
-// Ctrl-Z is put off until the terminal is taking output, since `Stopping` then has to block.
-type Suspending {}
+// Ctrl-Z is put off until the terminal is taking output, since `NoStopWithScreenOpen` then has to
+// block.
+type NoSuspendWhileFrozen {}
 
-Suspending is ScreenIo {
+NoSuspendWhileFrozen is ScreenIo {
   fn suspend(self) -> ScreenIo.suspend {
     if send_backlog() { ScreenIo.suspend() } else { :unavailable }
   }
@@ -65,10 +62,11 @@ Suspending is ScreenIo {
   forward size, palette, is_full_screen, hold, release, draw, write, read, wait_for_resize
 }
 
-// The screen has to close before the program stops, and this operation can't wait.
-type Stopping {}
+// If Ctrl-Z stopped the program with a backlog, the shell would be left on the open screen. This
+// operation can't wait, so it sends the backlog by a plain write.
+type NoStopWithScreenOpen {}
 
-Stopping is Terminal {
+NoStopWithScreenOpen is Terminal {
   fn set_input_mode(self, mode: unix.InputMode) -> Terminal.set_input_mode {
     if mode is :stopped {
       Stdout.write(Backlog.take_all())
@@ -81,48 +79,30 @@ Stopping is Terminal {
   forward is_terminal, size, set_exit_sequence, redirect_output, restore_output
 }
 
-// How the screen ended, and the signal that ended it, if one did. It's on show until it's closed.
-pub type Ended { pub readonly ending: ui.Ending, signal: SignalKind?, unsent: List<u8> }
+// How the screen was left, and the signal that ended it, if one did. It stays on show until the
+// terminal is sent `closing_output`, which way_out.stet does.
+pub data LeftScreen { ending: ui.Ending, signal: SignalKind?, closing_output: List<u8> }
 
 // Shows the view until it quits or a signal comes, and then returns without waiting for the
 // terminal. `signals` has those that came before the screen could hear them.
-pub fn show(signals: SignalQueue, view: fn(edit ui.ViewProvider)) -> Ended {
-  with Backlog = Unsent {}, Terminal = Stopping {} {
-    (ending, signal) = run_deferring(signals, view)
-    Ended { ending, signal, unsent: Backlog.take_all() }
+pub fn show(signals: SignalQueue, view: fn(edit ui.ViewProvider)) -> LeftScreen {
+  with Backlog = Unsent {}, Terminal = NoStopWithScreenOpen {} {
+    (ending, signal) = run_view(signals, view)
+    LeftScreen { ending, signal, closing_output: Backlog.take_all() }
   }
 }
 
-fn run_deferring(signals: SignalQueue, view: fn(edit ui.ViewProvider)) -> (ui.Ending, SignalKind?) {
-  ((ending, early), received) = with Stdout = Deferring {} {
+fn run_view(signals: SignalQueue, view: fn(edit ui.ViewProvider)) -> (ui.Ending, SignalKind?) {
+  ((ending, early), received) = with Stdout = NoBlockingWrite {} {
     // A grace period that ran out could end the program between two of its files.
-    terminal.full_screen(forever, screen => with ScreenIo = screen.io(), ScreenIo = Suspending {} {
-      // `ui.run` would copy the whole fleet's counts at every key.
-      tasks.race(() => ui.run_without_undo(ui.Options {}, view), () => signals.next())
-    })
+    terminal.full_screen(
+      forever,
+      screen => with ScreenIo = screen.io(), ScreenIo = NoSuspendWhileFrozen {} {
+        // `ui.run` would copy the whole fleet's counts at every key.
+        tasks.race(() => ui.run_without_undo(ui.Options {}, view), () => signals.next())
+      },
+    )
   }
 
   (ending, early else received)
 }
-
-// `signal` is the first to have come. `is_frozen` says that the terminal was given up on.
-pub data Closed { signal: SignalKind?, is_frozen: Bool }
-
-// Until a signal comes, this waits for as long as the terminal takes.
-pub fn Ended.close(self, signals: SignalQueue) -> Closed {
-  (signal, is_frozen) = tasks.race(
-    () => {
-      first = @signal else signals.next()
-      _ = tasks.sleep(time_to_close)
-      first
-    },
-    () => {
-      io.write_stdout(@unsent) catch e { return e.reason is :canceled }
-      false
-    },
-  )
-  Closed { signal, is_frozen }
-}
-
-// A message to a frozen terminal would only hold up the end.
-pub fn Closed.can_log(self) -> Bool { not (@is_frozen and Terminal.is_terminal(:error)) }

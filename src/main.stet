@@ -6,10 +6,8 @@ import error
 import io
 import queue
 import sockets { SignalQueue }
-import tasks
 import extra/term_ui as ui
-import ./app { WriteOutcome }
-import ./display
+import ./display { LeftScreen }
 import ./follower
 import ./monitor { Monitor }
 import ./profile { CrowdedLoad }
@@ -19,6 +17,7 @@ import ./sheet_files
 import ./snapshot { Snapshot }
 import ./totals_file { TotalsFile }
 import ./view
+import ./way_out
 
 // Nothing is written by its path, which may have come to name a folder that isn't locked.
 claim never uses files except [files.read, io.Folder.open_or_create, io.Folder.lock, io.Folder.save]
@@ -47,7 +46,7 @@ const read_interval = 100ms
 const replay_interval = 250ms
 const save_interval = 1s
 
-fn run_on_screen(edit state: Monitor, is_replay: Bool, signals: SignalQueue) -> display.Ended {
+fn run_on_screen(edit state: Monitor, is_replay: Bool, signals: SignalQueue) -> LeftScreen {
   interval = if is_replay { replay_interval } else { read_interval }
   lines = if is_replay { 1 } else { follower.batch_lines }
   display.show(signals, (edit provider) => with ui.View = edit provider {
@@ -64,38 +63,10 @@ fn run_with_saver(
   folder: io.Folder,
   is_replay: Bool,
   signals: SignalQueue,
-) -> display.Ended {
+) -> LeftScreen {
   with saver.Jobs = queue.Queue<Snapshot>.new(1),
       saver.Outcomes = queue.Queue<saver.Outcome>.new(1) {
     saver.beside(folder, () => run_on_screen(edit state, is_replay, signals))
-  }
-}
-
-fn report(state: Monitor, outcome: WriteOutcome) {
-  if outcome is :no_totals(e) { return Log.line("busload: can't save the totals: {e}") }
-
-  if state.has_unread_feed() {
-    line = state.app.lines_read
-    Log.line("busload: the totals stop at line {line}, and the rest of the feed is unread")
-  }
-
-  if outcome is :no_sheet(e) { Log.line("busload: can't write {e}") }
-}
-
-// Returns the exit code.
-fn finish(edit state: Monitor, ended: display.Ended, signals: SignalQueue) -> u8 {
-  (outcome, closed) = tasks.all(() => state.write_all(), () => ended.close(signals))
-  if closed.can_log() { report(state, outcome) }
-  if outcome is not :written(_) { return 1 }
-
-  // If a signal came and all is saved, the program exits by that signal once main returns.
-  if (closed.signal else signals.next(wait: 0s)) is some(signal) {
-    Signals.exit_with_signal(signal)
-  }
-
-  match ended.ending {
-    :quit => 0
-    :interrupted => 130  // as a shell reports Ctrl-C
   }
 }
 
@@ -112,12 +83,12 @@ fn run(options: Options) -> u8 {
 
   // Until here, a signal ends the program at once and changes no file. From here on it waits for
   // all three files, except that a second INT during a long `w` acts as a kill.
-  sockets.receive_signals(display.stop_signals, signals => {
-    ended = run_with_saver(edit state, folder, options.replay, signals) catch e {
+  sockets.receive_signals(way_out.stop_signals, signals => {
+    screen = run_with_saver(edit state, folder, options.replay, signals) catch e {
       fail error.other("can't use the terminal: {e}")
     }
 
-    finish(edit state, ended, signals)
+    way_out.finish(edit state, screen, signals)
   })
 }
 
