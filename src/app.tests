@@ -1,6 +1,4 @@
-import ./samples { trip_lines }
-
-fn App.receive(edit self, lines: Str) { @add_lines(lines.lines().map(line => copy line.bytes)) }
+import ./samples { receive, trip_lines }
 
 fn App.choice(self) -> Text {
   "{@browser.route()?.name else "no route"}, {@browser.stop()?.id.name else "no stop"}"
@@ -8,7 +6,7 @@ fn App.choice(self) -> Text {
 
 fn on_routes(lines: Str) -> App {
   var app = App.new(10, 50)
-  for line in lines.lines() { app.receive(line) }
+  for line in lines.lines() { receive(edit app, line) }
   app.switch_view()
   app
 }
@@ -17,14 +15,17 @@ test "the first route and stop to be shown stay chosen as others go before them"
   var app = on_routes(trip_lines("1", "P", "A 1 0; B 0 1") + trip_lines("1", "Q", "B 2 0; C 0 2"))
   expect app.choice() == "Q, B"
 
-  app.receive(trip_lines("2", "P", "A 9 0; B 0 9") + trip_lines("2", "Q", "A 1 0; B 0 0; C 0 1"))
+  receive(
+    edit app,
+    trip_lines("2", "P", "A 9 0; B 0 9") + trip_lines("2", "Q", "A 1 0; B 0 0; C 0 1"),
+  )
   expect app.choice() == "Q, B" and app.browser.route_at == 1 and app.browser.stop_at == 1
 }
 
 test "a second call at a name stays chosen" {
   var app = on_routes(trip_lines("1", "L", "A 1 0; B 0 0; A 0 1"))
   app.move_by_route_stops(2)
-  app.receive(trip_lines("2", "L", "X 1 0; B 0 1"))
+  receive(edit app, trip_lines("2", "L", "X 1 0; B 0 1"))
   expect app.choice() == "L, A" and app.browser.stop_at == 3
 }
 
@@ -50,7 +51,7 @@ test "a tie for the peak goes to the first bus in the list, and then to its earl
   (quiet, busy) = ("A 1 0; B 1 0; C 0 2", "A 1 0; B 4 0; C 0 5")
   var app = on_routes(trip_lines("10", "P", busy))
   app.move_by_route_stops(1)
-  for calls in [quiet, busy, busy] { app.receive(trip_lines("9", "P", calls)) }
+  for calls in [quiet, busy, busy] { receive(edit app, trip_lines("9", "P", calls)) }
 
   app.open_peak()
   vehicle = app.vehicle() else panic("no vehicle is selected")

@@ -230,11 +230,12 @@ test "a door that's dead on most runs is the one to blame, whatever the other ru
   }
 }
 
-// Each letter is a run, oldest first. The rear door is idle while the front one counts 40 or 10
-// or 9, or it counts someone, or isn't there, or the run is empty or under way.
+// Each letter is a run, oldest first. The rear door is idle while the front one counts 40 (i), ten
+// (t) or nine (n). Or it counts someone (c) or isn't there (x), or the run is empty (e) or under
+// way (u).
 fn dead_runs_among(history: Str) -> Size? {
   lines = history.bytes.map(letter => match letter {
-    's' => run_lines("1", "20 0", "20 0")
+    'i' => run_lines("1", "20 0", "20 0")
     't' => run_lines("1", "5 0", "5 0")
     'n' => run_lines("1", "5 0", "4 0")
     'c' => run_lines("1", "19 1", "20 0")
@@ -250,22 +251,22 @@ fn dead_runs_among(history: Str) -> Size? {
 }
 
 test dead_runs_among {
-  "ss"            => none
-  "sse"           => none
-  "sss"           => 3
-  "sssu"          => 3
-  "sesese"        => 3
-  "sssee"         => 3
-  "sseeeeeeeeees" => 3
-  "sssc"          => none
-  "ssscss"        => none
-  "sscsss"        => 3
-  "sssx"          => none
-  "ssxss"         => none
-  "sxssss"        => 4
-  "ssssssssssss"  => 10
+  "ii"            => none
+  "iie"           => none
+  "iii"           => 3
+  "iiiu"          => 3
+  "ieieie"        => 3
+  "iiiee"         => 3
+  "iieeeeeeeeeei" => 3
+  "iiic"          => none
+  "iiicii"        => none
+  "iiciii"        => 3
+  "iiix"          => none
+  "iixii"         => none
+  "ixiiii"        => 4
+  "iiiiiiiiiiii"  => 10
   "tttttttttt"    => 10
-  "ssnttttttttt"  => none
+  "iinttttttttt"  => none
 }
 
 test "two runs don't make a door dead, however busy they are" {

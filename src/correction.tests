@@ -72,7 +72,7 @@ test "a run with no dip is scaled as a whole" (ons: List<u16>, offs: List<u16>) 
 
 test "strays don't change how the rest of a run is corrected" (
   early: List<u8>,
-  middle: List<(Few, Few)>,
+  middle: List<(TinyCount, TinyCount)>,
   late: List<u8>,
 ) {
   ridden = [Count { on: 1 }] + middle.map(((on, off)) => Count { on, off }) + [Count { off: 1 }]
@@ -81,7 +81,7 @@ test "strays don't change how the rest of a run is corrected" (
 }
 
 test "from one empty bus to the next, the riders are the larger side's count" (
-  middle: List<(Few, Few)>,
+  middle: List<(TinyCount, TinyCount)>,
 ) {
   raw = [Count { on: 1 }] + middle.map(((on, off)) => Count { on, off }) + [Count { off: 1 }]
   fixed = correct(raw)
@@ -105,8 +105,8 @@ test "a long run of a bus whose exits keep falling short is corrected at once" {
   expect_quick_correction(List.filled(4000, Count { on: 3, off: 1 }) + [Count { on: 2 }])
 }
 
-type Few = Int where 0 <= it <= 4
-type Pattern = List<(Few, Few)> where it.size <= 3
+type TinyCount = Int where 0 <= it <= 4
+type Pattern = List<(TinyCount, TinyCount)> where it.size <= 3
 
 // Counts that repeat give the most ties between low points, and the most places to split.
 test "no pattern of counts makes a long run slow to correct" (

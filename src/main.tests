@@ -1,10 +1,10 @@
 // These tests run the real main on a fake terminal. Time is simulated, so waiting takes no time.
-import csv
 import json
 import sockets { FakeSignals }
 import system { FakeDisk, FakeEnv, FakeLog, FakeStdin, FakeStdout, Stdout }
 import tasks
 import unix { FakeTerminal, Terminal }
+import /test/columns { sum_of_on }
 import ./samples { two_buses }
 
 fn disk_with_feed() -> FakeDisk {
@@ -113,12 +113,6 @@ Freezing is Stdout {
   forward flush
 }
 
-fn sum_of_on(sheet: Path) -> Int {
-  rows = csv.rows(io.read_text(sheet), ',')
-  on = rows[0].find("on") else panic("there's no such column")
-  rows[1..].filter_map(row => row[on].to_int()).sum()
-}
-
 table Key   | bytes: Str {
   write     | "w"
   exclude   | "x"
@@ -156,7 +150,9 @@ test "after a signal the three files agree, whenever the terminal froze" (
   expect Clock.monotonic() - start < 100ms * signal_at + 10s and Terminal.mode is :normal
 
   saved = json.decode<Snapshot>(io.read("out/totals.json"))
-  expect sum_of_on("out/routes.csv") == saved.totals.riders == sum_of_on("out/calls.csv")
+  expect sum_of_on(io.read_text("out/routes.csv"))
+    == saved.totals.riders
+    == sum_of_on(io.read_text("out/calls.csv"))
   expect saved.excluded.all(id => not io.read_text("out/calls.csv").contains("\n{id},"))
 }
 
@@ -165,7 +161,7 @@ test "if a file can't be written, a signal on a frozen terminal exits with 1" {
   io.make_folders("out/routes.csv")
   Signals.after(2s, :term)
   with Stdout = Freezing { time: Clock.monotonic() + 1s } { expect main() == 1 }
-  expect Signals.exit_signal is none and sum_of_on("out/calls.csv") == 67
+  expect Signals.exit_signal is none and sum_of_on(io.read_text("out/calls.csv")) == 67
 }
 
 // A terminal that takes the first 100 bytes of a write, and then no more.
@@ -186,7 +182,8 @@ test "a signal cuts short a frame that the terminal has only taken part of" {
   run_as_written()
   Signals.after(1s, :term)
   with Stdout = Clogged {} { _ = main() }
-  expect Signals.exit_signal == :term and sum_of_on("out/calls.csv") == sum_of_on("out/routes.csv")
+  expect Signals.exit_signal == :term
+    and sum_of_on(io.read_text("out/calls.csv")) == sum_of_on(io.read_text("out/routes.csv"))
 }
 
 test "QUIT writes all three files, and then ends the program" {
@@ -197,5 +194,6 @@ test "QUIT writes all three files, and then ends the program" {
   _ = main()
   expect Signals.exit_signal == :quit
   expect json.decode<Snapshot>(io.read("out/totals.json")).totals.riders == 710
-  expect sum_of_on("out/routes.csv") == 710 and sum_of_on("out/calls.csv") == 710
+  expect sum_of_on(io.read_text("out/routes.csv")) == 710
+    and sum_of_on(io.read_text("out/calls.csv")) == 710
 }

@@ -5,6 +5,7 @@ import sha256
 import unix
 import extra/tui
 import server/scenarios { HostProcess, becomes_true, read_file, start_command, write_file }
+import /test/columns { crowded_column }
 import ./counts { Count }
 import ./feed { Report }
 import ./fleet { Totals }
@@ -623,10 +624,6 @@ fn saved_crowded_trips() -> List<Int> {
   found
 }
 
-fn crowded_column() -> List<Int> {
-  sheet("routes").lines().filter_map(line => line.split(',').last()?.to_int())
-}
-
 test "both files count crowded trips by the load in force" with scenarios {
   (options, totals, column) = each(
     ("", [1, 0, 1], [1, 1, 0]),
@@ -638,7 +635,7 @@ test "both files count crowded trips by the load in force" with scenarios {
     for given in [options, ""] {
       process = start(given)
       expect shows(process, "Riders: 105 ") and quit(process) == 0
-      expect saved_crowded_trips() == totals and crowded_column() == column
+      expect saved_crowded_trips() == totals and crowded_column(sheet("routes")) == column
     }
   })
 }
@@ -654,7 +651,7 @@ test "an excluded vehicle's crowded trips leave both files, and come back with i
 
     process.type_text("x")
     expect quit(process) == 0
-    expect saved_crowded_trips() == [1, 0, 1] and crowded_column() == [1, 1, 0]
+    expect saved_crowded_trips() == [1, 0, 1] and crowded_column(sheet("routes")) == [1, 1, 0]
   })
 }
 
@@ -667,7 +664,7 @@ test "an earlier version's folder gains its crowded trips" with scenarios {
     write_file("out/totals.json", earlier_morning_totals)
     expect quit(start()) == 0 and saved().totals.riders == 974
     expect saved().included.map(each => each.vehicle) == ["101", "102", "205", "206"]
-    expect saved_crowded_trips() == [6, 2, 2, 2, 0] and crowded_column().sum() == 18
+    expect saved_crowded_trips() == [6, 2, 2, 2, 0] and crowded_column(sheet("routes")).sum() == 18
     expect sheet("routes").lines().has("7 out,6,Station,4,37,37,57.0,67,3")
   })
 }

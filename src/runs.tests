@@ -59,10 +59,10 @@ test "a stop's count is that of all its doors" {
     == [Count { on: 6, off: 6 }]
 }
 
-type Few = Int where 0 <= it <= 12
+type SmallCount = Int where 0 <= it <= 12
 
 test "no run is charged with more correction than it needs" (
-  few: List<(Few, Few)>,
+  few: List<(SmallCount, SmallCount)>,
   many: List<(u16, u16)>,
 ) {
   expect_least_change(few.map(((on, off)) => Count { on, off }))

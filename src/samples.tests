@@ -1,4 +1,5 @@
 // Small stops, runs and fleets for the tests.
+import ./app { App }
 import ./counts { Count, People }
 import ./feed
 import ./fleet { Fleet }
@@ -51,6 +52,11 @@ pub fn fleet_from(lines: Str, max_correction: Percent = 10) -> Fleet {
   }
 
   buses
+}
+
+// Gives the app these lines of the feed.
+pub fn receive(edit app: App, lines: Str) {
+  app.add_lines(lines.lines().map(line => copy line.bytes))
 }
 
 // The lines of a trip, from calls such as "A 30 0; B 0 30".

@@ -1,8 +1,13 @@
-import ./samples { MadeUpDay, fleet_from, trip_lines }
+import /test/columns { crowded_column, sum_of_on }
+import ./samples { MadeUpDay, fleet_from, run_lines, trip_lines }
 
 fn without_header(sheet: Str) -> List<Text> { sheet.lines()[1..].map(line => copy line) }
 
-fn route_lines(feed: Str) -> List<Text> { without_header(routes_csv(fleet_from(feed), 50)) }
+fn routes_of(feed: Str, crowded_load: People = 50) -> Text {
+  routes_csv(fleet_from(feed), crowded_load)
+}
+
+fn route_lines(feed: Str) -> List<Text> { without_header(routes_of(feed)) }
 
 fn call_lines(feed: Str) -> List<Text> { without_header(calls_csv(fleet_from(feed))) }
 
@@ -59,21 +64,17 @@ test "calls go by the fleet's list and then by the feed, with their doors added 
   expect lines[5] == "12,1,early,Mill,corrected,3,3,3,3,0"
 }
 
-fn crowded_column(feed: Str, crowded_load: People = 50) -> List<Int> {
-  rows = csv.rows(routes_csv(fleet_from(feed), crowded_load), ',')
-  rows[1..].map(row => row[row.size - 1].to_int() else panic("it isn't a number"))
-}
-
 test "the last column counts the trips that left the stop with the crowded load or more" {
   feed = samples.crowded_at_two_stops
-  expect routes_csv(fleet_from(feed), 50).lines() == [
+  expect routes_of(feed).lines() == [
     "route,order,stop,trips,on,off,mean_load,peak_load,crowded_trips",
     "7 out,1,A,2,85,0,42.5,55,1",
     "7 out,2,B,2,20,30,37.5,50,1",
     "7 out,3,C,2,0,75,0.0,0,0",
   ]
-  expect crowded_column(feed, 30) == [2, 1, 0] and crowded_column(feed, 56) == [0, 0, 0]
-  expect crowded_column(samples.two_crowded_stretches) == [1, 0, 1, 0]
+  expect crowded_column(routes_of(feed, 30)) == [2, 1, 0]
+  expect crowded_column(routes_of(feed, 56)) == [0, 0, 0]
+  expect crowded_column(routes_of(samples.two_crowded_stretches)) == [1, 0, 1, 0]
 }
 
 test "a stop's crowded trips go by corrected loads alone" {
@@ -82,14 +83,8 @@ test "a stop's crowded trips go by corrected loads alone" {
 }
 
 test "those who stayed aboard crowd a stop only if they leave it on the bus" {
-  expect crowded_column(samples.after_crowded_trip("B 0 2; C 0 50")) == [0, 1, 1, 0]
+  expect crowded_column(routes_of(samples.after_crowded_trip("B 0 2; C 0 50"))) == [0, 1, 1, 0]
   expect route_lines(samples.after_crowded_trip("B 0 3; C 0 49"))[2] == "9,1,B,1,0,3,49.0,49,0"
-}
-
-fn sum_of_on(sheet: Str) -> Int {
-  rows = csv.rows(sheet, ',')
-  on = rows[0].find("on") else panic("there's no such column")
-  rows[1..].filter_map(row => row[on].to_int()).sum()
 }
 
 test "the example morning's files have its 974 riders" {
@@ -105,6 +100,16 @@ test "each file's on column adds up to the fleet's riders" (day: MadeUpDay) {
   buses = day.fleet()
   expect sum_of_on(routes_csv(buses, 50)) == buses.totals(50).riders
   expect sum_of_on(calls_csv(buses)) == buses.totals(50).riders
+}
+
+test "a silent bus lowers its route's mean load until it's excluded" {
+  var buses = fleet_from(
+    run_lines("1", "40 15", "20 35").repeat(10) + run_lines("2", "0 0", "0 0").repeat(12)
+  )
+  expect routes_csv(buses, 50).lines()[1] == "out,1,Depot,22,550,0,25.0,55,10"
+
+  buses.set_excluded(1, true)
+  expect routes_csv(buses, 50).lines()[1] == "out,1,Depot,10,550,0,55.0,55,10"
 }
 
 test "the files are as if an excluded vehicle had never reported" (day: MadeUpDay) {

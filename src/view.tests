@@ -1,8 +1,7 @@
 // A Session runs the view with no terminal.
 import extra/tui { Frame, Style }
 import ./bias
-import ./samples { Few, run_lines, two_buses }
-import ./sheets
+import ./samples { Few, receive, run_lines, two_buses }
 
 const up = "\x1b[A"
 const down = "\x1b[B"
@@ -13,12 +12,8 @@ type Screen { app: App, session: ui.Session }
 
 fn Screen.new(lines: Str, size: (Int, Int) = (80, 24)) -> Screen {
   var screen = Screen { app: App.new(10, 50), session: ui.Session.new(size) }
-  screen.receive(lines)
+  receive(edit screen.app, lines)
   screen
-}
-
-fn Screen.receive(edit self, lines: Str) {
-  @app.add_lines(lines.lines().map(line => copy line.bytes))
 }
 
 fn Screen.frame(edit self) -> Frame {
@@ -39,13 +34,18 @@ fn Screen.numbers_in(edit self, style: Style) -> List<Int> {
   }))
 }
 
-// All that's drawn in the color of a warning, row by row, apart from the chart's marks.
-fn Screen.warnings(edit self) -> List<Text> {
+// All that's drawn in this style's color, row by row.
+fn Screen.in_color_of(edit self, style: Style) -> List<Text> {
   texts = @frame().runs().flat_map(row => {
-    row.filter(run => run.style.color == styles.warning.color).map(run => copy run.text.trim())
+    row.filter(run => run.style.color == style.color).map(run => copy run.text.trim())
   })
 
-  texts.filter(text => text != "!")
+  texts.filter(text => not text.is_empty())
+}
+
+// This leaves out the chart's marks.
+fn Screen.warnings(edit self) -> List<Text> {
+  @in_color_of(styles.warning).filter(text => text != "!")
 }
 
 // What the list of vehicles says of the selected one.
@@ -66,7 +66,7 @@ test "x takes the selected vehicle out of the totals, and puts it back" {
 test "the selection stays on its vehicle when another is listed above it" {
   var screen = Screen.new(two_buses)
   _ = screen.frame()
-  screen.receive("3,out,Depot,1,0,")
+  receive(edit screen.app, "3,out,Depot,1,0,")
   _ = screen.press("x")
   expect screen.app.fleet.vehicles.map(vehicle => (copy vehicle.id, vehicle.is_excluded))
     == [("3", false), ("7", true), ("12", false)]
@@ -74,7 +74,7 @@ test "the selection stays on its vehicle when another is listed above it" {
 
 test "a biased door is named beside its vehicle" {
   var screen = Screen.new("5,out,Depot,20 0,0 0,\n5,out,Quay,0 0,2 14,yes\n".repeat(3))
-  screen.receive(run_lines("6", "20 0", "2 18"))
+  receive(edit screen.app, run_lines("6", "20 0", "2 18"))
   expect ui.highlighted_text(screen.frame()).contains("door 2")
   expect screen.press("").contains("Door 2 likely misses exits: short in 3 of 3 runs")
 }
@@ -84,12 +84,12 @@ test "a dead door is highlighted from its third run, until it counts someone" {
   var screen = Screen.new(run.repeat(2))
   expect screen.selected_row() == "1 0" and not screen.press("").contains("Door")
 
-  screen.receive(run)
+  receive(edit screen.app, run)
   expect screen.selected_row() == "1 0 door 2"
   text = screen.press("")
   expect text.contains("Door 2 counted nobody in the last 3 runs") and text.contains("Riders: 60 ")
 
-  screen.receive(run_lines("1", "20 0", "19 1"))
+  receive(edit screen.app, run_lines("1", "20 0", "19 1"))
   expect screen.selected_row() == "1 0" and not screen.press("").contains("Door")
 }
 
@@ -97,7 +97,7 @@ test "a door isn't dead until the others have counted 100" {
   var screen = Screen.new(run_lines("1", "16 0", "16 0").repeat(3))
   expect screen.selected_row() == "1 0" and not screen.press("").contains("Door")
 
-  screen.receive(run_lines("1", "2 0", "2 0"))
+  receive(edit screen.app, run_lines("1", "2 0", "2 0"))
   expect screen.press("").contains("Door 2 counted nobody in the last 4 runs")
 }
 
@@ -132,7 +132,7 @@ test "a door is only named while there's a bus to compare with" {
   var screen = Screen.new(run_lines("1", "30 10", "10 0").repeat(3))
   expect screen.warnings() == no_guess
 
-  screen.receive(run_lines("2", "30 10", "10 30"))
+  receive(edit screen.app, run_lines("2", "30 10", "10 30"))
   expect screen.warnings() == ["door 2", "Door 2 likely misses exits: short in 3 of 3 runs"]
 
   _ = screen.press("{down}x{up}")
@@ -169,7 +169,7 @@ test "the faulty door is named if there's a peer or no other door, and otherwise
   short = if side is :boardings { run_lines("1", few, all) } else { run_lines("1", all, few) }
   var screen = Screen.new(short.repeat(3))
   for at, kind in others {
-    screen.receive(other_bus("{at + 2}", kind, doors))
+    receive(edit screen.app, other_bus("{at + 2}", kind, doors))
     screen.app.set_excluded(at + 1, kind is :excluded)
   }
 
@@ -195,7 +195,7 @@ test "a provisional profile is corrected and redrawn when the bus empties" {
   expect before.contains("Provisional")
   expect before.contains("▲ Market: 0 on, 21 off, 0 aboard, too many off")
 
-  screen.receive("7,out,Quay,0,0,yes")
+  receive(edit screen.app, "7,out,Quay,0,0,yes")
   after = screen.press(left)
   expect after.contains("Corrected: 21 riders") and after.contains("changed by 2 (5.0%)")
   expect after.contains("▲ Market: 0 on, 21 off, 0 aboard ")
@@ -209,14 +209,14 @@ test "a linked trip says who stayed aboard, and a crowded stretch is named" {
   expect text.contains("Trip back: 6 boarded, 13 already aboard")
   expect text.contains("Crowded: Market to Quay (58)")
 
-  screen.receive("7,out,Depot,50,0,")
+  receive(edit screen.app, "7,out,Depot,50,0,")
   expect screen.press("").contains("Crowded: Depot onward (50)")
 }
 
 test "a rejected run can be studied while counts arrive, until f is pressed" {
   var screen = Screen.new(two_buses)
   _ = screen.press("{down}[")
-  screen.receive("12,down,Bridge,1 0,0 0,")
+  receive(edit screen.app, "12,down,Bridge,1 0,0 0,")
   text = screen.press("")
   expect text.contains("Rejected: over 10%, raw counts kept")
     and text.contains("▲ Mill: 20 on, 0 off")
@@ -242,7 +242,7 @@ test "the chart draws the corrected loads, or the raw ones after r" {
   var screen = Screen.new("7,out,Depot,19,0,\n7,out,Market,0,9,")
   expect screen.numbers_in(styles.provisional) == [19, 10]
 
-  screen.receive("7,out,Quay,0,12,yes")
+  receive(edit screen.app, "7,out,Quay,0,12,yes")
   expect screen.numbers_in(styles.corrected) == [21, 12, 0]
   expect screen.numbers_in(styles.changed) == [21] and not screen.press("").contains("!")
 
@@ -253,7 +253,7 @@ test "the chart draws the corrected loads, or the raw ones after r" {
 
 test "a rejected run is drawn from its raw counts, and never seems within the limit" {
   var screen = Screen { app: App.new(3, 5000), session: ui.Session.new((80, 24)) }
-  screen.receive("7,out,Depot,1029,0,\n7,out,Quay,0,969,yes")
+  receive(edit screen.app, "7,out,Depot,1029,0,\n7,out,Quay,0,969,yes")
   expect screen.numbers_in(styles.rejected) == [1029, 60]
 
   text = screen.press("")
@@ -262,11 +262,11 @@ test "a rejected run is drawn from its raw counts, and never seems within the li
 
 test "the chart and the list turn red at the crowded load" {
   var screen = Screen { app: App.new(10, 30), session: ui.Session.new((80, 24)) }
-  screen.receive("7,out,Depot,29,0,\n7,out,Market,1,0,\n8,out,Depot,29,0,")
+  receive(edit screen.app, "7,out,Depot,29,0,\n7,out,Market,1,0,\n8,out,Depot,29,0,")
   expect screen.numbers_in(styles.crowded) == [30]
   expect screen.numbers_in(styles.provisional) == [29]
 
-  screen.receive("8,out,Market,1,0,")
+  receive(edit screen.app, "8,out,Market,1,0,")
   expect screen.numbers_in(styles.crowded) == [30, 30]
 }
 
@@ -274,7 +274,7 @@ test "the list has a vehicle's latest load, which is zero once it's known to be 
   var screen = Screen.new("7,out,Depot,20,0,\n7,out,Market,0,6,")
   expect screen.selected_row() == "7 14"
 
-  screen.receive("7,out,Quay,0,{each(1, 13)},yes")
+  receive(edit screen.app, "7,out,Quay,0,{each(1, 13)},yes")
   expect screen.selected_row() == "7 0"
 }
 
@@ -327,7 +327,7 @@ test "long ids can be told apart in the list, and leave room for the biased door
   var screen = Screen.new(run.repeat(3))
   expect screen.selected_row().contains("7101") and screen.selected_row().ends_with("d?")
 
-  screen.receive(run_lines("MTA NYCT_7102", "20 0", "2 18"))
+  receive(edit screen.app, run_lines("MTA NYCT_7102", "20 0", "2 18"))
   expect screen.selected_row().contains("7101") and screen.selected_row().ends_with("2")
 }
 
@@ -371,15 +371,6 @@ fn Screen.chosen_after(edit self, keys: Str) -> Text {
   @selected_row()
 }
 
-// All that's drawn in the color of crowding, row by row.
-fn Screen.in_red(edit self) -> List<Text> {
-  texts = @frame().runs().flat_map(row => {
-    row.filter(run => run.style.color == styles.crowded.color).map(run => copy run.text.trim())
-  })
-
-  texts.filter(text => not text.is_empty())
-}
-
 test "a whole screen of routes" {
   var screen = Screen.new(samples.morning, (80, 18))
   expect screen.press("\t{right}").lines() == [
@@ -414,7 +405,7 @@ test "the route view waits for a finished run" {
   var screen = Screen.new(each("", "1,P,A,5,0,"))
   expect screen.press("\t{down}{right}\r").contains("No finished runs to show.")
 
-  screen.receive("2,Q,A,2,2,yes\n2,R,A,1,1,yes")
+  receive(edit screen.app, "2,Q,A,2,2,yes\n2,R,A,1,1,yes")
   expect screen.chosen_after("") == "Q 2 A" and screen.chosen_after(down) == "R 1 A"
 }
 
@@ -431,9 +422,10 @@ test "a route is marked, and a stop's bar is red, while a trip that counts left 
   var screen = Screen.new(samples.crowded_route)
   expect screen.chosen_after("\t") == "7 out 105 ! A"
   expect screen.press("").contains("▸A        2 85   0 42.5   55       1 █")
-  expect screen.in_red() == ["!", "█".repeat(18)]
+  expect screen.in_color_of(styles.crowded) == ["!", "█".repeat(18)]
 
-  expect screen.chosen_after("\t{down}x\t") == "7 out 50 A" and screen.in_red().is_empty()
+  expect screen.chosen_after("\t{down}x\t") == "7 out 50 A"
+    and screen.in_color_of(styles.crowded).is_empty()
 }
 
 test "the bus view's keys do nothing among the routes, and each view keeps its place" {
@@ -452,7 +444,7 @@ test "the route view is live, and what's chosen stays chosen" {
   expect screen.chosen_after("{right}{right}") == "9 5 C"
   expect screen.press("").contains("5 riders, 8 stayed aboard")
 
-  screen.receive(samples.trip_lines("2", "9 06:40", "D 40 0; B 0 10; C 0 30"))
+  receive(edit screen.app, samples.trip_lines("2", "9 06:40", "D 40 0; B 0 10; C 0 30"))
   expect screen.chosen_after("") == "9 45 C" and screen.app.browser.route_at == 0
   expect screen.app.browser.stops.map(stop => stop.id.name) == ["D", "B", "C"]
 }
@@ -479,28 +471,20 @@ test "long lists scroll, and long names hide no figure" {
   expect stop.ends_with("39") and route.contains("39 40,000")
 }
 
-fn run_on_7(vehicle: Str, ons: Str, offs: Str) -> Text {
-  "{vehicle},7,A,{ons},0 0,\n{vehicle},7,B,0 0,{offs},yes\n"
-}
-
-fn Screen.first_route_row(self) -> Text { sheets.routes_csv(@app.fleet, 50).lines()[1] }
-
-test "a silent bus is highlighted from its third run, and counts until it's excluded" {
-  nobody = run_on_7("2", "0 0", "0 0")
-  var screen = Screen.new(run_on_7("1", "40 15", "20 35").repeat(10) + nobody.repeat(2))
+test "a silent bus is highlighted from its third run, even once it's excluded" {
+  nobody = run_lines("2", "0 0", "0 0")
+  var screen = Screen.new(run_lines("1", "40 15", "20 35").repeat(10) + nobody.repeat(2))
   _ = screen.press(down)
   expect screen.warnings().is_empty()
 
-  screen.receive(nobody)
+  receive(edit screen.app, nobody)
   expect screen.warnings() == ["silent", "Counted nobody in the last 3 runs"]
 
-  screen.receive(nobody.repeat(9))
+  receive(edit screen.app, nobody.repeat(9))
   expect screen.warnings() == ["silent", "Counted nobody in the last 10 runs"]
-  expect screen.first_route_row() == "7,1,A,22,550,0,25.0,55,10"
 
   _ = screen.press("x")
   expect screen.warnings() == ["excluded", "Counted nobody in the last 10 runs"]
-  expect screen.first_route_row() == "7,1,A,10,550,0,55.0,55,10"
 }
 
 test "silence replaces the word on a door, until a finished run counts someone" {
@@ -508,13 +492,13 @@ test "silence replaces the word on a door, until a finished run counts someone" 
   expect screen.selected_row() == "1 0 door 2"
 
   silent: List<Text> = ["silent", "Counted nobody in the last 3 runs"]
-  screen.receive(run_lines("1", "0 0", "0 0").repeat(3))
+  receive(edit screen.app, run_lines("1", "0 0", "0 0").repeat(3))
   expect screen.warnings() == silent
 
-  screen.receive("1,out,Depot,20 0,0 0,")
+  receive(edit screen.app, "1,out,Depot,20 0,0 0,")
   expect screen.warnings() == silent
 
-  screen.receive("1,out,Quay,0 0,20 0,yes")
+  receive(edit screen.app, "1,out,Quay,0 0,20 0,yes")
   expect screen.warnings() == ["door 2", "Door 2 counted nobody in the last 4 runs"]
 }
 
@@ -523,7 +507,7 @@ test "a silent bus isn't one to compare with" {
     Screen.new(run_lines("1", "30 10", "10 0").repeat(3) + run_lines("2", "30 10", "10 30"))
   expect screen.press("").contains("Door 2 likely misses exits")
 
-  screen.receive(run_lines("2", "0 0", "0 0").repeat(3))
+  receive(edit screen.app, run_lines("2", "0 0", "0 0").repeat(3))
   expect screen.press("").contains("Some door misses exits")
 }
 
@@ -606,7 +590,7 @@ test "at any width, the crowded stretch at the chosen stop or the next one shows
   stops = List.filled_by(ride.size, at => "{letter.repeat(ride[at].0 / 3)}{at}")
   var screen = Screen.new("", (columns, 24)), load = 0
   for at, name in stops {
-    screen.receive("7,out,{name},{48 + ride[at].1},{load},")
+    receive(edit screen.app, "7,out,{name},{48 + ride[at].1},{load},")
     load = 48 + ride[at].1
   }
 

@@ -1,5 +1,4 @@
 // Signals the built program after its terminal has stopped taking output.
-import csv
 import exec
 import io
 import json
@@ -7,6 +6,7 @@ import net
 import tasks
 import unix
 import extra/tui
+import ./columns { sum_of_on }
 import ./driver { wait_for }
 
 const morning: Str = embed "../examples/morning.csv"
@@ -19,12 +19,6 @@ fn freeze(terminal: net.Conn) {
   if Exec.set_modes(terminal, modes) is not :done { panic("its modes can't be set") }
   terminal.add("\x13".bytes)
   _ = tasks.sleep(200ms)
-}
-
-fn sum_of_on(sheet: Path) -> Int {
-  rows = csv.rows(io.read_text(sheet), ',')
-  on = rows[0].find("on") else panic("there's no such column")
-  rows[1..].filter_map(row => row[on].to_int()).sum()
 }
 
 fn check_signal(signal: unix.SignalKind) {
@@ -44,8 +38,8 @@ fn check_signal(signal: unix.SignalKind) {
 
   riders = [
     json.parse(io.read_text("{folder}/totals.json")).at("totals").at("riders").int(),
-    sum_of_on("{folder}/routes.csv"),
-    sum_of_on("{folder}/calls.csv"),
+    sum_of_on(io.read_text("{folder}/routes.csv")),
+    sum_of_on(io.read_text("{folder}/calls.csv")),
   ]
   if riders != [710, 710, 710] { panic("after {signal}, the files have {riders} riders") }
   if io.read_text("{folder}/calls.csv").contains("\n101,") { panic("bus 101 is in calls.csv") }
