@@ -2,7 +2,6 @@
 import codec
 import json
 import sha256
-import unix
 import extra/tui
 import server/scenarios { HostProcess, becomes_true, read_file, start_command, write_file }
 import /test/columns { crowded_column }
@@ -10,13 +9,12 @@ import ./counts { Count }
 import ./feed { Report }
 import ./fleet { Totals }
 import ./follower { Bookmark }
+import ./inputs { BySignal, Orderly, WayOut, down, up }
 import ./main as program
 import ./runs { Percent, Stop }
 import ./samples { run_lines, two_buses }
 import ./snapshot { Snapshot }
 
-const up = "\x1b[A"
-const down = "\x1b[B"
 const last_stop = "12,down,Mill,0 0,2 7,yes\n"
 
 fn with_feed(scene: fn()) {
@@ -63,10 +61,19 @@ fn shows(process: HostProcess, text: Str) -> Bool {
   becomes_true(3s, () => screen_of(process).contains(text))
 }
 
-fn quit(process: HostProcess) -> Int? {
-  process.type_text("q")
+fn send(process: HostProcess, way_out: WayOut) {
+  if way_out.key is some(key) { return process.type_text(key) }
+  if way_out.signal is some(signal) { return process.signal(signal) }
+  scenarios.power_loss()
+}
+
+// Returns the exit code, or none if the program is still running.
+fn leave(process: HostProcess, way_out: WayOut) -> Int? {
+  send(process, way_out)
   process.wait_for_exit(3s)
 }
+
+fn quit(process: HostProcess) -> Int? { leave(process, :q) }
 
 fn is_refused(reason: Str) -> Bool {
   process = start()
@@ -321,8 +328,7 @@ test "whatever fails during a start or a save, the next start loses nothing" wit
     simulate(() => {
       second = start()
       scenarios.wait(1200ms)
-      second.signal(:kill)
-      _ = second.wait_for_exit(3s)
+      _ = leave(second, :sigkill)
     })
 
     third = start()
@@ -332,30 +338,21 @@ test "whatever fails during a start or a save, the next start loses nothing" wit
   })
 }
 
+// Half of these give the program no time to save.
+type BeforeRestart = WayOut where it is :q | :sigterm | :sigkill | :power_loss
+
 type Bus = Int where 0 <= it <= 1
 type SmallLoad = Int where 1 <= it <= 300
-type Ending = quit | signal | kill | power_loss
 type Mishap = removed | emptied | rolled_back
 
 type Step =
   | call(Bus, on: u8, off: u8, ends_empty: Bool)
   | bad_line
   | toggle(Bus)
-  | restart(Ending, max_correction: Percent?, crowded_load: SmallLoad?)
+  | restart(BeforeRestart, max_correction: Percent?, crowded_load: SmallLoad?)
   | lose_totals(Mishap)
 
 type Steps = List<Step> where it.size <= 10
-
-fn end(process: HostProcess, ending: Ending) {
-  match ending {
-    :quit => process.type_text("q")
-    :signal => process.signal(:term)
-    :kill => process.signal(:kill)
-    :power_loss => scenarios.power_loss()
-  }
-
-  expect process.wait_for_exit(3s) is not none
-}
 
 fn option(name: Str, value: Int?) -> Text {
   if value is some(given) { "{name} {given} " } else { "" }
@@ -389,8 +386,8 @@ test "however often it restarts, it saves what one reading of the feed gives" (s
           process.type_text(if bus == 0 { "{up}x" } else { "{down}x" })
           model.set_excluded(bus, not model.vehicles[bus].is_excluded)
         }
-        :restart(ending, given_limit, given_load) => {
-          end(process, ending)
+        :restart(way_out, given_limit, given_load) => {
+          expect leave(process, way_out) is not none
           process = start(option("--max-correction", given_limit) + option("--crowded", given_load))
           crowded_load = given_load else crowded_load
           limit = given_limit else model.max_correction
@@ -417,7 +414,7 @@ test "a start with no options leaves totals.json as it was, whatever saved it" (
   on: u8,
   off: u8,
   excludes: Bool,
-  ending: Ending,
+  way_out: BeforeRestart,
 ) with scenarios {
   set_time_limit(120s)
   with_feed(() => {
@@ -426,7 +423,7 @@ test "a start with no options leaves totals.json as it was, whatever saved it" (
     expect shows(first, "line 10")
     if excludes { first.type_text("x") }
     scenarios.wait(1200ms)
-    end(first, ending)
+    expect leave(first, way_out) is not none
     before = read_file("out/totals.json") else panic("nothing was saved")
 
     second = start()
@@ -492,14 +489,15 @@ test "w writes all three files from the same counts, and so does quitting" with 
 }
 
 test "every way out that saves the totals writes the CSV files" with scenarios {
-  keys = each("q", "\tq", "\x03", "")
+  way_out: WayOut = each(:q, :control_c, :sigterm)
+  shows_routes = each(false, true)
   with_feed(() => {
     process = start_on_crowded_route()
     scenarios.wait(2s)
     expect read_file("out/routes.csv") is none
 
-    if keys.is_empty() { process.signal(:term) } else { process.type_text(keys) }
-    expect process.wait_for_exit(3s) is not none and has_crowded_sheets()
+    if shows_routes { process.type_text("\t") }
+    expect leave(process, way_out) is not none and has_crowded_sheets()
   })
 }
 
@@ -564,32 +562,31 @@ test "keys are answered during a slow autosave, which never undoes a later save"
       scenarios.wait(100ms)
     }
 
-    if key == "w" { process.type_text("q") }
+    if key == "w" { send(process, :q) }
     expect process.wait_for_exit(3s) == 0
   })
 }
 
 test "a signal during the last save doesn't come between the files" with scenarios {
-  signal: unix.SignalKind = each(:term, :hup, :int)
+  signal: BySignal = each(:sigterm, :sighup, :sigint)
   delay = 500ms * each(1..8)
   with_feed(() => {
     process = start_on_crowded_route()
     scenarios.set_disk_fault(:slow(1s))
-    process.type_text("q")
+    send(process, :q)
     scenarios.wait(delay)
-    process.signal(signal)
-    expect process.wait_for_exit(2m) == signal.exit_code()
+    send(process, signal)
+    expect process.wait_for_exit(2m) == signal.exit_code
     expect saved().totals.riders == 105 and has_crowded_sheets()
   })
 }
 
 test "if a CSV file can't be written, every way out exits with 1" with scenarios {
-  keys = each("q", "\x03", "")
+  way_out: WayOut = each(:q, :control_c, :sigterm)
   with_feed(() => {
     write_file("out/routes.csv/notes", "")
     process = start_on_crowded_route()
-    if keys.is_empty() { process.signal(:term) } else { process.type_text(keys) }
-    expect process.wait_for_exit(3s) == 1 and saved().totals.riders == 105
+    expect leave(process, way_out) == 1 and saved().totals.riders == 105
   })
 }
 
@@ -602,8 +599,7 @@ test "whatever fails during w, each CSV file is the old one or the new one" with
       process = start()
       process.type_text("w")
       scenarios.wait(500ms)
-      process.signal(:kill)
-      _ = process.wait_for_exit(3s)
+      _ = leave(process, :sigkill)
     })
 
     expect sheet("routes") == "old" or sheet("routes") == samples.crowded_routes_csv
@@ -695,22 +691,8 @@ test "quitting before the feed's end says where the totals stop" with scenarios 
   })
 }
 
-type WayOut = key | control_c | term | hup | int
-
-fn leave(process: HostProcess, way_out: WayOut) -> Int? {
-  match way_out {
-    :key => process.type_text("q")
-    :control_c => process.type_text("\x03")
-    :term => process.signal(:term)
-    :hup => process.signal(:hup)
-    :int => process.signal(:int)
-  }
-
-  process.wait_for_exit(3s)
-}
-
 test "every way out warns just if the saved totals leave out some of the feed" (
-  way_out: WayOut,
+  way_out: Orderly,
   is_replay: Bool,
   tenths: u8,
   cut: u8?,
@@ -728,15 +710,7 @@ test "every way out warns just if the saved totals leave out some of the feed" (
     expect shows(process, "Riders: ")
     scenarios.wait(100ms * (tenths % 40))
     write_file("feed.csv", feed)
-
-    usual_code = match way_out {
-      :key => 0
-      :control_c | :int => 130
-      :term => 143
-      :hup => 129
-    }
-
-    expect leave(process, way_out) == if is_sheet_blocked { 1 } else { usual_code }
+    expect leave(process, way_out) == if is_sheet_blocked { 1 } else { way_out.exit_code }
 
     covered = feed[..saved().feed.bytes]
     warnings = process.stderr().lines().filter(line => not line.contains("can't write routes.csv"))

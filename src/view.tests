@@ -1,12 +1,8 @@
 // A Session runs the view with no terminal.
 import extra/tui { Frame, Style }
 import ./bias
+import ./inputs { down, left, right, up }
 import ./samples { Few, receive, run_lines, two_buses }
-
-const up = "\x1b[A"
-const down = "\x1b[B"
-const right = "\x1b[C"
-const left = "\x1b[D"
 
 type Screen { app: App, session: ui.Session }
 
