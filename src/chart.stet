@@ -3,6 +3,7 @@ import extra/tui { Frame, Style }
 import ./counts { Count, People }
 import ./profile { Profile }
 import ./styles
+import ./window { Window }
 
 const min_stop_width = 2
 const max_stop_width = 6
@@ -47,9 +48,7 @@ fn Chart.layout(self, columns: Size, rows: Size) -> Layout {
   margin = max("{@crowded_load}".size, "off".size) + 1
   room = columns - margin - 1
   stop_width = (room / stops).clamp(min_stop_width, max_stop_width)
-  in_view = (room / stop_width).clamp(1, stops)
-  first = (@cursor - in_view / 2).clamp(0, stops - in_view)
-  end = first + in_view
+  Window { first, end } = window.around(@cursor, stops, room / stop_width)
 
   has_numbers = @shown.loads[first..end].all(load => "{load}".size < stop_width)
     and @shown.counts[first..end].all(count => "{max(count.on, count.off)}".size < stop_width)

@@ -3,14 +3,12 @@ import extra/term_ui as ui
 import ./app { App }
 import ./counts { People }
 import ./names
+import ./panels
 import ./profile
 import ./route_stops { RouteStop }
 import ./routes { Route }
-import ./run_panel { border_columns, title_border_columns }
 import ./stop_table
 import ./styles
-
-const list_columns = 23
 
 const route_columns = [
   ui.TableColumn { title: "Route", width: :fill },
@@ -32,7 +30,7 @@ pub fn show(edit app: App) {
 }
 
 fn route_list(edit app: App) {
-  ui.panel("Routes", width: :fixed(list_columns), () => {
+  ui.panel("Routes", width: :fixed(panels.list_columns), () => {
     chosen = ui.table_list(
       "routes",
       route_columns,
@@ -60,7 +58,7 @@ fn route_cell(route: Route, column: Size, crowded_load: People) {
 
 fn route_panel(app: App, route: Route, columns: Size) {
   ui.panel(
-    names.in_line("Route ", route.name, "", columns - title_border_columns),
+    names.in_line("Route ", route.name, "", panels.title_room(columns)),
     height: :fill,
     () => {
       ui.label(
@@ -71,7 +69,7 @@ fn route_panel(app: App, route: Route, columns: Size) {
       stop = app.browser.stop() else return ui.label("No stops to show.", style: styles.muted)
 
       ui.canvas((edit frame) => stop_table.draw(edit frame, app.browser.stops, app.browser.stop_at))
-      ui.label(stop_details(stop, app.browser.stops.size, columns - border_columns))
+      ui.label(stop_details(stop, app.browser.stops.size, panels.line_room(columns)))
     },
   )
 }

@@ -7,15 +7,13 @@ import ./chart { Chart }
 import ./counts { Count, People }
 import ./fleet { Vehicle }
 import ./names
+import ./panels
 import ./profile { Profile, Stretch }
 import ./runs { Run }
 import ./styles
+import ./window
 
 const max_run_marks = 7
-
-// The columns that a panel's border takes, and that it takes around the title.
-pub const border_columns = 2
-pub const title_border_columns = 4
 
 pub fn show(app: App, vehicle: Vehicle, columns: Size) {
   cursor = app.cursor_on(vehicle)
@@ -33,8 +31,8 @@ pub fn show(app: App, vehicle: Vehicle, columns: Size) {
     bar_style: bar_style(run, app.shows_raw),
   }
 
-  inside = columns - border_columns
-  ui.panel(title(app, vehicle, cursor.run, columns - title_border_columns), () => {
+  inside = panels.line_room(columns)
+  ui.panel(title(app, vehicle, cursor.run, panels.title_room(columns)), () => {
     ui.row(gap: 1, () => {
       ui.label(verdict(app, run), style: Style { ..chart.bar_style, bold: true }, width: :fill)
       run_marks(vehicle, cursor.run)
@@ -60,9 +58,8 @@ fn title(app: App, vehicle: Vehicle, run: Size, columns: Int) -> Text {
 
 // How the runs on each side of this one ended, so that a rejected one is easy to find.
 fn run_marks(vehicle: Vehicle, current: Size) {
-  count = min(vehicle.runs.size, max_run_marks)
-  first = (current - count / 2).clamp(0, vehicle.runs.size - count)
-  for at in first..first + count {
+  in_view = window.around(current, vehicle.runs.size, max_run_marks)
+  for at in in_view.first..in_view.end {
     run = vehicle.runs[at]
     mark = match run.status {
       :under_way => "○"
@@ -127,7 +124,7 @@ fn trip_details(shown: Profile, stop: Size, columns: Int) -> Text {
 fn crowding(run: Run, stretches: [Stretch], stop: Size, columns: Int) {
   if stretches.is_empty() { return ui.label("Not crowded", style: styles.muted) }
 
-  in_full = stretches.map(each => stretch_ends(run, each, Int.max_value()) + peak_note(each))
+  in_full = stretches.map(each => whole_ends(run, each) + peak_note(each))
   listed = "Crowded: " + in_full.join(", ")
   if tui.display_width(listed) <= columns { return ui.label(listed, style: styles.crowded) }
 
@@ -138,14 +135,19 @@ fn crowding(run: Run, stretches: [Stretch], stop: Size, columns: Int) {
 
   // The peak has a label of its own, so it stays even if the shortest names don't fit.
   ui.row(() => {
-    ends = stretch_ends(run, stretches[at], room - heading.size)
+    ends = shortened_ends(run, stretches[at], room - heading.size)
     ui.label(heading + ends, style: styles.crowded, width: :at_most(room))
     ui.label(peak, style: styles.crowded)
   })
 }
 
 // A stretch lasts until the stop after the last one that the bus left crowded.
-fn stretch_ends(run: Run, stretch: Stretch, columns: Int) -> Text {
+fn whole_ends(run: Run, stretch: Stretch) -> Text {
+  from = run.stops[stretch.first].name
+  if run.stops.get(stretch.end) is some(until) { "{from} to {until.name}" } else { "{from} onward" }
+}
+
+fn shortened_ends(run: Run, stretch: Stretch, columns: Int) -> Text {
   from = run.stops[stretch.first].name
   until = run.stops.get(stretch.end) else return names.in_line("", from, " onward", columns)
 

@@ -3,6 +3,7 @@ import extra/tui { Frame, Style }
 import ./names
 import ./route_stops { MeanLoad, RouteStop }
 import ./styles
+import ./window { Window }
 
 const min_bar_columns = 5
 const part_blocks = ["", "▏", "▎", "▍", "▌", "▋", "▊", "▉"]
@@ -33,13 +34,12 @@ data Layout { name: Size, figures: List<Size>, bar: Size, top_load: MeanLoad }
 pub fn draw(edit frame: Frame, stops: [RouteStop], chosen: Size) {
   require chosen < stops.size
 
-  in_view = (frame.rows - 1).clamp(1, stops.size)
-  first = (chosen - in_view / 2).clamp(0, stops.size - in_view)
-  layout = Layout.new(stops, stops[first..first + in_view], frame.columns)
+  Window { first, end } = window.around(chosen, stops.size, frame.rows - 1)
+  layout = Layout.new(stops, stops[first..end], frame.columns)
   frame.put(0, 0, " Stop", styles.heading)
   frame.put(1 + layout.name, 0, layout.line_up(figure => figure.title), styles.heading)
-  for row in 0..in_view {
-    layout.draw_row(edit frame, 1 + row, stops[first + row], first + row == chosen)
+  for at in first..end {
+    layout.draw_row(edit frame, 1 + at - first, stops[at], at == chosen)
   }
 }
 

@@ -1,13 +1,9 @@
-// The screen's layout, its list of vehicles, and the keys.
+// The keys, and what's drawn around either view: the header, the warnings and the line of help.
 import extra/term_ui as ui
-import extra/tui { Style }
+import extra/tui
 import ./app { App, WriteOutcome }
-import ./bias { Bias }
-import ./fleet { Vehicle }
-import ./names
-import ./profile
+import ./bus_view
 import ./route_view
-import ./run_panel
 import ./styles
 
 const bus_keys = [
@@ -22,35 +18,14 @@ const bus_keys = [
 const route_keys = [("↑↓", "route"), ("←→", "stop"), ("Enter", "peak's bus"), ("Tab", "buses")]
 const shared_keys = [("w", "write"), ("Space", "pause"), ("q", "quit")]
 
-const max_id_columns = 12
-
-const vehicle_columns = [
-  ui.TableColumn { title: "Bus", width: :at_most(max_id_columns) },
-  ui.TableColumn { title: "Load", width: :fit, align: :right },
-  ui.TableColumn { title: "", width: :fill },
-]
-
 pub fn show(edit app: App) {
   handle_keys(edit app)
   header(app)
-  if app.shows_routes { route_view.show(edit app) } else { bus_view(edit app) }
+  if app.shows_routes { route_view.show(edit app) } else { bus_view.show(edit app) }
 
   warnings(app)
   if app.last_write is some(outcome) { write_outcome(outcome) }
   if app.shows_routes { key_help(route_keys) } else { key_help(bus_keys) }
-}
-
-fn bus_view(edit app: App) {
-  if app.selected() is some(selected) {
-    ui.row(() => {
-      vehicle_list(edit app, selected)
-      if app.vehicle() is some(vehicle) {
-        ui.with_size((columns, _) => run_panel.show(app, vehicle, columns))
-      }
-    })
-  } else {
-    ui.panel("", height: :fill, () => ui.label("Waiting for the first door counts."))
-  }
 }
 
 // main handles w, since it has the files.
@@ -103,63 +78,6 @@ fn header(app: App) {
     if app.is_paused { ui.label("Paused", style: styles.warning) }
     ui.label("line {app.lines_read}", style: styles.muted, align: :right, width: :fill)
   })
-}
-
-fn vehicle_list(edit app: App, selected: Size) {
-  ui.panel("Fleet", width: :fixed(23), () => {
-    chosen = ui.table_list(
-      "vehicles",
-      vehicle_columns,
-      app.fleet.vehicles.size,
-      selected,
-      (row, column) => vehicle_cell(app, app.fleet.vehicles[row], column),
-    )
-    app.select(chosen)
-  })
-}
-
-fn vehicle_cell(app: App, vehicle: Vehicle, column: Size) {
-  match column {
-    0 => id_cell(vehicle)
-    1 => load_cell(app, vehicle)
-    else => status_cell(vehicle, app.biases.get(vehicle.id))
-  }
-}
-
-fn status_cell(vehicle: Vehicle, found: Bias?) {
-  if vehicle.is_excluded {
-    // A silent vehicle, or one with a dead door, is always highlighted.
-    style = if found is some(:silent(_) | :dead(_)) { styles.warning } else { styles.muted }
-    note_cell("excluded", "ex", style)
-  } else if found is some(:silent(_)) {
-    note_cell("silent", "si", styles.warning)
-  } else if found is some(blamed) {
-    number = if blamed.door() is some(door) { "{door + 1}" } else { "?" }
-    note_cell("door {number}", "d{number}", styles.warning)
-  } else {
-    ui.label("")
-  }
-}
-
-fn id_cell(vehicle: Vehicle) {
-  style = if vehicle.is_excluded { styles.muted } else { styles.plain }
-  ui.label(names.shorten(vehicle.id, max_id_columns), style: style)
-}
-
-// Long ids only leave room for the short form.
-fn note_cell(full: Str, short: Str, style: Style) {
-  ui.with_size(height: :fixed(1), (columns, _) => {
-    ui.label(if full.size <= columns { full } else { short }, style: style)
-  })
-}
-
-fn load_cell(app: App, vehicle: Vehicle) {
-  run = vehicle.latest_run()
-  if run.status is not :under_way { return ui.label("0", style: styles.muted, align: :right) }
-
-  load = profile.provisional(run).loads.last() else panic("a run has a stop")
-  style = if profile.is_crowded(load, app.crowded_load) { styles.crowded } else { styles.plain }
-  ui.label("{load}", style: style, align: :right)
 }
 
 fn warnings(app: App) {

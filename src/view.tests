@@ -2,6 +2,7 @@
 import extra/tui { Frame, Style }
 import ./bias
 import ./inputs { down, left, right, up }
+import ./profile
 import ./samples { Few, receive, run_lines, two_buses }
 
 type Screen { app: App, session: ui.Session }
