@@ -1,6 +1,6 @@
 // What the analyst is looking at, and what they can do to it. There are no ports here.
 import io
-import ./bias { Bias }
+import ./faults { Fault }
 import ./feed
 import ./fleet { Fleet, Totals, Vehicle }
 import ./profile { CrowdedLoad }
@@ -17,12 +17,12 @@ pub data Cursor { run: Size, stop: Size }
 // What came of writing the three files, for w or on the way out.
 pub type WriteOutcome = written(lines_read: Int) | no_totals(io.Error) | no_sheet(Unwritten)
 
-// `totals` and `biases` are as of the last `review`, since they take a look at the whole fleet.
+// `totals` and `faults` are as of the last `review`, since they take a look at the whole fleet.
 pub type App {
   pub readonly fleet: Fleet,
   pub readonly crowded_load: CrowdedLoad,
   pub readonly totals: Totals = Totals {},
-  pub readonly biases: Map<Text, Bias> = Map(),
+  pub readonly faults: Map<Text, Fault> = Map(),
   pub readonly shows_routes: Bool = false,
   // This is only kept up to date while the routes are shown.
   pub readonly browser: RouteBrowser = RouteBrowser.new(),
@@ -37,10 +37,10 @@ pub type App {
   // While this is none, the cursor follows the vehicle's latest stop.
   pinned: Cursor? = none,
 }
-  // No other module ever sees totals or biases that are out of date.
+  // No other module ever sees totals or faults that are out of date.
   claim every method except [add_line] {
-    if are_current(old @totals, old @biases, old @fleet, old @crowded_load) {
-      are_current(@totals, @biases, @fleet, @crowded_load)
+    if are_current(old @totals, old @faults, old @fleet, old @crowded_load) {
+      are_current(@totals, @faults, @fleet, @crowded_load)
     }
   }
   // The same goes for the routes, while they are shown.
@@ -57,7 +57,7 @@ pub type App {
   claim every method { @crowded_load == old @crowded_load }
 
 pub fn App.new(max_correction: Percent, crowded_load: CrowdedLoad) -> App {
-  claim are_current(result.totals, result.biases, result.fleet, crowded_load)
+  claim are_current(result.totals, result.faults, result.fleet, crowded_load)
     and not result.shows_routes
 
   var fresh = App { fleet: Fleet.new(max_correction), crowded_load }
@@ -85,19 +85,19 @@ fn App.add_line(edit self, line: [u8]) {
 
 fn App.review(edit self) {
   @totals = @fleet.totals(@crowded_load)
-  @biases = bias.find_all(@fleet)
+  @faults = faults.find_all(@fleet)
   if @shows_routes { @browser.refresh(@fleet, @crowded_load) }
 }
 
 spec fn are_current(
   totals: Totals,
-  biases: Map<Text, Bias>,
+  found: Map<Text, Fault>,
   buses: Fleet,
   crowded_load: Int,
 ) -> Bool {
   buses.has_totals(totals, crowded_load)
-    and bias.are_found_in(biases, buses)
-    and biases == bias.find_all(buses)
+    and faults.are_found_in(found, buses)
+    and found == faults.find_all(buses)
 }
 
 // The selected vehicle's place in the fleet, which changes as others start to report.

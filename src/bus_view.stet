@@ -2,7 +2,7 @@
 import extra/term_ui as ui
 import extra/tui { Style }
 import ./app { App }
-import ./bias { Bias }
+import ./faults { Fault }
 import ./fleet { Vehicle }
 import ./names
 import ./panels
@@ -48,7 +48,7 @@ fn vehicle_cell(app: App, vehicle: Vehicle, column: Size) {
   match column {
     0 => id_cell(vehicle)
     1 => load_cell(app, vehicle)
-    else => status_cell(vehicle, app.biases.get(vehicle.id))
+    else => status_cell(vehicle, app.faults.get(vehicle.id))
   }
 }
 
@@ -66,20 +66,23 @@ fn load_cell(app: App, vehicle: Vehicle) {
   ui.label("{load}", style: style, align: :right)
 }
 
-fn status_cell(vehicle: Vehicle, found: Bias?) {
+fn status_cell(vehicle: Vehicle, found: Fault?) {
   if vehicle.is_excluded {
     // A silent vehicle, or one with a dead door, is always highlighted.
-    style = if found is some(:silent(_) | :dead(_)) { styles.warning } else { styles.muted }
-    note_cell("excluded", "ex", style)
-  } else if found is some(:silent(_)) {
-    note_cell("silent", "si", styles.warning)
-  } else if found is some(blamed) {
-    number = if blamed.door() is some(door) { "{door + 1}" } else { "?" }
-    note_cell("door {number}", "d{number}", styles.warning)
-  } else {
-    ui.label("")
+    style = if found is some(:silent(_) | :dead_door(_)) { styles.warning } else { styles.muted }
+    return note_cell("excluded", "ex", style)
+  }
+
+  match found {
+    none => ui.label("")
+    some(:silent(_)) => note_cell("silent", "si", styles.warning)
+    some(:dead_door(dead)) => door_cell("{dead.door + 1}")
+    some(:biased(some(door), _)) => door_cell("{door + 1}")
+    some(:biased(none, _)) => door_cell("?")
   }
 }
+
+fn door_cell(number: Str) { note_cell("door {number}", "d{number}", styles.warning) }
 
 // Long ids only leave room for the short form.
 fn note_cell(full: Str, short: Str, style: Style) {

@@ -1,6 +1,6 @@
 // What the list of vehicles and the run's panel say of a faulty counter.
 import extra/term_ui as ui
-import ./bias
+import ./faults
 import ./inputs { down, up }
 import ./samples { Few, receive, run_lines }
 import ./screens { Screen }
@@ -55,7 +55,7 @@ test "a door is only named while there's a bus to compare with" {
 
 test "the faulty door is named if there's a peer or no other door, and otherwise none is" (
   doors: DoorCount,
-  side: bias.Side,
+  side: faults.Side,
   seen: u8,
   others: Others,
 ) {

@@ -2,7 +2,7 @@
 import extra/term_ui as ui
 import extra/tui { Style }
 import ./app { App }
-import ./bias { Bias }
+import ./faults { Fault }
 import ./chart { Chart }
 import ./counts { Count, People }
 import ./fleet { Vehicle }
@@ -43,7 +43,7 @@ pub fn show(app: App, vehicle: Vehicle, columns: Size) {
     ui.label(stop_details(run, shown, raw.counts[cursor.stop], cursor.stop, inside))
     ui.label(trip_details(shown, cursor.stop, inside))
     crowding(run, shown.crowded_stretches(app.crowded_load), cursor.stop, inside)
-    if app.biases.get(vehicle.id) is some(found) {
+    if app.faults.get(vehicle.id) is some(found) {
       ui.label(describe(found), style: styles.warning)
     }
   })
@@ -159,11 +159,11 @@ fn shortened_ends(run: Run, stretch: Stretch, columns: Int) -> Text {
 
 fn peak_note(stretch: Stretch) -> Text { " ({stretch.peak})" }
 
-fn describe(found: Bias) -> Text {
+fn describe(found: Fault) -> Text {
   match found {
     :silent(runs) => "Counted nobody in the last {runs} runs"
-    :dead(dead) => "Door {dead.door + 1} counted nobody in the last {dead.runs} runs"
-    :short(door, shortfall) => {
+    :dead_door(dead) => "Door {dead.door + 1} counted nobody in the last {dead.runs} runs"
+    :biased(door, shortfall) => {
       blame = if door is some(likeliest) { "Door {likeliest + 1} likely" } else { "Some door" }
       evidence = "short in {shortfall.short_runs} of {shortfall.runs} runs"
       "{blame} misses {shortfall.side.name}: {evidence}"

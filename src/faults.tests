@@ -7,11 +7,11 @@ import ./samples { run_lines }
 const route_stops = 12
 const riders_per_run = 150
 
-data Fault { door: Size, side: Side, percent_missed: Int }
+data BadCounter { door: Size, side: Side, percent_missed: Int }
 
 // Even a sound counter misses one person in fifty.
-fn is_seen(edit rng: random.Rng, fault: Fault?, door: Size, side: Side) -> Bool {
-  if fault is some(bad) and bad.door == door and bad.side == side {
+fn is_seen(edit rng: random.Rng, counter: BadCounter?, door: Size, side: Side) -> Bool {
+  if counter is some(bad) and bad.door == door and bad.side == side {
     return rng.below(100) >= bad.percent_missed
   }
 
@@ -19,7 +19,13 @@ fn is_seen(edit rng: random.Rng, fault: Fault?, door: Size, side: Side) -> Bool 
 }
 
 // The bus has three doors. Riders tend to board at the front and leave further back.
-fn drive(edit buses: Fleet, edit rng: random.Rng, vehicle: Str, times: Int, fault: Fault? = none) {
+fn drive(
+  edit buses: Fleet,
+  edit rng: random.Rng,
+  vehicle: Str,
+  times: Int,
+  counter: BadCounter? = none,
+) {
   for _ in 0..times {
     var seen = List.filled(route_stops, List.filled(3, Count {}))
     for _ in 0..riders_per_run {
@@ -27,8 +33,8 @@ fn drive(edit buses: Fleet, edit rng: random.Rng, vehicle: Str, times: Int, faul
       to = from + 1 + rng.below(route_stops - 1 - from)
       way_in: Size = [0, 0, 1, 2][rng.below(4)]
       way_out: Size = [0, 1, 1, 2][rng.below(4)]
-      if is_seen(edit rng, fault, way_in, :boardings) { seen[from][way_in].on += 1 }
-      if is_seen(edit rng, fault, way_out, :exits) { seen[to][way_out].off += 1 }
+      if is_seen(edit rng, counter, way_in, :boardings) { seen[from][way_in].on += 1 }
+      if is_seen(edit rng, counter, way_out, :exits) { seen[to][way_out].off += 1 }
     }
 
     for at, doors in seen {
@@ -39,38 +45,38 @@ fn drive(edit buses: Fleet, edit rng: random.Rng, vehicle: Str, times: Int, faul
 }
 
 test "the faulty door is found, whichever it is, and sound vehicles aren't blamed" {
-  fault = Fault { door: each(0..3), side: each(Side.all), percent_missed: each(50, 100) }
+  counter = BadCounter { door: each(0..3), side: each(Side.all), percent_missed: each(50, 100) }
   var buses = Fleet.new(10), rng = random.new(each(1, 2, 3))
   drive(edit buses, edit rng, "1", 8)
-  drive(edit buses, edit rng, "2", 8, fault)
+  drive(edit buses, edit rng, "2", 8, counter)
   drive(edit buses, edit rng, "3", 8)
 
   found = find_all(buses)
   expect found.keys() == ["2"]
-  expect found["2"] is :short(door, shortfall)
-    and door == fault.door
-    and shortfall.side == fault.side
+  expect found["2"] is :biased(door, shortfall)
+    and door == counter.door
+    and shortfall.side == counter.side
 }
 
 test "a door is blamed from its third bad run, and cleared once it's mended" {
-  fault = Fault { door: 1, side: :exits, percent_missed: 30 }
+  counter = BadCounter { door: 1, side: :exits, percent_missed: 30 }
   var buses = Fleet.new(10), rng = random.new(1)
   drive(edit buses, edit rng, "2", 8)
-  drive(edit buses, edit rng, "1", 2, fault)
+  drive(edit buses, edit rng, "1", 2, counter)
   expect find_all(buses).is_empty()
 
-  drive(edit buses, edit rng, "1", 1, fault)
-  expect find_all(buses).get("1") == :short(1, Shortfall { side: :exits, short_runs: 3, runs: 3 })
+  drive(edit buses, edit rng, "1", 1, counter)
+  expect find_all(buses).get("1") == :biased(1, Shortfall { side: :exits, short_runs: 3, runs: 3 })
 
-  drive(edit buses, edit rng, "1", 20, fault)
+  drive(edit buses, edit rng, "1", 20, counter)
   drive(edit buses, edit rng, "1", 4)
   expect find_all(buses).is_empty()
 }
 
 test "with no other vehicle to compare with, an idle door is only named once it's dead" {
   run = run_lines("1", "20 0", "4 0")
-  expect bias_of_bus_1(run.repeat(3)) is some(:short(none, _))
-  expect bias_of_bus_1(run.repeat(5)) == :dead(DeadDoor { door: 1, runs: 5 })
+  expect fault_of_bus_1(run.repeat(3)) is some(:biased(none, _))
+  expect fault_of_bus_1(run.repeat(5)) == :dead_door(DeadDoor { door: 1, runs: 5 })
 }
 
 test "errors that go both ways aren't a bias" {
@@ -80,11 +86,11 @@ test "errors that go both ways aren't a bias" {
 
 test "runs with no passengers are no evidence against a door" {
   nobody = "1,a,Depot,0,0,yes\n".repeat(5)
-  expect bias_of_bus_1(nobody) == :silent(5)
-  expect bias_of_bus_1(nobody + run_lines("1", "1", "1")) is none
+  expect fault_of_bus_1(nobody) == :silent(5)
+  expect fault_of_bus_1(nobody + run_lines("1", "1", "1")) is none
 }
 
-fn bias_of_bus_1(lines: Str) -> Bias? { find_all(samples.fleet_from(lines)).get("1") }
+fn fault_of_bus_1(lines: Str) -> Fault? { find_all(samples.fleet_from(lines)).get("1") }
 
 test "a shortfall of 5% is a bias, and one just under it isn't" {
   seen = each(950, 951)
@@ -94,9 +100,9 @@ test "a shortfall of 5% is a bias, and one just under it isn't" {
     :exits => run_lines("1", "1000", "{seen}")
   }
 
-  found = bias_of_bus_1(run.repeat(3))
+  found = fault_of_bus_1(run.repeat(3))
   if seen == 950 {
-    expect found == :short(0, Shortfall { side, short_runs: 3, runs: 3 })
+    expect found == :biased(0, Shortfall { side, short_runs: 3, runs: 3 })
   } else {
     expect found is none
   }
@@ -113,8 +119,8 @@ fn short_runs_among(history: Str) -> (Size, Size)? {
     else => panic("that isn't a kind of run")
   })
 
-  found = try bias_of_bus_1(lines.join(""))
-  :short(_, shortfall) = found else panic("a bus's only door is never dead")
+  found = try fault_of_bus_1(lines.join(""))
+  :biased(_, shortfall) = found else panic("a bus's only door is never dead")
   (shortfall.short_runs, shortfall.runs)
 }
 
@@ -139,34 +145,34 @@ const even_peer = run_lines("2", "100 0", "50 50")
 const front_peer = run_lines("3", "1000 0", "700 300").repeat(2)
 
 test "the door that's blamed is the one furthest below its peers" {
-  expect bias_of_bus_1(short_of_exits + even_peer)?.door() == 1
-  expect bias_of_bus_1(short_of_exits + front_peer)?.door() == 0
+  expect blamed_door(fault_of_bus_1(short_of_exits + even_peer)) == 1
+  expect blamed_door(fault_of_bus_1(short_of_exits + front_peer)) == 0
 }
 
 test "that's the door that misses the most people, even if another's share has fallen further" {
   lines = run_lines("1", "100 0", "10 65").repeat(3) + run_lines("2", "100 0", "20 80")
-  expect bias_of_bus_1(lines)?.door() == 1
+  expect blamed_door(fault_of_bus_1(lines)) == 1
 }
 
 test "an excluded vehicle is no peer, but its own bias is still found" {
   var buses = samples.fleet_from(short_of_exits + even_peer + front_peer)
-  expect find_all(buses).get("1")?.door() == 0
+  expect blamed_door(find_all(buses).get("1")) == 0
 
   buses.set_excluded(2, true)
-  expect find_all(buses).get("1")?.door() == 1
+  expect blamed_door(find_all(buses).get("1")) == 1
 
   buses.set_excluded(0, true)
-  expect find_all(buses).get("1")?.door() == 1
+  expect blamed_door(find_all(buses).get("1")) == 1
 }
 
 test "a vehicle that's biased, or has other doors, is no peer" {
   unlike = each(run_lines("3", "1000 0", "700 100"), run_lines("3", "1000 0 0", "700 300 0"))
-  expect bias_of_bus_1(short_of_exits + even_peer + unlike.repeat(3))?.door() == 1
+  expect blamed_door(fault_of_bus_1(short_of_exits + even_peer + unlike.repeat(3))) == 1
 }
 
 test "with no peer and no dead door, no door is named" {
-  expect bias_of_bus_1(run_lines("1", "100 0 0", "10 50 20").repeat(3)) is some(:short(none, _))
-  expect bias_of_bus_1(run_lines("1", "10 20 50", "0 100 0").repeat(3)) is some(:short(none, _))
+  expect fault_of_bus_1(run_lines("1", "100 0 0", "10 50 20").repeat(3)) is some(:biased(none, _))
+  expect fault_of_bus_1(run_lines("1", "10 20 50", "0 100 0").repeat(3)) is some(:biased(none, _))
 }
 
 test "only the last ten runs decide which door is blamed" {
@@ -175,8 +181,8 @@ test "only the last ten runs decide which door is blamed" {
 
   // With five of each, the front door is further below. One run more or less would change that.
   five_of_each = bad_rear + bad_front.repeat(5) + bad_rear.repeat(5)
-  expect bias_of_bus_1(five_of_each + even_peer)?.door() == 0
-  expect bias_of_bus_1(five_of_each + bad_rear + even_peer)?.door() == 1
+  expect blamed_door(fault_of_bus_1(five_of_each + even_peer)) == 0
+  expect blamed_door(fault_of_bus_1(five_of_each + bad_rear + even_peer)) == 1
 }
 
 test "one wild run doesn't move the blame to a sound door" {
@@ -185,7 +191,7 @@ test "one wild run doesn't move the blame to a sound door" {
     run_lines("1", "100 0 0", "50 30 0"),
     run_lines("2", "100 0", "350 50"),
   )
-  expect bias_of_bus_1(short_of_exits.repeat(3) + even_peer.repeat(9) + wild)?.door() == 1
+  expect blamed_door(fault_of_bus_1(short_of_exits.repeat(3) + even_peer.repeat(9) + wild)) == 1
 }
 
 type Door = Int where 0 <= it <= 2
@@ -216,12 +222,12 @@ test "a door that's dead on most runs is the one to blame, whatever the other ru
     lines += run_lines("2", "40 40 40", "40 40 40").repeat(8) + wild_lines("3", wild)
   }
 
-  bias = bias_of_bus_1(lines) else panic("the bus isn't flagged")
-  expect (bias is :silent(_)) == (own.count(doors => doors.all(door => door == (0, 0))) == 3)
-  match bias {
-    :short(door, _) => expect door == of_peer.map(_ => dead)
+  flagged = fault_of_bus_1(lines) else panic("the bus isn't flagged")
+  expect (flagged is :silent(_)) == (own.count(doors => doors.all(door => door == (0, 0))) == 3)
+  match flagged {
+    :biased(door, _) => expect door == of_peer.map(_ => dead)
     :silent(_) => {}
-    :dead(found) => {
+    :dead_door(found) => {
       // Three wild runs can have a dead door of their own.
       with_people = own.filter(doors => doors.any(door => door != (0, 0)))
       expect found.door == dead or with_people.size == 3
@@ -245,8 +251,8 @@ fn dead_runs_among(history: Str) -> Size? {
     else => panic("that isn't a kind of run")
   })
 
-  found = try bias_of_bus_1(lines.join(""))
-  :dead(DeadDoor { door: 1, runs }) = found else panic("only the rear door is at fault")
+  found = try fault_of_bus_1(lines.join(""))
+  :dead_door(DeadDoor { door: 1, runs }) = found else panic("only the rear door is at fault")
   runs
 }
 
@@ -270,22 +276,28 @@ test dead_runs_among {
 }
 
 test "two runs don't make a door dead, however busy they are" {
-  expect bias_of_bus_1(run_lines("1", "500 0", "500 0").repeat(2)) is none
+  expect fault_of_bus_1(run_lines("1", "500 0", "500 0").repeat(2)) is none
 }
 
 test "the frontmost dead door is named, even if another has been dead for longer" {
   rear_idle = run_lines("1", "10 10 0", "10 10 0").repeat(3)
   both_idle = run_lines("1", "0 20 0", "0 20 0")
-  expect bias_of_bus_1(rear_idle + both_idle.repeat(2)) == :dead(DeadDoor { door: 2, runs: 5 })
-  expect bias_of_bus_1(rear_idle + both_idle.repeat(3)) == :dead(DeadDoor { door: 0, runs: 3 })
+  expect fault_of_bus_1(rear_idle + both_idle.repeat(2))
+    == :dead_door(DeadDoor { door: 2, runs: 5 })
+  expect fault_of_bus_1(rear_idle + both_idle.repeat(3))
+    == :dead_door(DeadDoor { door: 0, runs: 3 })
 }
 
 test "a dead door takes the place of the blame for a shortfall" {
   lines = run_lines("1", "100 0", "10 0").repeat(3) + run_lines("2", "100 0", "95 5")
-  expect bias_of_bus_1(lines) == :dead(DeadDoor { door: 1, runs: 3 })
+  expect fault_of_bus_1(lines) == :dead_door(DeadDoor { door: 1, runs: 3 })
 }
 
 test "a vehicle with a dead door is no peer" {
   dead_rear = run_lines("3", "100 0", "100 0").repeat(3)
-  expect bias_of_bus_1(short_of_exits + even_peer + dead_rear)?.door() == 1
+  expect blamed_door(fault_of_bus_1(short_of_exits + even_peer + dead_rear)) == 1
+}
+
+fn blamed_door(found: Fault?) -> Size? {
+  if found is some(:biased(door, _)) { door } else { none }
 }

@@ -23,17 +23,13 @@ pub data Shortfall { side: Side, short_runs: Size, runs: Size }
 // This door counted nobody in the vehicle's last `runs`. Doors are counted from 0 at the front.
 pub data DeadDoor { door: Size, runs: Size }
 
-// A silent vehicle counted nobody in its last `runs`. A shortfall's `door` is its likeliest cause,
-// or none if there's no way to tell.
-pub type Bias = silent(runs: Size) | dead(DeadDoor) | short(door: Size?, shortfall: Shortfall)
-
-pub fn Bias.door(self) -> Size? {
-  match self {
-    :silent(_) => none
-    :dead(dead) => dead.door
-    :short(door, _) => door
-  }
-}
+// A vehicle is given the first of these that it has.
+pub type Fault =
+  // It counted nobody in its last `runs`.
+  | silent(runs: Size)
+  | dead_door(DeadDoor)
+  // The door is only a guess, and there may be no way to make one.
+  | biased(likeliest_door: Size?, shortfall: Shortfall)
 
 // A count for each door, over a whole run.
 type Doors = List<Count>
@@ -51,35 +47,34 @@ fn Evidence.is_sound(self) -> Bool {
 }
 
 // The result is by vehicle id.
-pub fn find_all(buses: Fleet) -> Map<Text, Bias> {
+pub fn find_all(buses: Fleet) -> Map<Text, Fault> {
   claim are_found_in(result, buses)
-
-  // Whatever it counted before, a bus can't go on counting nobody without a warning.
-  claim every vehicle in buses.vehicles {
-    if is_silent(vehicle) { result.has(vehicle.id) }
-  }
 
   evidence = buses.vehicles.map(vehicle => gather(vehicle))
   usual = typical_of_sound(buses.vehicles, evidence)
 
-  var found = Map<Text, Bias>()
+  var found = Map<Text, Fault>()
   for at, own in evidence {
     invariant every each, vehicle in buses.vehicles {
-      if each < at { is_bias_of(found.get(vehicle.id), vehicle) } else { not found.has(vehicle.id) }
+      if each < at {
+        is_fault_of(found.get(vehicle.id), vehicle)
+      } else {
+        not found.has(vehicle.id)
+      }
     }
 
-    if blame(own, usual) is some(bias) { found[buses.vehicles[at].id] = bias }
+    if blame(own, usual) is some(fault) { found[buses.vehicles[at].id] = fault }
   }
 
   found
 }
 
-fn blame(own: Evidence, usual: Map<Size, Doors>) -> Bias? {
+fn blame(own: Evidence, usual: Map<Size, Doors>) -> Fault? {
   if own.silent_runs is some(runs) { return :silent(runs) }
-  if own.dead_door is some(dead) { return :dead(dead) }
+  if own.dead_door is some(dead) { return :dead_door(dead) }
 
   shortfall = try own.shortfall
-  :short(likeliest_door(own.recent, usual, shortfall.side), shortfall)
+  :biased(likeliest_door(own.recent, usual, shortfall.side), shortfall)
 }
 
 // The typical run of the sound, included vehicles, for each number of doors.
@@ -267,17 +262,17 @@ fn Side.part_of(self, counted: Count) -> People {
   }
 }
 
-pub spec fn are_found_in(biases: Map<Text, Bias>, buses: Fleet) -> Bool {
-  every vehicle in buses.vehicles { is_bias_of(biases.get(vehicle.id), vehicle) }
+pub spec fn are_found_in(found: Map<Text, Fault>, buses: Fleet) -> Bool {
+  every vehicle in buses.vehicles { is_fault_of(found.get(vehicle.id), vehicle) }
 }
 
 // Which door is blamed for a shortfall is only tested.
-spec fn is_bias_of(found: Bias?, vehicle: Vehicle) -> Bool {
+spec fn is_fault_of(found: Fault?, vehicle: Vehicle) -> Bool {
   match found {
     some(:silent(runs)) => is_silence_of(runs, vehicle)
     _ if is_silent(vehicle) => false
-    some(:dead(dead)) => is_dead_door_of(dead, vehicle)
-    some(:short(_, _)) => is_dead_door_of(none, vehicle) and is_biased(vehicle)
+    some(:dead_door(dead)) => is_dead_door_of(dead, vehicle)
+    some(:biased(_, _)) => is_dead_door_of(none, vehicle) and is_biased(vehicle)
     none => is_dead_door_of(none, vehicle) and not is_biased(vehicle)
   }
 }
