@@ -4,6 +4,18 @@ pub type People = Int where it >= 0
 
 pub data Count { on: People = 0, off: People = 0 }
 
+// A count for each door, over a whole run.
+pub type Doors = List<Count>
+
+pub type Side = boardings | exits
+
+pub fn Side.part_of(self, counted: Count) -> People {
+  match self {
+    :boardings => counted.on
+    :exits => counted.off
+  }
+}
+
 pub fn total(counts: [Count]) -> Count {
   Count { on: counts.sum(count => count.on), off: counts.sum(count => count.off) }
 }

@@ -1,11 +1,10 @@
 // What the list of vehicles and the run's panel say of a faulty counter.
 import extra/term_ui as ui
-import ./faults
+import ./counts { Side }
 import ./inputs { down, up }
-import ./samples { Few, receive, run_lines }
+import ./samples { Door, Few, receive, run_lines }
 import ./screens { Screen }
 
-type Door = Int where 0 <= it <= 2
 type Busy = Int where 17 <= it <= 255
 type IdleRuns = List<(Busy, u8)> where 3 <= it.size <= 12
 
@@ -55,7 +54,7 @@ test "a door is only named while there's a bus to compare with" {
 
 test "the faulty door is named if there's a peer or no other door, and otherwise none is" (
   doors: DoorCount,
-  side: faults.Side,
+  side: Side,
   seen: u8,
   others: Others,
 ) {

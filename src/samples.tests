@@ -42,6 +42,9 @@ pub const two_buses = """
 // This line finishes bus 12's run, which has 9 riders.
 pub const last_stop = "12,down,Mill,0 0,2 7,yes\n"
 
+// One of three doors, counted from 0 at the front.
+pub type Door = Int where 0 <= it <= 2
+
 // One run of two stops, with a count for each door.
 pub fn run_lines(vehicle: Str, ons: Str, offs: Str) -> Text {
   nobody = ons.words().map(_ => "0").join(" ")
