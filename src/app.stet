@@ -11,8 +11,8 @@ import ./sheet_files { Unwritten }
 // How many of the feed's lines couldn't be read, and the latest of them.
 pub data Skipped { lines: Int, latest_line: Int, problem: feed.Problem }
 
-// A stop in one of the selected vehicle's runs.
-pub data Cursor { run: Size, stop: Size }
+// A call in one of the selected vehicle's runs.
+pub data Cursor { run: Size, call: Size }
 
 // What came of writing the three files, for w or on the way out.
 pub type WriteOutcome = written(lines_read: Int) | no_totals(io.Error) | no_sheet(Unwritten)
@@ -34,7 +34,7 @@ pub type App {
   pub is_paused: Bool = false,
   pub shows_raw: Bool = false,
   selected_id: Text? = none,
-  // While this is none, the cursor follows the vehicle's latest stop.
+  // While this is none, the cursor follows the vehicle's latest call.
   pinned: Cursor? = none,
 }
   // No other module ever sees totals or faults that are out of date.
@@ -141,20 +141,20 @@ pub fn App.follow(edit self) { @pinned = none }
 
 // `selected` has to be the selected vehicle.
 pub fn App.cursor_on(self, selected: Vehicle) -> Cursor {
-  @pinned else Cursor { run: selected.runs.size - 1, stop: selected.latest_run().stops.size - 1 }
+  @pinned else Cursor { run: selected.runs.size - 1, call: selected.latest_run().calls.size - 1 }
 }
 
-pub fn App.move_by_stops(edit self, step: Int) {
+pub fn App.move_by_calls(edit self, step: Int) {
   selected = @vehicle() else return
   cursor = @cursor_on(selected)
-  last_stop = selected.runs[cursor.run].stops.size - 1
-  @pinned = Cursor { ..cursor, stop: (cursor.stop + step).clamp(0, last_stop) }
+  last_call = selected.runs[cursor.run].calls.size - 1
+  @pinned = Cursor { ..cursor, call: (cursor.call + step).clamp(0, last_call) }
 }
 
 pub fn App.move_by_runs(edit self, step: Int) {
   selected = @vehicle() else return
   run = @cursor_on(selected).run + step
-  if 0 <= run < selected.runs.size { @pinned = Cursor { run, stop: 0 } }
+  if 0 <= run < selected.runs.size { @pinned = Cursor { run, call: 0 } }
 }
 
 pub fn App.switch_view(edit self) {
@@ -174,8 +174,8 @@ pub fn App.move_by_route_stops(edit self, step: Int) { @browser.move_by_stops(st
 pub fn App.open_peak(edit self) {
   require @shows_routes
 
-  call = @browser.stop()?.peak_call else return
-  @select(call.vehicle)
-  @pinned = Cursor { run: call.run, stop: call.stop }
+  peak = @browser.stop()?.peak_call else return
+  @select(peak.vehicle)
+  @pinned = Cursor { run: peak.run, call: peak.call }
   @shows_routes = false
 }

@@ -55,6 +55,6 @@ test "a tie for the peak goes to the first bus in the list, and then to its earl
 
   app.open_peak()
   vehicle = app.vehicle() else panic("no vehicle is selected")
-  expect vehicle.id == "9" and app.cursor_on(vehicle) == Cursor { run: 1, stop: 1 }
+  expect vehicle.id == "9" and app.cursor_on(vehicle) == Cursor { run: 1, call: 1 }
   expect not app.shows_routes
 }

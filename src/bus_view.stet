@@ -61,7 +61,7 @@ fn load_cell(app: App, vehicle: Vehicle) {
   run = vehicle.latest_run()
   if run.status is not :under_way { return ui.label("0", style: styles.muted, align: :right) }
 
-  load = profile.provisional(run).loads.last() else panic("a run has a stop")
+  load = profile.provisional(run).loads.last() else panic("a run has a call")
   style = if profile.is_crowded(load, app.crowded_load) { styles.crowded } else { styles.plain }
   ui.label("{load}", style: style, align: :right)
 }

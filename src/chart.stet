@@ -1,12 +1,12 @@
-// Draws a load profile as a bar for each stop, with its trips above and its counts below.
+// Draws a load profile as a bar for each call, with its trips above and its counts below.
 import extra/tui { Frame, Style }
 import ./counts { Count, People }
 import ./profile { Profile }
 import ./styles
 import ./window { Window }
 
-const min_stop_width = 2
-const max_stop_width = 6
+const min_call_width = 2
+const max_call_width = 6
 const eighths = [" ", "▁", "▂", "▃", "▄", "▅", "▆", "▇", "█"]
 
 // Counts that differ from `raw` are marked. A bar of `top_load` fills the height.
@@ -19,10 +19,10 @@ pub data Chart {
   bar_style: Style,
 }
 
-// The stops in `first..end` are in view. The bars stand on the row `axis`.
+// The calls in `first..end` are in view. The bars stand on the row `axis`.
 data Layout {
   margin: Size,
-  stop_width: Size,
+  call_width: Size,
   first: Size,
   end: Size,
   axis: Int,
@@ -34,35 +34,35 @@ pub fn Chart.draw(self, edit frame: Frame) {
   layout = @layout(frame.columns, frame.rows)
   @draw_scale(edit frame, layout)
   @draw_trips(edit frame, layout)
-  for stop in layout.first..layout.end {
-    @draw_bar(edit frame, layout, stop)
-    if layout.has_numbers { @draw_counts(edit frame, layout, stop) }
+  for call in layout.first..layout.end {
+    @draw_bar(edit frame, layout, call)
+    if layout.has_numbers { @draw_counts(edit frame, layout, call) }
   }
 
-  layout.put_at_stop(edit frame, @cursor, layout.axis, "▲", styles.heading)
+  layout.put_at_call(edit frame, @cursor, layout.axis, "▲", styles.heading)
 }
 
 // The shape of the whole run matters most, so the numbers are dropped before it has to scroll.
 fn Chart.layout(self, columns: Size, rows: Size) -> Layout {
-  stops = @shown.loads.size
+  calls = @shown.loads.size
   margin = max("{@crowded_load}".size, "off".size) + 1
   room = columns - margin - 1
-  stop_width = (room / stops).clamp(min_stop_width, max_stop_width)
-  Window { first, end } = window.around(@cursor, stops, room / stop_width)
+  call_width = (room / calls).clamp(min_call_width, max_call_width)
+  Window { first, end } = window.around(@cursor, calls, room / call_width)
 
-  has_numbers = @shown.loads[first..end].all(load => "{load}".size < stop_width)
-    and @shown.counts[first..end].all(count => "{max(count.on, count.off)}".size < stop_width)
+  has_numbers = @shown.loads[first..end].all(load => "{load}".size < call_width)
+    and @shown.counts[first..end].all(count => "{max(count.on, count.off)}".size < call_width)
   axis = rows - if has_numbers { 3 } else { 1 }
 
   // Above the tallest bar are its load and the trips' names.
-  Layout { margin, stop_width, first, end, axis, bar_rows: max(axis - 2, 1), has_numbers }
+  Layout { margin, call_width, first, end, axis, bar_rows: max(axis - 2, 1), has_numbers }
 }
 
-fn Layout.column(self, stop: Size) -> Int { @margin + (stop - @first) * @stop_width }
+fn Layout.column(self, call: Size) -> Int { @margin + (call - @first) * @call_width }
 
-// The text lines up with the right edge of the stop's bar.
-fn Layout.put_at_stop(self, edit frame: Frame, stop: Size, row: Int, text: Str, style: Style) {
-  frame.put(@column(stop + 1) - 1 - text.char_count(), row, text, style)
+// The text lines up with the right edge of the call's bar.
+fn Layout.put_at_call(self, edit frame: Frame, call: Size, row: Int, text: Str, style: Style) {
+  frame.put(@column(call + 1) - 1 - text.char_count(), row, text, style)
 }
 
 // This rounds up, so that one passenger can be told from none.
@@ -102,36 +102,36 @@ fn Chart.draw_trips(self, edit frame: Frame, layout: Layout) {
   }
 }
 
-fn Chart.draw_bar(self, edit frame: Frame, layout: Layout, stop: Size) {
-  load = @shown.loads[stop]
+fn Chart.draw_bar(self, edit frame: Frame, layout: Layout, call: Size) {
+  load = @shown.loads[call]
   is_crowded = profile.is_crowded(load, @crowded_load)
   style = if is_crowded { styles.crowded } else { @bar_style }
   height = @height_in_eighths(layout, load)
   for row in 0..height.ceil_div(8) {
-    blocks = eighths[min(height - 8 * row, 8)].repeat(layout.stop_width - 1)
-    layout.put_at_stop(edit frame, stop, layout.axis - 1 - row, blocks, style)
+    blocks = eighths[min(height - 8 * row, 8)].repeat(layout.call_width - 1)
+    layout.put_at_call(edit frame, call, layout.axis - 1 - row, blocks, style)
   }
 
   // The double line shows a crowded stretch on a terminal with no color.
   if is_crowded {
-    frame.put(layout.column(stop), layout.axis, "═".repeat(layout.stop_width), style)
+    frame.put(layout.column(call), layout.axis, "═".repeat(layout.call_width), style)
   }
 
   var above = layout.axis - 1 - height.ceil_div(8)
   if layout.has_numbers {
-    layout.put_at_stop(edit frame, stop, above, "{load}", style)
+    layout.put_at_call(edit frame, call, above, "{load}", style)
     above -= 1
   }
 
-  if @shown.is_overdrawn(stop) {
-    layout.put_at_stop(edit frame, stop, above, "!", styles.warning)
+  if @shown.is_overdrawn(call) {
+    layout.put_at_call(edit frame, call, above, "!", styles.warning)
   }
 }
 
-fn Chart.draw_counts(self, edit frame: Frame, layout: Layout, stop: Size) {
-  count = @shown.counts[stop]
-  for row, (people, counted) in [(count.on, @raw[stop].on), (count.off, @raw[stop].off)] {
+fn Chart.draw_counts(self, edit frame: Frame, layout: Layout, call: Size) {
+  count = @shown.counts[call]
+  for row, (people, counted) in [(count.on, @raw[call].on), (count.off, @raw[call].off)] {
     style = if people == counted { styles.plain } else { styles.changed }
-    layout.put_at_stop(edit frame, stop, layout.axis + 1 + row, "{people}", style)
+    layout.put_at_call(edit frame, call, layout.axis + 1 + row, "{people}", style)
   }
 }

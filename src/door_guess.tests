@@ -2,7 +2,7 @@ import random
 import ./faults { Fault, Shortfall, fault_of_bus_1, find_all }
 import ./feed { Report }
 import ./fleet { Fleet }
-import ./runs { Stop }
+import ./runs { Call }
 import ./samples { Door, run_lines }
 
 const route_stops = 12
@@ -40,8 +40,8 @@ fn drive(
     }
 
     for at, doors in seen {
-      stop = Stop { trip: "out", name: "Stop {at}", doors }
-      buses.record(Report { vehicle, stop, ends_empty: at == route_stops - 1 })
+      call = Call { trip: "out", stop: "Stop {at}", doors }
+      buses.record(Report { vehicle, call, ends_empty: at == route_stops - 1 })
     }
   }
 }

@@ -182,12 +182,12 @@ fn door_totals(run: Run) -> Doors {
   claim has_same_idle_doors(result, run)
 
   var by_door = List<Count>()
-  for at, stop in run.stops {
+  for at, call in run.calls {
     invariant every door: Size {
-      counted_nobody(by_door, door) == run.stops[..at].all(each => counted_nobody(each.doors, door))
+      counted_nobody(by_door, door) == run.calls[..at].all(each => counted_nobody(each.doors, door))
     }
 
-    add_by_door(edit by_door, stop.doors)
+    add_by_door(edit by_door, call.doors)
   }
 
   by_door

@@ -1,12 +1,12 @@
 // The feed's format, which is CSV with one line for each call that a bus makes at a stop.
 import csv
 import ./counts { Count, People }
-import ./runs { Stop }
+import ./runs { Call }
 
 const header = "vehicle,trip,stop,on,off,empty"
 
 // `ends_empty` says that nobody was aboard once these people had got on and off.
-pub data Report { vehicle: Text, stop: Stop, ends_empty: Bool }
+pub data Report { vehicle: Text, call: Call, ends_empty: Bool }
 
 pub table Problem | message: Str {
   not_utf8        | "it isn't UTF-8"
@@ -26,11 +26,11 @@ pub fn parse_line(line: [u8]) -> Report? {
   cells = row.map(cell => copy cell.trim())
   if cells.join(",").equals_no_case_ascii(header) { return none }
 
-  [vehicle, trip, name, ons, offs, empty] = cells else fail Problem.wrong_cells
-  if vehicle.is_empty() or trip.is_empty() or name.is_empty() { fail Problem.blank_name }
+  [vehicle, trip, stop, ons, offs, empty] = cells else fail Problem.wrong_cells
+  if vehicle.is_empty() or trip.is_empty() or stop.is_empty() { fail Problem.blank_name }
 
-  stop = Stop { trip, name, doors: parse_doors(ons, offs) }
-  Report { vehicle, stop, ends_empty: parse_empty(empty) }
+  call = Call { trip, stop, doors: parse_doors(ons, offs) }
+  Report { vehicle, call, ends_empty: parse_empty(empty) }
 }
 
 fn parse_doors(on_cell: Str, off_cell: Str) -> List<Count> {

@@ -1,10 +1,10 @@
 test "a line has a count for each door" {
   doors: List<Count> = [Count { on: 5, off: 0 }, Count { on: 1, off: 7 }]
-  stop = Stop { trip: "7 out", name: "Quay, north", doors }
+  call = Call { trip: "7 out", stop: "Quay, north", doors }
   expect parse_line(`101,7 out,"Quay, north",5 1,0 7,`)
-    == Report { vehicle: "101", stop, ends_empty: false }
+    == Report { vehicle: "101", call, ends_empty: false }
   expect parse_line("101 ,7 out,\"Quay, north\", 5  1 ,0 7,Yes\r\n")
-    == Report { vehicle: "101", stop, ends_empty: true }
+    == Report { vehicle: "101", call, ends_empty: true }
 }
 
 test "blank lines and headers are passed over" {

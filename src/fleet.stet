@@ -3,7 +3,7 @@ import ./counts { People }
 import ./feed { Report }
 import ./profile { CrowdedLoad }
 import ./proofs/crowded_trips
-import ./runs { Percent, Run, Stop }
+import ./runs { Call, Percent, Run }
 import ./trips { FinishedTrip }
 
 // Its runs are in the order that they were made. The finished ones' trips are kept beside them, so
@@ -54,18 +54,18 @@ pub fn Fleet.record(edit self, take report: Report) {
   claim every each: Text { @excludes(each) == (old self).excludes(each) }
   claim @max_correction == old @max_correction
 
-  Report { vehicle: id, stop, ends_empty } = take report
+  Report { vehicle: id, call, ends_empty } = take report
   at = @position_for(id)
   if at < @vehicles.size and @vehicles[at].id == id {
-    @vehicles[at].add(stop)
+    @vehicles[at].add(call)
   } else {
-    @vehicles.insert(at, Vehicle { id, runs: [Run.new(stop)] })
+    @vehicles.insert(at, Vehicle { id, runs: [Run.new(call)] })
   }
 
   if ends_empty { @vehicles[at].finish_run(@max_correction) }
 }
 
-// The finished runs are as they were. The stop is added to the run under way, or else starts a new
+// The finished runs are as they were. The call is added to the run under way, or else starts a new
 // one, and that run ends just if the bus is empty.
 spec fn is_recorded(report: Report, before: [Run], after: [Run]) -> Bool {
   latest = after.last() else return false
@@ -73,9 +73,9 @@ spec fn is_recorded(report: Report, before: [Run], after: [Run]) -> Bool {
   if (latest.status is :under_way) == report.ends_empty { return false }
 
   if before.last() is some(current) and current.status is :under_way {
-    earlier == before[..before.size - 1] and latest.stops == current.stops + [report.stop]
+    earlier == before[..before.size - 1] and latest.calls == current.calls + [report.call]
   } else {
-    earlier == before and latest.stops == [report.stop]
+    earlier == before and latest.calls == [report.call]
   }
 }
 
@@ -206,11 +206,11 @@ pub spec fn corrected_boardings(run: Run) -> Int {
 
 pub fn Vehicle.latest_run(self) -> read Run { @runs[@runs.size - 1] }
 
-fn Vehicle.add(edit self, take stop: Stop) {
+fn Vehicle.add(edit self, take call: Call) {
   if @latest_run().status is :under_way {
-    @runs[@runs.size - 1].add(stop)
+    @runs[@runs.size - 1].add(call)
   } else {
-    @runs.push(Run.new(stop))
+    @runs.push(Run.new(call))
   }
 }
 

@@ -1,6 +1,6 @@
 // The one list of stops that's made from a route's trips, and the path that each takes through it.
 // Stops are numbered from 0 as they're made.
-import ./runs { Stop }
+import ./runs { Call }
 import ./stop_order { StopOrder }
 
 // The trip that made this stop had already called at its name `earlier_calls` times.
@@ -25,7 +25,7 @@ type Merger {
 }
 
 // The trips with the most calls are taken first.
-pub fn merge(trips: [[Stop]]) -> Merged {
+pub fn merge(trips: [[Call]]) -> Merged {
   claim every path in result.paths { has_no_repeat(path) }
 
   var longest_first = List.filled_by(trips.size, trip => trip)
@@ -36,7 +36,7 @@ pub fn merge(trips: [[Stop]]) -> Merged {
   Merged { stops: take merger.stops, order: take merger.order, paths }
 }
 
-fn Merger.add_trip(edit self, trip: Size, calls: [Stop]) -> List<Size> {
+fn Merger.add_trip(edit self, trip: Size, calls: [Call]) -> List<Size> {
   claim has_no_repeat(result)
 
   first_new = @stops.size
@@ -44,9 +44,9 @@ fn Merger.add_trip(edit self, trip: Size, calls: [Stop]) -> List<Size> {
   for call in calls {
     invariant every stop in path { stop < @visits.size and @visits[stop].trip == trip }
 
-    taken = @take_listed(call.name, trip, last_taken)
+    taken = @take_listed(call.stop, trip, last_taken)
     last_taken = taken else last_taken
-    path.push(taken else @make_stop(call.name, trip))
+    path.push(taken else @make_stop(call.stop, trip))
   }
 
   @list_new_stops(path, first_new)

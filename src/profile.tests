@@ -3,15 +3,15 @@ import ./samples { finished, trip, under_way }
 test "a provisional load stops at zero, and the stop is marked" {
   shown = best_known(under_way(trip("out", [(3, 0), (1, 6), (4, 0), (0, 4)])))
   expect shown.loads == [3, 0, 4, 0]
-  stop = each(0..4)
-  expect shown.is_overdrawn(stop) == (stop == 1)
+  call = each(0..4)
+  expect shown.is_overdrawn(call) == (call == 1)
 }
 
 test "a corrected run is redrawn, and a rejected one isn't" {
-  stops = trip("out", [(21, 0), (0, 19)])
-  expect best_known(finished(stops)).loads == [21, 0]
-  expect provisional(finished(stops)).loads == [21, 2]
-  expect best_known(finished(stops, 0)).loads == [21, 2]
+  calls = trip("out", [(21, 0), (0, 19)])
+  expect best_known(finished(calls)).loads == [21, 0]
+  expect provisional(finished(calls)).loads == [21, 2]
+  expect best_known(finished(calls, 0)).loads == [21, 2]
 }
 
 test "missed exits are added, and the boardings stay" {

@@ -10,7 +10,7 @@ import ./inputs { WayOut, down, up }
 import ./machine {
   expect_start_to_save, leave, quit, saved, saved_crowded_trips, sheet, shows, start, with_feed,
 }
-import ./runs { Stop }
+import ./runs { Call }
 import ./samples { last_stop, run_lines, two_buses }
 
 // This was saved when a correction met in the middle, and two people weren't always allowed.
@@ -172,8 +172,8 @@ test "however often it restarts, it saves what one reading of the feed gives" (s
         :call(bus, on, off, ends_empty) => {
           vehicle = copy model.vehicles[bus].id
           feed.add("{vehicle},out,Quay,{on},{off},{if ends_empty { "yes" } else { "no" }}\n")
-          stop = Stop { trip: "out", name: "Quay", doors: [Count { on, off }] }
-          model.record(Report { vehicle, stop, ends_empty })
+          call = Call { trip: "out", stop: "Quay", doors: [Count { on, off }] }
+          model.record(Report { vehicle, call, ends_empty })
         }
         :bad_line => {
           feed.add("nonsense\n")

@@ -1,14 +1,14 @@
 // The routes that the analyst is looking at, and which route and stop are chosen.
 import ./counts { People }
 import ./fleet { Fleet }
-import ./route_stops { RouteStop }
+import ./route_stops { Stop }
 import ./routes { Route }
 
 // `stops` are the chosen route's. A position is 0 while its list is empty.
 pub type RouteBrowser {
   pub readonly routes: List<Route> = [],
   pub readonly route_at: Size = 0,
-  pub readonly stops: List<RouteStop> = [],
+  pub readonly stops: List<Stop> = [],
   pub readonly stop_at: Size = 0,
 }
 
@@ -16,7 +16,7 @@ pub fn RouteBrowser.new() -> RouteBrowser { RouteBrowser {} }
 
 pub fn RouteBrowser.route(self) -> read Route? { @routes.get(@route_at) }
 
-pub fn RouteBrowser.stop(self) -> read RouteStop? { @stops.get(@stop_at) }
+pub fn RouteBrowser.stop(self) -> read Stop? { @stops.get(@stop_at) }
 
 // The route and the stop stay chosen wherever they move to, and give way to the first if they go.
 pub fn RouteBrowser.refresh(edit self, buses: Fleet, crowded_load: People) {

@@ -4,16 +4,18 @@ import ./fleet { Fleet }
 import ./paths { StopId }
 import ./profile
 import ./routes { Route, TripPlace }
-import ./runs { Stop }
+import ./runs { Call }
 import ./stop_order { StopOrder }
 
 pub type MeanLoad = Decimal(1)
 
-// One call at a stop. `vehicle` is a place in the fleet's list.
-pub data Call { vehicle: Size, run: Size, stop: Size }
+// Where to find a call: a place in the fleet's list, in that vehicle's runs and in that run's
+// calls.
+pub data CallPlace { vehicle: Size, run: Size, call: Size }
 
-// `order` counts the route's stops from 1. Loads are taken on leaving.
-pub data RouteStop {
+// One of a route's stops, and the sums of the calls at it. `order` counts the route's stops from 1.
+// Loads are taken on leaving.
+pub data Stop {
   id: StopId,
   order: Size = 0,
   trips: Int = 0,
@@ -22,16 +24,16 @@ pub data RouteStop {
   off: People = 0,
   load_sum: People = 0,
   peak_load: People = 0,
-  peak_call: Call? = none,
+  peak_call: CallPlace? = none,
 }
 
-pub fn find_all(buses: Fleet, route: Route, crowded_load: People) -> List<RouteStop> {
+pub fn find_all(buses: Fleet, route: Route, crowded_load: People) -> List<Stop> {
   claim if route.is_made_from(buses) { result.sum(stop => stop.on) == route.riders }
   claim is_crowding_within_trips(result)
   claim every stop in result { stop.trips <= route.trips.size }
 
   merged = paths.merge(route.trips.map(place => calls_of(buses, place)))
-  var stops = merged.stops.map(id => RouteStop { id })
+  var stops = merged.stops.map(id => Stop { id })
   for done, place in route.trips {
     invariant every stop in stops { stop.trips <= done }
     invariant if route.is_made_from(buses) {
@@ -45,14 +47,14 @@ pub fn find_all(buses: Fleet, route: Route, crowded_load: People) -> List<RouteS
   in_order(stops, merged.order)
 }
 
-fn calls_of(buses: Fleet, place: TripPlace) -> [Stop] {
+fn calls_of(buses: Fleet, place: TripPlace) -> [Call] {
   vehicle = buses.vehicles[place.vehicle]
   trip = vehicle.trips[place.trip]
-  vehicle.runs[trip.run].stops[trip.first..trip.end]
+  vehicle.runs[trip.run].calls[trip.first..trip.end]
 }
 
 fn add_trip(
-  edit stops: List<RouteStop>,
+  edit stops: List<Stop>,
   path: [Size],
   buses: Fleet,
   place: TripPlace,
@@ -81,13 +83,13 @@ fn add_trip(
         == (old stops)[number].trips + if path[..at - trip.first].has(number) { 1 } else { 0 }
     }
 
-    call = Call { vehicle: place.vehicle, run: trip.run, stop: at }
+    call = CallPlace { vehicle: place.vehicle, run: trip.run, call: at }
     load = load + fixed[at].on - fixed[at].off
     stops[path[at - trip.first]].add(call, fixed[at], load, crowded_load)
   }
 }
 
-fn in_order(take stops: List<RouteStop>, order: StopOrder) -> List<RouteStop> {
+fn in_order(take stops: List<Stop>, order: StopOrder) -> List<Stop> {
   claim result.sum(stop => stop.on) == (old stops).sum(stop => stop.on)
   claim if is_crowding_within_trips(old stops) { is_crowding_within_trips(result) }
 
@@ -99,7 +101,7 @@ fn in_order(take stops: List<RouteStop>, order: StopOrder) -> List<RouteStop> {
 }
 
 // Calls come in the order of the fleet's list and then of the feed, so the first wins a tie.
-fn RouteStop.add(edit self, call: Call, count: Count, load: People, crowded_load: People) {
+fn Stop.add(edit self, call: CallPlace, count: Count, load: People, crowded_load: People) {
   @trips += 1
   @on += count.on
   @off += count.off
@@ -108,7 +110,7 @@ fn RouteStop.add(edit self, call: Call, count: Count, load: People, crowded_load
   if @peak_call is none or load > @peak_load { (@peak_load, @peak_call) = (load, call) }
 }
 
-pub fn RouteStop.mean_load(self) -> MeanLoad {
+pub fn Stop.mean_load(self) -> MeanLoad {
   // It's the nearest tenth, and a half is rounded up.
   claim if @trips > 0 {
     -@trips < 2 * (result.units * @trips - 10 * @load_sum) <= @trips
@@ -117,6 +119,6 @@ pub fn RouteStop.mean_load(self) -> MeanLoad {
   MeanLoad.units(@load_sum.mul_div(10, @trips, :half_up) else panic("a stop has a trip"))
 }
 
-spec fn is_crowding_within_trips(stops: [RouteStop]) -> Bool {
+spec fn is_crowding_within_trips(stops: [Stop]) -> Bool {
   every stop in stops { 0 <= stop.crowded_trips <= stop.trips }
 }

@@ -1,6 +1,6 @@
 import ./samples { Few, MadeUpDay, fleet_from, trip_lines }
 
-fn stops_of(lines: Str, route: Size = 0) -> List<RouteStop> {
+fn stops_of(lines: Str, route: Size = 0) -> List<Stop> {
   buses = fleet_from(lines)
   find_all(buses, routes.find_all(buses)[route], 50)
 }
@@ -30,7 +30,7 @@ test "a mean has one decimal, and a half is rounded up" {
 }
 
 // What follows is a slow model of routes, from the words of their rules.
-data ModelCall { id: StopId, call: Call, on: Int, off: Int, load: Int }
+data ModelCall { id: StopId, place: CallPlace, on: Int, off: Int, load: Int }
 data ModelTrip { route: Text, is_rejected: Bool, stayed_aboard: Int, calls: List<ModelCall> = [] }
 
 fn model_trips(buses: Fleet) -> List<ModelTrip> {
@@ -40,8 +40,8 @@ fn model_trips(buses: Fleet) -> List<ModelTrip> {
       if bus.is_excluded or made.status is :under_way { continue }
 
       var load = 0
-      for stop, line in made.stops {
-        if stop == 0 or line.trip != made.stops[stop - 1].trip {
+      for at, line in made.calls {
+        if at == 0 or line.trip != made.calls[at - 1].trip {
           trips.push(ModelTrip {
             route: line.trip.cut(' ').0,
             is_rejected: made.status is :rejected(_),
@@ -49,15 +49,15 @@ fn model_trips(buses: Fleet) -> List<ModelTrip> {
           })
         }
 
-        Count { on, off } = if made.status is :corrected(fixed, _) { fixed[stop] } else { Count {} }
+        Count { on, off } = if made.status is :corrected(fixed, _) { fixed[at] } else { Count {} }
         load += on - off
         edit calls = trips[trips.size - 1].calls
         id = StopId {
-          name: line.name,
-          earlier_calls: calls.count(each => each.id.name == line.name),
+          name: line.stop,
+          earlier_calls: calls.count(each => each.id.name == line.stop),
         }
 
-        calls.push(ModelCall { id, call: Call { vehicle, run, stop }, on, off, load })
+        calls.push(ModelCall { id, place: CallPlace { vehicle, run, call: at }, on, off, load })
       }
     }
   }
@@ -94,9 +94,10 @@ fn model_stops(trips: [ModelTrip]) -> List<ModelStop> {
   listed
 }
 
-fn ModelStop.figures(self, order: Size) -> RouteStop {
-  peak = @calls.sorted_by(each => (-each.load, each.call.vehicle, each.call.run, each.call.stop))[0]
-  RouteStop {
+fn ModelStop.figures(self, order: Size) -> Stop {
+  peak =
+    @calls.sorted_by(each => (-each.load, each.place.vehicle, each.place.run, each.place.call))[0]
+  Stop {
     id: @id,
     order,
     trips: @calls.size,
@@ -105,7 +106,7 @@ fn ModelStop.figures(self, order: Size) -> RouteStop {
     off: @calls.sum(call => call.off),
     load_sum: @calls.sum(call => call.load),
     peak_load: peak.load,
-    peak_call: peak.call,
+    peak_call: peak.place,
   }
 }
 
@@ -142,7 +143,7 @@ test "the totals' crowded trips agree with the slow model" (day: MadeUpDay, most
   for at, vehicle in buses.vehicles {
     if vehicle.is_excluded { continue }
     expect vehicle.totals(crowded_load).crowded_trips
-      == crowded.count(trip => trip.calls[0].call.vehicle == at)
+      == crowded.count(trip => trip.calls[0].place.vehicle == at)
   }
 }
 

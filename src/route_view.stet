@@ -5,7 +5,7 @@ import ./counts { People }
 import ./names
 import ./panels
 import ./profile
-import ./route_stops { RouteStop }
+import ./route_stops { Stop }
 import ./routes { Route }
 import ./stop_table
 import ./styles
@@ -75,6 +75,6 @@ fn route_panel(app: App, route: Route, columns: Size) {
 }
 
 // This has more room for the name than the stop's row does.
-fn stop_details(stop: RouteStop, stops: Size, columns: Int) -> Text {
+fn stop_details(stop: Stop, stops: Size, columns: Int) -> Text {
   names.in_line("Stop {stop.order} of {stops}: ", stop.id.name, "", columns)
 }

@@ -24,7 +24,7 @@ pub fn show(app: App, vehicle: Vehicle, columns: Size) {
   chart = Chart {
     shown,
     raw: raw.counts,
-    cursor: cursor.stop,
+    cursor: cursor.call,
     crowded_load: app.crowded_load,
     // One scale serves both profiles, so that they can be compared.
     top_load: max(app.crowded_load, max(raw.peak(), best.peak())),
@@ -40,9 +40,9 @@ pub fn show(app: App, vehicle: Vehicle, columns: Size) {
 
     ui.label(discrepancy(run, counts.total(raw.counts)))
     ui.canvas((edit frame) => chart.draw(edit frame))
-    ui.label(stop_details(run, shown, raw.counts[cursor.stop], cursor.stop, inside))
-    ui.label(trip_details(shown, cursor.stop, inside))
-    crowding(run, shown.crowded_stretches(app.crowded_load), cursor.stop, inside)
+    ui.label(call_details(run, shown, raw.counts[cursor.call], cursor.call, inside))
+    ui.label(trip_details(shown, cursor.call, inside))
+    crowding(run, shown.crowded_stretches(app.crowded_load), cursor.call, inside)
     if app.faults.get(vehicle.id) is some(found) {
       ui.label(describe(found), style: styles.warning)
     }
@@ -103,32 +103,32 @@ fn share_of(change: People, counted: Count) -> Text {
   "{change} ({tenths / 10}.{tenths % 10}%)"
 }
 
-fn stop_details(run: Run, shown: Profile, counted: Count, stop: Size, columns: Int) -> Text {
-  on = with_original(shown.counts[stop].on, counted.on)
-  off = with_original(shown.counts[stop].off, counted.off)
-  note = if shown.is_overdrawn(stop) { ", too many off" } else { "" }
-  numbers = ": {on} on, {off} off, {shown.loads[stop]} aboard{note}"
-  names.in_line("▲ ", run.stops[stop].name, numbers, columns)
+fn call_details(run: Run, shown: Profile, counted: Count, call: Size, columns: Int) -> Text {
+  on = with_original(shown.counts[call].on, counted.on)
+  off = with_original(shown.counts[call].off, counted.off)
+  note = if shown.is_overdrawn(call) { ", too many off" } else { "" }
+  numbers = ": {on} on, {off} off, {shown.loads[call]} aboard{note}"
+  names.in_line("▲ ", run.calls[call].stop, numbers, columns)
 }
 
 fn with_original(people: People, counted: People) -> Text {
   if people == counted { "{people}" } else { "{counted}→{people}" }
 }
 
-fn trip_details(shown: Profile, stop: Size, columns: Int) -> Text {
-  trip = shown.trips.first_where(each => stop < each.end) else panic("every stop is in a trip")
+fn trip_details(shown: Profile, call: Size, columns: Int) -> Text {
+  trip = shown.trips.first_where(each => call < each.end) else panic("every call is in a trip")
   stayed = if trip.first > 0 { ", {trip.stayed_aboard} already aboard" } else { "" }
   names.in_line("Trip ", trip.name, ": {trip.boarded} boarded{stayed}", columns)
 }
 
-fn crowding(run: Run, stretches: [Stretch], stop: Size, columns: Int) {
+fn crowding(run: Run, stretches: [Stretch], call: Size, columns: Int) {
   if stretches.is_empty() { return ui.label("Not crowded", style: styles.muted) }
 
   in_full = stretches.map(each => whole_ends(run, each) + peak_note(each))
   listed = "Crowded: " + in_full.join(", ")
   if tui.display_width(listed) <= columns { return ui.label(listed, style: styles.crowded) }
 
-  at = stretches.find_where(stretch => stop < stretch.end) else stretches.size - 1
+  at = stretches.find_where(stretch => call < stretch.end) else stretches.size - 1
   heading = if stretches.size == 1 { "Crowded: " } else { "Crowded {at + 1} of {stretches.size}: " }
   peak = peak_note(stretches[at])
   room = max(columns - peak.size, 0)
@@ -143,17 +143,17 @@ fn crowding(run: Run, stretches: [Stretch], stop: Size, columns: Int) {
 
 // A stretch lasts until the stop after the last one that the bus left crowded.
 fn whole_ends(run: Run, stretch: Stretch) -> Text {
-  from = run.stops[stretch.first].name
-  if run.stops.get(stretch.end) is some(until) { "{from} to {until.name}" } else { "{from} onward" }
+  from = run.calls[stretch.first].stop
+  if run.calls.get(stretch.end) is some(until) { "{from} to {until.stop}" } else { "{from} onward" }
 }
 
 fn shortened_ends(run: Run, stretch: Stretch, columns: Int) -> Text {
-  from = run.stops[stretch.first].name
-  until = run.stops.get(stretch.end) else return names.in_line("", from, " onward", columns)
+  from = run.calls[stretch.first].stop
+  until = run.calls.get(stretch.end) else return names.in_line("", from, " onward", columns)
 
   // Each name has half of the room, and what the other leaves.
   room = columns - " to ".size
-  to = names.shorten(until.name, max(room / 2, room - tui.display_width(from)))
+  to = names.shorten(until.stop, max(room / 2, room - tui.display_width(from)))
   names.in_line("", from, " to {to}", columns)
 }
 

@@ -112,7 +112,7 @@ test "stretches that don't fit together are shown one at a time, by the chosen s
   to_second_run = "{down}{down}[[[]"
   var screen = Screen.new(samples.morning)
   expect screen.press(to_second_run).contains("Bus 205, run 2 of")
-  for stop in 0..screen.app.fleet.vehicles[2].runs[1].stops.size {
+  for stop in 0..screen.app.fleet.vehicles[2].runs[1].calls.size {
     expect screen.crowding_after(if stop == 0 { "" } else { right })
       == if stop < 4 {
         "Crowded 1 of 2: College to Town Hall (63)"

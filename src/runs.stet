@@ -1,5 +1,6 @@
 // A run is all that a bus does from one time that it's known to be empty until the next. It may be
 // several linked trips.
+import json { Json }
 import ./correction
 import ./counts {
   Count, People, adds_up, distance, invents_nobody, is_spread, least_change, only_drops_strays,
@@ -11,7 +12,10 @@ pub type Percent = Int where 0 <= it <= 100
 const small_change = 2
 
 // One call at a stop, with what each door counted there, from the front of the bus to the back.
-pub data Stop { trip: Text, name: Text, doors: List<Count> }
+pub data Call { trip: Text, stop: Text, doors: List<Count> }
+
+// totals.json has each rejected run's calls, and its readers know the stop as `name`.
+pub Call is Json { stop as "name" }
 
 // `change` is the number of boardings and exits that the correction has to add or remove.
 pub type Status =
@@ -19,23 +23,23 @@ pub type Status =
   | corrected(counts: List<Count>, change: People)
   | rejected(change: People)
 
-// `stops` always has the raw counts.
-pub type Run { pub readonly stops: List<Stop>, pub readonly status: Status }
-  claim @stops.size > 0
-  claim if @status is :corrected(fixed, _) { fixed.size == @stops.size and adds_up(fixed) }
+// `calls` always has the raw counts.
+pub type Run { pub readonly calls: List<Call>, pub readonly status: Status }
+  claim @calls.size > 0
+  claim if @status is :corrected(fixed, _) { fixed.size == @calls.size and adds_up(fixed) }
 
-pub fn Run.new(take first: Stop) -> Run { Run { stops: [first], status: :under_way } }
+pub fn Run.new(take first: Call) -> Run { Run { calls: [first], status: :under_way } }
 
-pub fn Run.add(edit self, take stop: Stop) {
+pub fn Run.add(edit self, take call: Call) {
   require @status is :under_way
-  claim @stops == old @stops + [old stop] and @status is :under_way
+  claim @calls == old @calls + [old call] and @status is :under_way
 
-  @stops.push(stop)
+  @calls.push(call)
 }
 
 // Call this once the bus is known to be empty.
 pub fn Run.finish(edit self, max_correction: Percent) {
-  claim @stops == old @stops
+  claim @calls == old @calls
   claim @status is not :under_way
   claim @status == judge(@raw_counts(), max_correction)
   claim @is_judged_by(max_correction)
@@ -48,13 +52,13 @@ pub spec fn Run.is_judged_by(self, max_correction: Int) -> Bool {
 }
 
 pub fn Run.raw_counts(self) -> List<Count> {
-  claim result.size == @stops.size
-  claim every at, stop in @stops {
-    result[at].on == stop.doors.sum(door => door.on)
-      and result[at].off == stop.doors.sum(door => door.off)
+  claim result.size == @calls.size
+  claim every at, call in @calls {
+    result[at].on == call.doors.sum(door => door.on)
+      and result[at].off == call.doors.sum(door => door.off)
   }
 
-  @stops.map(stop => counts.total(stop.doors))
+  @calls.map(call => counts.total(call.doors))
 }
 
 // Each rider is counted where they boarded, however many trips they then stayed for.

@@ -1,18 +1,18 @@
 import ./samples { finished, trip, under_way }
 
 test "a run has no riders until it's corrected" {
-  stops = trip("out", [(21, 0), (0, 19)])
-  expect under_way(stops).riders() == 0
-  expect finished(stops).riders() == 21
-  expect finished(stops).status == :corrected([Count { on: 21 }, Count { off: 21 }], 2)
+  calls = trip("out", [(21, 0), (0, 19)])
+  expect under_way(calls).riders() == 0
+  expect finished(calls).riders() == 21
+  expect finished(calls).status == :corrected([Count { on: 21 }, Count { off: 21 }], 2)
 }
 
 test "a run at the limit is corrected, and one past it is rejected with its raw counts" {
-  stops = trip("out", [(55, 0), (0, 45)])
-  expect finished(stops, 10).status is :corrected(_, 10)
+  calls = trip("out", [(55, 0), (0, 45)])
+  expect finished(calls, 10).status is :corrected(_, 10)
 
-  rejected = finished(stops, 9)
-  expect rejected.status == :rejected(10) and rejected.riders() == 0 and rejected.stops == stops
+  rejected = finished(calls, 9)
+  expect rejected.status == :rejected(10) and rejected.riders() == 0 and rejected.calls == calls
 }
 
 test "a change of two people is allowed however few rode, but one of three isn't" {
@@ -20,8 +20,8 @@ test "a change of two people is allowed however few rode, but one of three isn't
   expect finished(trip("out", [(4, 0), (0, 2)]), limit).riders() == 4
   expect finished(trip("out", [(2, 0)]), limit).status == :corrected([Count {}], 2)
 
-  stops = trip("out", [(5, 0), (0, 2)])
-  expect finished(stops, limit).status == :rejected(3) and finished(stops, limit).stops == stops
+  calls = trip("out", [(5, 0), (0, 2)])
+  expect finished(calls, limit).status == :rejected(3) and finished(calls, limit).calls == calls
 }
 
 test "the two people are for the whole run, and not for each part of it" {
@@ -55,7 +55,7 @@ test "riders who stay aboard for a linked trip are counted once" {
 
 test "a stop's count is that of all its doors" {
   doors: List<Count> = [Count { on: 4, off: 1 }, Count { on: 2, off: 5 }]
-  expect Run.new(Stop { trip: "out", name: "Quay", doors }).raw_counts()
+  expect Run.new(Call { trip: "out", stop: "Quay", doors }).raw_counts()
     == [Count { on: 6, off: 6 }]
 }
 

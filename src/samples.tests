@@ -1,27 +1,27 @@
-// Small stops, runs and fleets for the tests.
+// Small trips, runs and fleets for the tests.
 import ./app { App }
 import ./counts { Count, People }
 import ./feed
 import ./fleet { Fleet }
-import ./runs { Percent, Run, Stop }
+import ./runs { Call, Percent, Run }
 
 // A trip of a bus with one door, from its boardings and exits at each stop.
-pub fn trip(name: Str, raw: [(People, People)]) -> List<Stop> {
-  List.filled_by(raw.size, at => Stop {
+pub fn trip(name: Str, raw: [(People, People)]) -> List<Call> {
+  List.filled_by(raw.size, at => Call {
     trip: name,
-    name: "Stop {at + 1}",
+    stop: "Stop {at + 1}",
     doors: [Count { on: raw[at].0, off: raw[at].1 }],
   })
 }
 
-pub fn under_way(stops: [Stop]) -> Run {
-  var run = Run.new(stops[0])
-  for stop in stops[1..] { run.add(stop) }
+pub fn under_way(calls: [Call]) -> Run {
+  var run = Run.new(calls[0])
+  for call in calls[1..] { run.add(call) }
   run
 }
 
-pub fn finished(stops: [Stop], max_correction: Percent = 10) -> Run {
-  var run = under_way(stops)
+pub fn finished(calls: [Call], max_correction: Percent = 10) -> Run {
+  var run = under_way(calls)
   run.finish(max_correction)
   run
 }

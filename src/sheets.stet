@@ -101,12 +101,12 @@ fn rows_of_run(vehicle: Str, run: Int, made: Run) -> List<CallRow> {
 
   raw = made.raw_counts()
   known = profile.best_known(made)
-  List.filled_by(made.stops.size, at => {
+  List.filled_by(made.calls.size, at => {
     row = CallRow {
       vehicle,
       run,
-      trip: made.stops[at].trip,
-      stop: made.stops[at].name,
+      trip: made.calls[at].trip,
+      stop: made.calls[at].stop,
       status: :rejected,
       raw_on: raw[at].on,
       raw_off: raw[at].off,
@@ -131,5 +131,5 @@ fn to_csv<Row: csv.Csv>(rows: [Row]) -> Text {
 }
 
 spec fn finished_calls(run: Run) -> Int {
-  if run.status is :under_way { 0 } else { run.stops.size }
+  if run.status is :under_way { 0 } else { run.calls.size }
 }

@@ -3,7 +3,7 @@ import json { Json }
 import ./fleet { Fleet, Totals, Vehicle }
 import ./follower { Bookmark }
 import ./profile { CrowdedLoad }
-import ./runs { Percent, Stop }
+import ./runs { Call, Percent }
 
 // Only `excluded`, `max_correction_percent`, `crowded_load` and `feed` are used at the next start.
 // The rest is worked out again from the feed.
@@ -21,7 +21,9 @@ pub data Snapshot {
 pub data VehicleTotals { vehicle: Text, totals: Totals }
 
 // `run` counts the vehicle's runs from 1.
-pub data RejectedRun { vehicle: Text, run: Int, stops: List<Stop> }
+pub data RejectedRun { vehicle: Text, run: Int, calls: List<Call> }
+
+pub RejectedRun is Json { calls as "stops" }
 
 pub Snapshot is Json { is_saved = true }
 
@@ -65,7 +67,7 @@ fn rejected_runs(buses: Fleet) -> List<RejectedRun> {
   for vehicle in buses.vehicles {
     for at, run in vehicle.runs {
       if run.status is :rejected(_) {
-        rejected.push(RejectedRun { vehicle: vehicle.id, run: at + 1, stops: run.stops })
+        rejected.push(RejectedRun { vehicle: vehicle.id, run: at + 1, calls: run.calls })
       }
     }
   }
@@ -105,6 +107,6 @@ spec fn has_run(listed: [RejectedRun], vehicle: Vehicle, at: Int) -> Bool {
   require 0 <= at < vehicle.runs.size
 
   any kept in listed {
-    kept.vehicle == vehicle.id and kept.run == at + 1 and kept.stops == vehicle.runs[at].stops
+    kept.vehicle == vehicle.id and kept.run == at + 1 and kept.calls == vehicle.runs[at].calls
   }
 }

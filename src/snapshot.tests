@@ -10,9 +10,9 @@ test "an excluded vehicle has no totals, but its rejected run's raw counts are k
   expect saved.totals == totals and saved.included == [VehicleTotals { vehicle: "7", totals }]
   expect saved.excluded == ["12"]
 
-  stops: List<Stop> = [
-    Stop { trip: "up", name: "Mill", doors: [Count { on: 20 }, Count {}] },
-    Stop { trip: "up", name: "Hill", doors: [Count { off: 1 }, Count { off: 4 }] },
+  calls: List<Call> = [
+    Call { trip: "up", stop: "Mill", doors: [Count { on: 20 }, Count {}] },
+    Call { trip: "up", stop: "Hill", doors: [Count { off: 1 }, Count { off: 4 }] },
   ]
-  expect saved.rejected == [RejectedRun { vehicle: "12", run: 1, stops }]
+  expect saved.rejected == [RejectedRun { vehicle: "12", run: 1, calls }]
 }

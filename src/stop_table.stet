@@ -1,7 +1,7 @@
 // Draws a row for each of a route's stops, with its figures and a bar of its mean load.
 import extra/tui { Frame, Style }
 import ./names
-import ./route_stops { MeanLoad, RouteStop }
+import ./route_stops { MeanLoad, Stop }
 import ./styles
 import ./window { Window }
 
@@ -17,7 +17,7 @@ table Figure | title: Str {
   crowded    | "Crowded"
 }
 
-fn Figure.at(self, stop: RouteStop) -> Text {
+fn Figure.at(self, stop: Stop) -> Text {
   match self {
     :trips => "{stop.trips}"
     :on => "{stop.on}"
@@ -31,7 +31,7 @@ fn Figure.at(self, stop: RouteStop) -> Text {
 // How many columns each part of a row has. A bar of `top_load` fills its part.
 data Layout { name: Size, figures: List<Size>, bar: Size, top_load: MeanLoad }
 
-pub fn draw(edit frame: Frame, stops: [RouteStop], chosen: Size) {
+pub fn draw(edit frame: Frame, stops: [Stop], chosen: Size) {
   require chosen < stops.size
 
   Window { first, end } = window.around(chosen, stops.size, frame.rows - 1)
@@ -44,7 +44,7 @@ pub fn draw(edit frame: Frame, stops: [RouteStop], chosen: Size) {
 }
 
 // The figures come first, and then the names. The bars have what's left.
-fn Layout.new(stops: [RouteStop], in_view: [RouteStop], columns: Size) -> Layout {
+fn Layout.new(stops: [Stop], in_view: [Stop], columns: Size) -> Layout {
   figures = Figure.all.map(figure => widest(figure.title, in_view.map(stop => figure.at(stop))))
 
   // The chosen stop's mark takes a column, and there's a space before each figure and the bar.
@@ -65,7 +65,7 @@ fn Layout.line_up(self, cell: fn(Figure) -> Text) -> Text {
   Figure.all.map(figure => cell(figure).pad_start(@figures[Int(figure)] + 1)).join("")
 }
 
-fn Layout.draw_row(self, edit frame: Frame, row: Int, stop: RouteStop, is_chosen: Bool) {
+fn Layout.draw_row(self, edit frame: Frame, row: Int, stop: Stop, is_chosen: Bool) {
   if is_chosen { frame.put(0, row, "▸", styles.heading) }
   frame.put(1, row, names.shorten(stop.id.name, @name), Style { reverse: is_chosen })
 
@@ -77,7 +77,7 @@ fn Layout.draw_row(self, edit frame: Frame, row: Int, stop: RouteStop, is_chosen
 }
 
 // A stop that anyone left aboard has a bar, even if its mean is rounded to 0.
-fn Layout.bar_of(self, stop: RouteStop) -> Text {
+fn Layout.bar_of(self, stop: Stop) -> Text {
   if stop.mean_load() == 0 { return part_blocks[min(stop.peak_load, 1)] }
 
   eighths = stop.mean_load().units.mul_div(@bar * 8, @top_load.units, :ceiling)

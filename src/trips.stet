@@ -38,7 +38,7 @@ pub fn of_run(made: Run, run: Size) -> List<FinishedTrip> {
 
     if found.is_rejected { return found }
 
-    peak_load = known.loads[first..end].max() else panic("a trip has a stop")
+    peak_load = known.loads[first..end].max() else panic("a trip has a call")
     FinishedTrip { ..found, riders: boarded, stayed_aboard, peak_load }
   })
 

@@ -37,8 +37,8 @@ fn handle_keys(edit app: App) {
 }
 
 fn handle_bus_keys(edit app: App) {
-  if ui.is_pressed(:left) { app.move_by_stops(-1) }
-  if ui.is_pressed(:right) { app.move_by_stops(1) }
+  if ui.is_pressed(:left) { app.move_by_calls(-1) }
+  if ui.is_pressed(:right) { app.move_by_calls(1) }
   if ui.is_pressed(:char('[')) { app.move_by_runs(-1) }
   if ui.is_pressed(:char(']')) { app.move_by_runs(1) }
   if ui.is_pressed(:char('f')) { app.follow() }

@@ -64,8 +64,8 @@ spec fn idle_runs(recent: [Run], door: Int) -> Int {
 }
 
 spec fn is_idle_on(run: Run, door: Int) -> Bool {
-  run.stops.any(stop => 0 <= door < stop.doors.size)
-    and run.stops.all(stop => counted_nobody(stop.doors, door))
+  run.calls.any(call => 0 <= door < call.doors.size)
+    and run.calls.all(call => counted_nobody(call.doors, door))
 }
 
 spec fn counted_nobody(doors: [Count], door: Int) -> Bool {
@@ -114,8 +114,8 @@ spec fn latest_with_people(made: [Run], limit: Int) -> [Run] {
 
 spec fn seen_on(run: Run) -> Seen {
   Seen {
-    on: run.stops.sum(stop => stop.doors.sum(door => door.on)),
-    off: run.stops.sum(stop => stop.doors.sum(door => door.off)),
+    on: run.calls.sum(call => call.doors.sum(door => door.on)),
+    off: run.calls.sum(call => call.doors.sum(door => door.off)),
   }
 }
 
