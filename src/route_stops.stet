@@ -1,11 +1,11 @@
 // A route's load profile: its stops in order, and what its corrected trips did at each.
 import ./counts { Count, People }
 import ./fleet { Fleet }
-import ./paths { StopId }
 import ./profile
 import ./routes { Route, TripPlace }
 import ./runs { Call }
 import ./stop_order { StopOrder }
+import ./trip_merge { StopId }
 
 pub type MeanLoad = Decimal(1)
 
@@ -32,7 +32,7 @@ pub fn find_all(buses: Fleet, route: Route, crowded_load: People) -> List<Stop> 
   claim is_crowding_within_trips(result)
   claim every stop in result { stop.trips <= route.trips.size }
 
-  merged = paths.merge(route.trips.map(place => calls_of(buses, place)))
+  merged = trip_merge.merge(route.trips.map(place => calls_of(buses, place)))
   var stops = merged.stops.map(id => Stop { id })
   for done, place in route.trips {
     invariant every stop in stops { stop.trips <= done }
@@ -60,7 +60,7 @@ fn add_trip(
   place: TripPlace,
   crowded_load: People,
 ) {
-  proved require paths.has_no_repeat(path)
+  proved require trip_merge.has_no_repeat(path)
 
   // No trip counts twice at one stop.
   claim stops.size == (old stops).size

@@ -2,9 +2,9 @@
 import extra/term_ui as ui
 import extra/tui { Style }
 import ./app { App }
-import ./faults { Fault }
 import ./chart { Chart }
 import ./counts { Count, People }
+import ./faults { Fault }
 import ./fleet { Vehicle }
 import ./names
 import ./panels

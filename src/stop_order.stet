@@ -25,8 +25,15 @@ pub fn StopOrder.place(edit self, stop: Size, next: Size?) {
   @spread(stop, next_rank)
 }
 
-// Ranks `latest` below `next_rank`. It takes in earlier stops until they have the square of their
-// number to share, so the more of them move, the longer it is until they have to again.
+// Gives `latest` a rank below `next_rank`. Usually that's halfway from the stop before, and no
+// other rank changes.
+//
+// If there's too little room, it takes in earlier stops, one at a time, until n gaps have n * n
+// ranks to share, and then spaces those stops evenly. That's n steps of work, but it leaves every
+// one of the gaps n or more wide. So the next time that a gap there runs out, a few neighbors have
+// enough to share, and it takes many more new stops before as many have to move again.
+//
+// Ranks may be negative, so there's always room before the route's first stop.
 fn StopOrder.spread(edit self, latest: Size, next_rank: Int) {
   var moved: List<Size> = [latest], gap = wide_gap
   while @links[moved[moved.size - 1]].previous is some(earlier) {

@@ -1,25 +1,27 @@
-// The one list of stops that's made from a route's trips, and the path that each takes through it.
-// Stops are numbered from 0 as they're made.
+// Merges a route's trips into one list of stops, and gives each call its stop. Stops are numbered
+// from 0 as they're made, and a trip's path has the stop's number for each of its calls.
 import ./runs { Call }
 import ./stop_order { StopOrder }
 
 // The trip that made this stop had already called at its name `earlier_calls` times.
 pub data StopId { name: Text, earlier_calls: Size }
 
-// `paths` has a stop's number for each call of each trip.
+// `paths` has an item for each trip.
 pub data Merged { stops: List<StopId>, order: StopOrder, paths: List<List<Size>> }
 
-// `listed` is in the route's order. `made` also counts those that the current trip has made.
-data Namesakes { listed: List<Size> = [], made: Size = 0 }
+// The stops that share a name, as a loop's first and last do. `listed` has their numbers, in the
+// route's order. A stop that the current trip makes only gets its place at the trip's end, and is
+// counted in `unlisted` until then.
+data Namesakes { listed: List<Size> = [], unlisted: Size = 0 }
 
-// The latest trip to use a stop. That trip has also used the stop's later namesakes, up to the one
-// at `skip_to` among them.
-data Visit { trip: Size, skip_to: Size = 0 }
+// The latest trip to use a stop, and a shortcut for that trip's search for an unused namesake.
+// `next_to_try` is a later position in `Namesakes.listed`, and the trip has used all those between.
+data LastUse { trip: Size, next_to_try: Size = 0 }
 
-// `stops` and `visits` go by a stop's number.
+// `stops` and `last_uses` go by a stop's number.
 type Merger {
   stops: List<StopId> = [],
-  visits: List<Visit> = [],
+  last_uses: List<LastUse> = [],
   order: StopOrder = StopOrder.new(),
   by_name: Map<Text, Namesakes> = Map(),
 }
@@ -42,7 +44,7 @@ fn Merger.add_trip(edit self, trip: Size, calls: [Call]) -> List<Size> {
   first_new = @stops.size
   var path = List<Size>(), last_taken: Size? = none
   for call in calls {
-    invariant every stop in path { stop < @visits.size and @visits[stop].trip == trip }
+    invariant every stop in path { stop < @last_uses.size and @last_uses[stop].trip == trip }
 
     taken = @take_listed(call.stop, trip, last_taken)
     last_taken = taken else last_taken
@@ -63,33 +65,34 @@ fn Merger.take_listed(edit self, name: Str, trip: Size, last_taken: Size?) -> Si
     0
   }
 
-  at = try (find_unused(edit @visits, listed, trip, start)
-    else find_unused(edit @visits, listed, trip, 0))
-  @visits[listed[at]] = Visit { trip, skip_to: at + 1 }
+  at = try (find_unused(edit @last_uses, listed, trip, start)
+    else find_unused(edit @last_uses, listed, trip, 0))
+  @last_uses[listed[at]] = LastUse { trip, next_to_try: at + 1 }
   listed[at]
 }
 
-// It leaves shortcuts over the used ones, so that a long trip doesn't take quadratic time.
-fn find_unused(edit visits: [Visit], namesakes: [Size], trip: Size, start: Size) -> Size? {
+// Returns the first position in `listed`, from `start` on, of a stop that the trip hasn't used.
+fn find_unused(edit last_uses: [LastUse], listed: [Size], trip: Size, start: Size) -> Size? {
   var found = start
-  while found < namesakes.size and visits[namesakes[found]].trip == trip {
-    found = visits[namesakes[found]].skip_to
+  while found < listed.size and last_uses[listed[found]].trip == trip {
+    found = last_uses[listed[found]].next_to_try
   }
 
+  // Each stop on the way now leads straight here, or a long trip would take quadratic time.
   var passed = start
   while passed < found {
-    passed = replace(edit visits[namesakes[passed]].skip_to, found)
+    passed = replace(edit last_uses[listed[passed]].next_to_try, found)
   }
 
-  if found < namesakes.size { found } else { none }
+  if found < listed.size { found } else { none }
 }
 
 fn Merger.make_stop(edit self, name: Str, trip: Size) -> Size {
   edit namesakes = @by_name.get_or_insert(name, Namesakes {})
-  @stops.push(StopId { name, earlier_calls: namesakes.made })
-  namesakes.made += 1
-  @visits.push(Visit { trip })
-  @visits.size - 1
+  @stops.push(StopId { name, earlier_calls: namesakes.listed.size + namesakes.unlisted })
+  namesakes.unlisted += 1
+  @last_uses.push(LastUse { trip })
+  @last_uses.size - 1
 }
 
 // Each new stop goes just before its trip's next stop that's already listed, or else at the end.
@@ -101,9 +104,10 @@ fn Merger.list_new_stops(edit self, path: [Size], first_new: Size) {
   for stop in first_new..@stops.size {
     edit namesakes = @by_name[@stops[stop].name]
     namesakes.listed.push(stop)
-    if namesakes.listed.size == namesakes.made {
-      namesakes.listed.sort_by_int(each => @order.rank(each))
-    }
+    namesakes.unlisted -= 1
+
+    // One trip can make many stops of one name, and a sort for each would take quadratic time.
+    if namesakes.unlisted == 0 { namesakes.listed.sort_by_int(each => @order.rank(each)) }
   }
 }
 
