@@ -1,7 +1,7 @@
 // Draws a load profile as a bar for each call, with its trips above and its counts below.
 import extra/tui { Frame, Style }
 import ./counts { Count, People }
-import ./profile { Profile }
+import ./profile { CrowdedLoad, Profile }
 import ./styles
 import ./window { Window }
 
@@ -14,7 +14,7 @@ pub data Chart {
   shown: read Profile,
   raw: [Count],
   cursor: Size,
-  crowded_load: People,
+  crowded_load: CrowdedLoad,
   top_load: People,
   bar_style: Style,
 }

@@ -2,6 +2,7 @@
 import ./counts { Count, People, aboard, never_negative }
 import ./runs { Call, Run }
 
+// A bus is crowded with this many aboard, or more.
 pub type CrowdedLoad = Int where it >= 1
 
 // `counts` and `loads` have an item for each call.
@@ -85,9 +86,9 @@ pub fn Profile.is_overdrawn(self, call: Size) -> Bool {
   @counts[call].off > arriving + @counts[call].on
 }
 
-pub fn is_crowded(load: People, crowded_load: People) -> Bool { load >= crowded_load }
+pub fn is_crowded(load: People, crowded_load: CrowdedLoad) -> Bool { load >= crowded_load }
 
-pub fn Profile.crowded_stretches(self, crowded_load: People) -> List<Stretch> {
+pub fn Profile.crowded_stretches(self, crowded_load: CrowdedLoad) -> List<Stretch> {
   claim every at, load in @loads {
     (load >= crowded_load) == any stretch in result { stretch.first <= at < stretch.end }
   }

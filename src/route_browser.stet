@@ -1,6 +1,6 @@
 // The routes that the analyst is looking at, and which route and stop are chosen.
-import ./counts { People }
 import ./fleet { Fleet }
+import ./profile { CrowdedLoad }
 import ./route_stops { Stop }
 import ./routes { Route }
 
@@ -19,7 +19,7 @@ pub fn RouteBrowser.route(self) -> read Route? { @routes.get(@route_at) }
 pub fn RouteBrowser.stop(self) -> read Stop? { @stops.get(@stop_at) }
 
 // The route and the stop stay chosen wherever they move to, and give way to the first if they go.
-pub fn RouteBrowser.refresh(edit self, buses: Fleet, crowded_load: People) {
+pub fn RouteBrowser.refresh(edit self, buses: Fleet, crowded_load: CrowdedLoad) {
   claim @is_current(buses)
 
   latest = routes.find_all(buses)
@@ -34,7 +34,7 @@ pub fn RouteBrowser.refresh(edit self, buses: Fleet, crowded_load: People) {
 }
 
 // `buses` has to be as it was at the last `refresh`.
-pub fn RouteBrowser.open_route(edit self, at: Size, buses: Fleet, crowded_load: People) {
+pub fn RouteBrowser.open_route(edit self, at: Size, buses: Fleet, crowded_load: CrowdedLoad) {
   (@route_at, @stop_at) = (at, 0)
   @stops = if @route() is some(route) {
     route_stops.find_all(buses, route, crowded_load)

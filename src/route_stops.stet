@@ -1,7 +1,7 @@
 // A route's load profile: its stops in order, and what its corrected trips did at each.
 import ./counts { Count, People }
 import ./fleet { Fleet }
-import ./profile
+import ./profile { CrowdedLoad }
 import ./routes { Route, TripPlace }
 import ./runs { Call }
 import ./stop_order { StopOrder }
@@ -27,7 +27,7 @@ pub data Stop {
   peak_call: CallPlace? = none,
 }
 
-pub fn find_all(buses: Fleet, route: Route, crowded_load: People) -> List<Stop> {
+pub fn find_all(buses: Fleet, route: Route, crowded_load: CrowdedLoad) -> List<Stop> {
   claim if route.is_made_from(buses) { result.sum(stop => stop.on) == route.riders }
   claim is_crowding_within_trips(result)
   claim every stop in result { stop.trips <= route.trips.size }
@@ -58,7 +58,7 @@ fn add_trip(
   path: [Size],
   buses: Fleet,
   place: TripPlace,
-  crowded_load: People,
+  crowded_load: CrowdedLoad,
 ) {
   proved require trip_merge.has_no_repeat(path)
 
@@ -101,7 +101,7 @@ fn in_order(take stops: List<Stop>, order: StopOrder) -> List<Stop> {
 }
 
 // Calls come in the order of the fleet's list and then of the feed, so the first wins a tie.
-fn Stop.add(edit self, call: CallPlace, count: Count, load: People, crowded_load: People) {
+fn Stop.add(edit self, call: CallPlace, count: Count, load: People, crowded_load: CrowdedLoad) {
   @trips += 1
   @on += count.on
   @off += count.off

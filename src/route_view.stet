@@ -1,10 +1,9 @@
 // The list of routes, and the panel that shows the chosen one.
 import extra/term_ui as ui
 import ./app { App }
-import ./counts { People }
 import ./names
 import ./panels
-import ./profile
+import ./profile { CrowdedLoad }
 import ./route_stops { Stop }
 import ./routes { Route }
 import ./stop_table
@@ -42,7 +41,7 @@ fn route_list(edit app: App) {
   })
 }
 
-fn route_cell(route: Route, column: Size, crowded_load: People) {
+fn route_cell(route: Route, column: Size, crowded_load: CrowdedLoad) {
   match column {
     0 => ui.with_size(
       height: :fixed(1),

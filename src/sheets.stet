@@ -2,7 +2,7 @@
 import csv
 import ./counts { People }
 import ./fleet { Fleet, Vehicle }
-import ./profile
+import ./profile { CrowdedLoad }
 import ./route_stops { MeanLoad }
 import ./routes
 import ./runs { Run }
@@ -39,13 +39,13 @@ type Verdict = corrected | rejected
 RouteRow is csv.Csv
 CallRow is csv.Csv
 
-pub fn routes_csv(buses: Fleet, crowded_load: People) -> Text {
+pub fn routes_csv(buses: Fleet, crowded_load: CrowdedLoad) -> Text {
   to_csv(route_rows(buses, crowded_load))
 }
 
 pub fn calls_csv(buses: Fleet) -> Text { to_csv(call_rows(buses)) }
 
-fn route_rows(buses: Fleet, crowded_load: People) -> List<RouteRow> {
+fn route_rows(buses: Fleet, crowded_load: CrowdedLoad) -> List<RouteRow> {
   claim result.sum(row => row.on) == buses.riders()
   claim every row in result { 0 <= row.crowded_trips <= row.trips }
 

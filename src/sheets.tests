@@ -3,7 +3,7 @@ import ./samples { MadeUpDay, fleet_from, run_lines, trip_lines }
 
 fn without_header(sheet: Str) -> List<Text> { sheet.lines()[1..].map(line => copy line) }
 
-fn routes_of(feed: Str, crowded_load: People = 50) -> Text {
+fn routes_of(feed: Str, crowded_load: CrowdedLoad = 50) -> Text {
   routes_csv(fleet_from(feed), crowded_load)
 }
 
