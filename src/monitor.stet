@@ -17,7 +17,13 @@ pub fn Monitor.open(
   max_correction: Percent?,
   crowded_load: CrowdedLoad?,
 ) -> Monitor {
-  claim if succeeds { restore.from_folder returned result.app }
+  // The app is the restored one, by these options, so the claims on `from_folder` hold of it.
+  claim if succeeds {
+    restore.from_folder(
+      max_correction: max_correction,
+      crowded_load: crowded_load,
+    ) returned result.app
+  }
 
   var feed = Follower.new(feed_path)
   app = restore.from_folder(folder, edit feed, max_correction, crowded_load)
